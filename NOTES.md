@@ -1,0 +1,24 @@
+# Notes
+
+## Open questions
+- **Is the limit on single orders for each order, or for the album?** It's taken as the most that
+  can ever be ordered for one album. So the advice is to order once, when that finishes the album.
+- **How does "no duplicates" fit with slots that may hold one of several classes?** A slot's class
+  is chosen first, by its odds. Its sticker is then one of that class that the pack doesn't hold
+  yet. A pack that could need more stickers of a class than there are is refused.
+- **How exact is "exact"?** Chances and advice come from whole numbers, and are only rounded to be
+  printed. As fractions, expected costs can run to millions of digits, so they're worked out in
+  floating point. No advice depends on them.
+
+## Rules that must always hold
+1. I'm never told to buy a pack when ordering is allowed and cheaper on average, or to order when
+   buying on is cheaper.
+2. I'm never told to order more stickers than the publisher allows.
+3. The chances of all that one pack could add total exactly one.
+4. A pack that's promised to have no duplicates never holds a sticker twice.
+5. The chances and costs that I'm shown are the true ones for my album, rounded.
+6. Each sticker that I own counts once, and a mistake in my file is pointed out, not guessed at.
+
+## Other rules
+- Stickers of one class are equally likely, and packs are independent of each other.
+- If ordering and buying on cost the same on average, the advice is to order, whose cost is certain.
