@@ -1,0 +1,40 @@
+// Exact counts of the ways that something can turn out.
+import big { Integer }
+
+// Each outcome is a list of numbers, whose meaning is up to the caller.
+pub type Tally { pub readonly ways: Map<List<Int>, Integer> }
+  claim every _, count in @ways { count.value() > 0 }
+
+pub spec fn Tally.total(self) -> Int { @ways.entry_list().sum(entry => entry.value.value()) }
+
+pub fn Tally.new() -> Tally {
+  claim result.total() == 0 and result.ways.is_empty()
+
+  Tally { ways: Map() }
+}
+
+// Returns a tally in which just this outcome can happen, in one way.
+pub fn Tally.certain(outcome: List<Int>) -> Tally {
+  claim result.total() == 1
+  claim every other, _ in result.ways { other == outcome }
+
+  var tally = Tally.new()
+  tally.add(outcome, Integer.from_int(1))
+  tally
+}
+
+pub fn Tally.add(edit self, outcome: List<Int>, ways: Integer) {
+  require ways.sign() > 0
+  claim @total() == (old self).total() + ways.value()
+  claim every other, _ in @ways { other == outcome or (old @ways).has(other) }
+
+  sum = if @ways.get(outcome) is some(before) { before.add(ways) } else { ways }
+  @ways[outcome] = sum
+}
+
+test "ways to the same outcome are added up" {
+  var tally = Tally.certain([1, 2])
+  tally.add([2, 1], Integer.from_int(5))
+  tally.add([1, 2], Integer.from_int(2))
+  expect tally.ways.map((outcome, ways) => "{outcome}: {ways}") == ["[1, 2]: 3", "[2, 1]: 5"]
+}
