@@ -1,0 +1,97 @@
+// Draws stickers one at a time, once their classes are known.
+//
+// Stickers of one class are alike, so all that matters about an album is `missing`, the number that
+// it lacks in each class.
+import big { Integer }
+import ./tally { Tally }
+
+// `sizes` has the number of different stickers in each class.
+pub data Stock { sizes: List<Size>, no_duplicates: Bool }
+
+// How many stickers the next one of this class is drawn from, in a pack that already holds stickers
+// of the `earlier` classes. The missing ones are all among them, as what the pack holds is no
+// longer missing.
+pub spec fn Stock.pool(self, class: Size, earlier: [Size]) -> Int {
+  (@sizes.get(class) else 0) - if @no_duplicates { earlier.count_of(class) } else { 0 }
+}
+
+pub fn Stock.count_pool(self, class: Size, earlier: [Size]) -> Int {
+  claim result == @pool(class, earlier) and class < @sizes.size
+
+  @sizes[class] - if @no_duplicates { earlier.count(other => other == class) } else { 0 }
+}
+
+// Whether an album could be in this state, partway through a pack.
+pub spec fn Stock.could_miss(self, missing: [Int], earlier: [Size]) -> Bool {
+  missing.size == @sizes.size
+    and every class in 0..missing.size { 0 <= missing[class] <= @pool(class, earlier) }
+}
+
+// The number of equally likely ways to draw the stickers of `mix[from..]`.
+pub spec fn Stock.ways(self, mix: [Size], from: Int) -> Int {
+  decreases mix.size - from
+
+  if from < 0 or from >= mix.size { return 1 }
+  @pool(mix[from], mix[..from]) * @ways(mix, from + 1)
+}
+
+pub fn Stock.count_ways(self, mix: [Size]) -> Integer {
+  claim result.value() == @ways(mix, 0)
+
+  var product = Integer.from_int(1)
+  for at in reverse 0..mix.size {
+    invariant product.value() == @ways(mix, at)
+
+    product = product.mul_int(@count_pool(mix[at], mix[..at]))
+  }
+
+  product
+}
+
+// Counts the ways that a pack with this mix leads to each new value of `missing`.
+pub fn Stock.open(self, mix: [Size], missing: [Int]) -> Tally {
+  proved require @could_miss(missing, [])
+  claim result.total() == @ways(mix, 0)
+
+  // With no duplicates, the album ends up with at least as many of a class as the pack held.
+  claim every left, _ in result.ways {
+    left.size == @sizes.size and every class in 0..left.size {
+      if @no_duplicates { @sizes[class] - left[class] >= mix.count_of(class) }
+    }
+  }
+
+  var outcomes = Tally.certain(missing)
+  for at, class in mix {
+    invariant outcomes.total() * @ways(mix, at) == @ways(mix, 0)
+    invariant every left, _ in outcomes.ways { @could_miss(left, mix[..at]) }
+
+    prove mix[..at + 1] == mix[..at] + [class]
+    outcomes = @draw(class, mix[..at], outcomes)
+  }
+
+  outcomes
+}
+
+fn Stock.draw(self, class: Size, earlier: [Size], before: Tally) -> Tally {
+  proved require every missing, _ in before.ways { @could_miss(missing, earlier) }
+  claim result.total() == before.total() * @pool(class, earlier)
+  claim every left, _ in result.ways { @could_miss(left, earlier + [class]) }
+
+  pool = @count_pool(class, earlier)
+  entries = before.ways.entry_list()
+  var after = Tally.new()
+  for done, entry in entries {
+    invariant after.total() == pool * entries[..done].sum(each => each.value.value())
+    invariant every left, _ in after.ways { @could_miss(left, earlier + [class]) }
+
+    new = entry.key[class]
+    if new < pool { after.add(entry.key, entry.value.mul_int(pool - new)) }
+    if new > 0 {
+      var left = copy entry.key
+      left[class] -= 1
+      after.add(left, entry.value.mul_int(new))
+    }
+  }
+
+  after
+}
