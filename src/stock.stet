@@ -11,31 +11,49 @@ pub data Stock { sizes: List<Size>, no_duplicates: Bool }
 // How many stickers the next one of this class is drawn from, in a pack that already holds stickers
 // of the `earlier` classes. The missing ones are all among them, as what the pack holds is no
 // longer missing.
-pub spec fn Stock.pool(self, class: Size, earlier: [Size]) -> Int {
+pub spec fn Stock.pool(self, class: Int, earlier: [Int]) -> Int {
   (@sizes.get(class) else 0) - if @no_duplicates { earlier.count_of(class) } else { 0 }
 }
 
-pub fn Stock.count_pool(self, class: Size, earlier: [Size]) -> Int {
-  claim result == @pool(class, earlier) and class < @sizes.size
+pub fn Stock.count_pool(self, class: Int, earlier: [Int]) -> Int {
+  claim result == @pool(class, earlier) and 0 <= class < @sizes.size
 
   @sizes[class] - if @no_duplicates { earlier.count(other => other == class) } else { 0 }
 }
 
+// Whether there's a sticker to draw for each place in `mix`.
+pub spec fn Stock.can_fill(self, mix: [Int]) -> Bool {
+  every at in 0..mix.size {
+    0 <= mix[at] < @sizes.size and @pool(mix[at], mix[..at]) >= 1
+  }
+}
+
+// Returns a class that has too few stickers for `mix`.
+pub fn Stock.class_that_runs_out(self, mix: [Int]) -> Int? {
+  claim if result is none { @can_fill(mix) }
+
+  for at, class in mix {
+    if @count_pool(class, mix[..at]) < 1 { return class }
+  }
+
+  none
+}
+
 // Whether an album could be in this state, partway through a pack.
-pub spec fn Stock.could_miss(self, missing: [Int], earlier: [Size]) -> Bool {
+pub spec fn Stock.could_miss(self, missing: [Int], earlier: [Int]) -> Bool {
   missing.size == @sizes.size
     and every class in 0..missing.size { 0 <= missing[class] <= @pool(class, earlier) }
 }
 
 // The number of equally likely ways to draw the stickers of `mix[from..]`.
-pub spec fn Stock.ways(self, mix: [Size], from: Int) -> Int {
+pub spec fn Stock.ways(self, mix: [Int], from: Int) -> Int {
   decreases mix.size - from
 
   if from < 0 or from >= mix.size { return 1 }
   @pool(mix[from], mix[..from]) * @ways(mix, from + 1)
 }
 
-pub fn Stock.count_ways(self, mix: [Size]) -> Integer {
+pub fn Stock.count_ways(self, mix: [Int]) -> Integer {
   claim result.value() == @ways(mix, 0)
 
   var product = Integer.from_int(1)
@@ -49,7 +67,7 @@ pub fn Stock.count_ways(self, mix: [Size]) -> Integer {
 }
 
 // Counts the ways that a pack with this mix leads to each new value of `missing`.
-pub fn Stock.open(self, mix: [Size], missing: [Int]) -> Tally {
+pub fn Stock.open(self, mix: [Int], missing: [Int]) -> Tally {
   proved require @could_miss(missing, [])
   claim result.total() == @ways(mix, 0)
 
@@ -72,7 +90,7 @@ pub fn Stock.open(self, mix: [Size], missing: [Int]) -> Tally {
   outcomes
 }
 
-fn Stock.draw(self, class: Size, earlier: [Size], before: Tally) -> Tally {
+fn Stock.draw(self, class: Int, earlier: [Int], before: Tally) -> Tally {
   proved require every missing, _ in before.ways { @could_miss(missing, earlier) }
   claim result.total() == before.total() * @pool(class, earlier)
   claim every left, _ in result.ways { @could_miss(left, earlier + [class]) }

@@ -1,4 +1,4 @@
-fn opened(stock: Stock, mix: [Size], missing: [Int]) -> List<Text> {
+fn opened(stock: Stock, mix: [Int], missing: [Int]) -> List<Text> {
   stock.open(mix, missing).ways.map((left, ways) => "{left}: {ways}").sorted()
 }
 

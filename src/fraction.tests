@@ -1,0 +1,28 @@
+// Exact fractions, for the tests' own arithmetic.
+import big { Integer }
+
+// Always in lowest terms, so `==` compares values.
+pub data Fraction { top: Integer, bottom: Integer }
+
+pub fn ratio(top: Integer, bottom: Integer) -> Fraction {
+  require bottom.sign() > 0
+
+  divisor = top.magnitude.gcd(bottom.magnitude).to_integer()
+  Fraction { top: floor_quotient(top, divisor), bottom: floor_quotient(bottom, divisor) }
+}
+
+pub fn fraction(top: Int, bottom: Int = 1) -> Fraction {
+  ratio(Integer.from_int(top), Integer.from_int(bottom))
+}
+
+fn floor_quotient(a: Integer, b: Integer) -> Integer {
+  a.div_rounded(b, :floor) else panic("division by zero")
+}
+
+pub fn Fraction.plus(self, other: Fraction) -> Fraction {
+  ratio(@top.mul(other.bottom).add(other.top.mul(@bottom)), @bottom.mul(other.bottom))
+}
+
+pub fn Fraction.times(self, other: Fraction) -> Fraction {
+  ratio(@top.mul(other.top), @bottom.mul(other.bottom))
+}

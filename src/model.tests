@@ -1,0 +1,109 @@
+// A slow and obvious model of small albums. It follows every single sticker, where the program only
+// counts them by class, and it uses the program's code only in `Game.pack`.
+import ./fraction { Fraction, fraction }
+import ./pack { Pack }
+import ./slots { Choice, Slot }
+import ./stock { Stock }
+
+pub type ClassSize = Int where 1 <= it <= 3
+pub type SlotWeight = Int where 0 <= it <= 3
+pub type SlotPlan = [SlotWeight; 3]
+pub type ClassCount = Int where 1 <= it <= 3
+pub type SlotCount = Int where 1 <= it <= 3
+
+// What a test draws. `game` makes a valid album out of any of these.
+pub data Sketch {
+  class_count: ClassCount,
+  sizes: [ClassSize; 3],
+  slot_count: SlotCount,
+  slots: [SlotPlan; 3],
+  no_duplicates: Bool,
+  owned: [Bool; 9],
+}
+
+// `classes` has each sticker's class, and `slots` has each slot's weight for each class.
+pub data Game {
+  class_count: Int,
+  classes: List<Int>,
+  slots: List<List<Int>>,
+  no_duplicates: Bool,
+  missing: List<Int>,
+}
+
+pub fn Sketch.game(self) -> Game {
+  var slots =
+    List.filled_by(@slot_count, at => List.filled_by(@class_count, c => Int(@slots[at][c])))
+  for edit weights in slots {
+    if weights.sum() == 0 { weights[0] = 1 }
+  }
+
+  var classes = List<Int>()
+  for class in 0..@class_count {
+    if slots.all(weights => weights[class] == 0) { slots[0][class] = 1 }
+    needed = if @no_duplicates { slots.count(weights => weights[class] > 0) } else { 1 }
+    classes.grow_by(max(@sizes[class], needed), class)
+  }
+
+  missing = List.filled_by(classes.size, sticker => Int(sticker)).filter(each => not @owned[each])
+  Game { class_count: @class_count, classes, slots, no_duplicates: @no_duplicates, missing }
+}
+
+pub fn Game.pack(self) -> Pack {
+  sizes = List.filled_by(@class_count, class => Size(@classes.count(each => each == class)))
+  places = @slots.map(weights => {
+    var choices = List<Choice>()
+    for class, weight in weights {
+      if weight > 0 { choices.push(Choice { class, weight }) }
+    }
+
+    Slot { choices }
+  })
+
+  Pack.new(Stock { sizes, no_duplicates: @no_duplicates }, places) catch _ {
+    panic("a game's pack is valid")
+  }
+}
+
+pub fn Game.count_by_class(self, stickers: [Int]) -> List<Int> {
+  List.filled_by(@class_count, class => stickers.count(sticker => @classes[sticker] == class))
+}
+
+// Returns the chance of each sorted list of stickers that a pack can hold.
+pub fn Game.possible_packs(self) -> Map<List<Int>, Fraction> {
+  var packs = Map<List<Int>, Fraction>()
+  packs[List<Int>()] = fraction(1)
+  for weights in @slots {
+    var fuller = Map<List<Int>, Fraction>()
+    for held, chance in packs {
+      allowed = List
+        .filled_by(@classes.size, sticker => Int(sticker))
+        .filter(sticker => weights[@classes[sticker]] > 0)
+        .filter(sticker => not (@no_duplicates and held.has(sticker)))
+      for sticker in allowed {
+        class = @classes[sticker]
+        rivals = allowed.count(other => @classes[other] == class)
+        step = fraction(weights[class], weights.sum() * rivals)
+        add_chance(edit fuller, (held + [sticker]).sorted(), chance.times(step))
+      }
+    }
+
+    packs = fuller
+  }
+
+  packs
+}
+
+// Returns the chance of each list of stickers that can still be missing after one of `packs`.
+pub fn after_pack(packs: Map<List<Int>, Fraction>, missing: [Int]) -> Map<List<Int>, Fraction> {
+  var after = Map<List<Int>, Fraction>()
+  for held, chance in packs {
+    add_chance(edit after, missing.filter(sticker => not held.has(sticker)), chance)
+  }
+
+  after
+}
+
+fn add_chance(edit chances: Map<List<Int>, Fraction>, key: List<Int>, chance: Fraction) {
+  edit total = chances.get_or_insert(key, fraction(0))
+  total = total.plus(chance)
+}

@@ -1,0 +1,101 @@
+// The exact odds of what one pack holds.
+import big { Integer }
+import ./slots { Slot }
+import ./stock { Stock }
+
+// The class of each sticker in a pack. Every way to draw those stickers counts `weight` times.
+pub data Mix { classes: List<Int>, weight: Integer }
+
+// A chance for one pack is a number of ways out of `total`.
+pub type Pack {
+  pub readonly stock: Stock,
+  pub readonly size: Size,
+  pub readonly mixes: List<Mix>,
+  pub readonly total: Integer,
+}
+  claim @total.value() > 0
+  claim @total.value() == @mixes.sum(mix => mix.weight.value() * @stock.ways(mix.classes, 0))
+  claim every mix in @mixes { mix.weight.value() > 0 and @stock.can_fill(mix.classes) }
+
+pub type Flaw =
+  | too_few(Int)      // A pack could need more different stickers than this class has.
+  | never_drawn(Int)  // No slot can hold this class.
+
+pub fn Pack.new(stock: Stock, places: [Slot]) -> Pack {
+  entries = slots.class_mixes(places).ways.entry_list()
+  for class in 0..stock.sizes.size {
+    if not entries.any(entry => entry.key.has(class)) { fail Flaw.never_drawn(class) }
+  }
+
+  // Each mix has its own number of ways to be drawn, so they need a common denominator.
+  var common = Integer.from_int(1)
+  for entry in entries {
+    if stock.class_that_runs_out(entry.key) is some(class) { fail Flaw.too_few(class) }
+    common = common_multiple(common, stock.count_ways(entry.key))
+  }
+
+  var mixes = List<Mix>()
+  for done, entry in entries {
+    invariant mixes.sum(mix => mix.weight.value() * stock.ways(mix.classes, 0))
+      == common.value() * entries[..done].sum(each => each.value.value())
+    invariant every mix in mixes { mix.weight.value() > 0 and stock.can_fill(mix.classes) }
+
+    scale = exact_quotient(common, stock.count_ways(entry.key))
+    mixes.push(Mix { classes: entry.key, weight: entry.value.mul(scale) })
+  }
+
+  Pack { stock, size: places.size, mixes, total: slots.count_ways_to_choose(places).mul(common) }
+}
+
+// Whether the album can lack this many stickers of each class.
+pub fn Pack.could_miss(self, missing: [Int]) -> Bool {
+  claim result == @stock.could_miss(missing, [])
+
+  missing.size == @stock.sizes.size
+    and every class in 0..missing.size { 0 <= missing[class] <= @stock.sizes[class] }
+}
+
+// Counts the ways that a pack adds no new sticker, one, two and so on, up to a pack full.
+pub fn Pack.ways_to_add(self, missing: [Int]) -> List<Integer> {
+  require @could_miss(missing)
+
+  // The chances total exactly one, and none is negative.
+  claim result.sum(ways => ways.value()) == @total.value()
+  claim every ways in result { ways.value() >= 0 }
+
+  var by_new = List.filled(@size + 1, Integer.from_int(0))
+  for done, mix in @mixes {
+    invariant by_new.sum(ways => ways.value())
+      == @mixes[..done].sum(each => each.weight.value() * @stock.ways(each.classes, 0))
+    invariant every ways in by_new { ways.value() >= 0 }
+
+    spec before = by_new.sum(ways => ways.value())
+    outcomes = @stock.open(mix.classes, missing).ways.entry_list()
+    for at, outcome in outcomes {
+      invariant by_new.sum(ways => ways.value())
+        == before + mix.weight.value() * outcomes[..at].sum(each => each.value.value())
+      invariant every ways in by_new { ways.value() >= 0 }
+
+      new = missing.sum() - outcome.key.sum()
+      by_new[new] = by_new[new].add(mix.weight.mul(outcome.value))
+    }
+  }
+
+  by_new
+}
+
+fn common_multiple(a: Integer, b: Integer) -> Integer {
+  require a.sign() > 0, b.sign() > 0
+  claim result.value() > 0
+
+  a.mul(exact_quotient(b, a.magnitude.gcd(b.magnitude).to_integer()))
+}
+
+fn exact_quotient(multiple: Integer, divisor: Integer) -> Integer {
+  require multiple.sign() > 0, divisor.sign() > 0
+  claim result.value() * divisor.value() == multiple.value() and result.value() > 0
+
+  division = multiple.div_rem_floor(divisor) else panic("the divisor is positive")
+  if not division.remainder.is_zero() { panic("the divisor divides its multiple") }
+  division.quotient
+}
