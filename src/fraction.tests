@@ -26,3 +26,11 @@ pub fn Fraction.plus(self, other: Fraction) -> Fraction {
 pub fn Fraction.times(self, other: Fraction) -> Fraction {
   ratio(@top.mul(other.top), @bottom.mul(other.bottom))
 }
+
+pub fn Fraction.over(self, other: Fraction) -> Fraction {
+  ratio(@top.mul(other.bottom), @bottom.mul(other.top))
+}
+
+pub fn Fraction.is_at_most(self, other: Fraction) -> Bool {
+  @top.mul(other.bottom).compare(other.top.mul(@bottom)) <= 0
+}

@@ -1,5 +1,6 @@
 // A slow and obvious model of small albums. It follows every single sticker, where the program only
 // counts them by class, and it uses the program's code only in `Game.pack`.
+import ./advice { Prices }
 import ./fraction { Fraction, fraction }
 import ./pack { Pack }
 import ./slots { Choice, Slot }
@@ -101,6 +102,55 @@ pub fn after_pack(packs: Map<List<Int>, Fraction>, missing: [Int]) -> Map<List<I
   }
 
   after
+}
+
+pub type SmallPrice = Int where 0 <= it <= 8
+pub type SmallLimit = Int where 0 <= it <= 9
+
+// The prices are in cents.
+pub data Terms { pack: SmallPrice, single: SmallPrice, limit: SmallLimit }
+
+pub fn Terms.prices(self) -> Prices {
+  Prices { pack: advice.Money.units(@pack), single: advice.Money.units(@single), limit: @limit }
+}
+
+// The expected remaining cost of each choice, if every later choice is the cheaper one. A choice
+// that isn't open has none.
+pub data Costs { order: Fraction?, buy: Fraction? }
+
+pub fn Costs.says_order(self) -> Bool {
+  order = @order else return false
+  buy = @buy else return true
+  order.is_at_most(buy)
+}
+
+pub fn Costs.lowest(self) -> Fraction {
+  (if @says_order() { @order } else { @buy }) else panic("one choice is always open")
+}
+
+// Returns the costs for each part of the game's missing stickers.
+pub fn Game.costs(self, terms: Terms) -> Map<List<Int>, Costs> {
+  var parts = [List<Int>()].map(empty => copy empty)
+  for sticker in @missing { parts = parts + parts.map(part => part + [sticker]) }
+
+  // A part comes after all of its own parts.
+  packs = @possible_packs()
+  var costs = Map<List<Int>, Costs>()
+  for part in parts {
+    var spent = fraction(terms.pack), progress = fraction(0)
+    for left, chance in after_pack(packs, part) {
+      if left == part { continue }
+      spent = spent.plus(chance.times(costs[left].lowest()))
+      progress = progress.plus(chance)
+    }
+
+    costs[part] = Costs {
+      order: if part.size <= terms.limit { fraction(terms.single * part.size) } else { none },
+      buy: if part.is_empty() { none } else { spent.over(progress) },
+    }
+  }
+
+  costs
 }
 
 fn add_chance(edit chances: Map<List<Int>, Fraction>, key: List<Int>, chance: Fraction) {

@@ -84,6 +84,40 @@ pub fn Pack.ways_to_add(self, missing: [Int]) -> List<Integer> {
   by_new
 }
 
+// The ways that a pack holds none of some given stickers, of which `avoided` has the number in each
+// class.
+pub spec fn Pack.ways_avoiding(self, avoided: [Int]) -> Int {
+  @mixes.sum(mix => mix.weight.value() * @stock.ways_avoiding(mix.classes, 0, avoided))
+}
+
+pub fn Pack.count_ways_avoiding(self, avoided: [Int]) -> Integer {
+  claim result.value() == @ways_avoiding(avoided)
+
+  var sum = Integer.from_int(0)
+  for mix in @mixes {
+    sum = sum.add(mix.weight.mul(@stock.count_ways_avoiding(mix.classes, avoided)))
+  }
+
+  sum
+}
+
+// The ways that a pack holds a given sticker of this class, at least once.
+pub spec fn Pack.ways_holding(self, class: Int) -> Int {
+  @total.value() - @ways_avoiding(just_one(class, @stock.sizes.size))
+}
+
+pub spec fn just_one(class: Int, class_count: Int) -> [Int] {
+  range_list(0, class_count).map(other => if other == class { 1 } else { 0 })
+}
+
+pub fn Pack.count_ways_holding(self, class: Int) -> Integer {
+  claim result.value() == @ways_holding(class)
+
+  sticker = List.filled_by(@stock.sizes.size, other => if other == class { 1 } else { 0 })
+  prove sticker == just_one(class, @stock.sizes.size)
+  @total.sub(@count_ways_avoiding(sticker))
+}
+
 fn common_multiple(a: Integer, b: Integer) -> Integer {
   require a.sign() > 0, b.sign() > 0
   claim result.value() > 0

@@ -66,6 +66,30 @@ pub fn Stock.count_ways(self, mix: [Int]) -> Integer {
   product
 }
 
+// How many of those ways avoid some given stickers, of which `avoided` has the number in each
+// class.
+pub spec fn Stock.ways_avoiding(self, mix: [Int], from: Int, avoided: [Int]) -> Int {
+  decreases mix.size - from
+
+  if from < 0 or from >= mix.size { return 1 }
+  others = @pool(mix[from], mix[..from]) - (avoided.get(mix[from]) else 0)
+  others * @ways_avoiding(mix, from + 1, avoided)
+}
+
+pub fn Stock.count_ways_avoiding(self, mix: [Int], avoided: [Int]) -> Integer {
+  claim result.value() == @ways_avoiding(mix, 0, avoided)
+
+  // A pool shrinks by one at a time, so a factor is only negative if an earlier one is zero.
+  var product = Integer.from_int(1)
+  for at in reverse 0..mix.size {
+    invariant product.value() == @ways_avoiding(mix, at, avoided)
+
+    product = product.mul_int(@count_pool(mix[at], mix[..at]) - avoided[mix[at]])
+  }
+
+  product
+}
+
 // Counts the ways that a pack with this mix leads to each new value of `missing`.
 pub fn Stock.open(self, mix: [Int], missing: [Int]) -> Tally {
   proved require @could_miss(missing, [])
