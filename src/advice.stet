@@ -3,8 +3,10 @@
 // A pack is worth what its new stickers would cost to order. That worth only falls as the album
 // fills, so once one more pack doesn't pay for itself, no number of them does. The advice therefore
 // needs no expected costs, and is decided in whole numbers.
+part proofs/advice
+
 import big { Integer }
-import ./pack { Pack }
+import ./pack { Mix, Pack }
 
 pub type Money = Decimal(2)
 pub type Price = Money where it >= 0
@@ -35,6 +37,15 @@ pub fn Advisor.advise(self, missing: [Int]) -> Advice {
   require missing.size == @holding.size
   claim if result is :order { missing.sum() <= @prices.limit }
 
+  // Within the limit, it's the choice with the lower expected cost, however far one plans ahead.
+  claim every packs: Int {
+    if packs >= 1 and @pack.stock.could_miss(missing, []) and missing.sum() <= @prices.limit {
+      (result is :order) == (@cost_to_order(missing, packs) <= @cost_to_buy(missing, packs))
+    }
+  } by {
+    one_pack_decides(self, missing, packs)
+  }
+
   if missing.sum() > @prices.limit { return :buy }
   worth = @count_new_stickers(missing).mul_int(@prices.single.units)
   if worth.compare(@pack.total.mul_int(@prices.pack.units)) > 0 { :buy } else { :order }
@@ -42,7 +53,51 @@ pub fn Advisor.advise(self, missing: [Int]) -> Advice {
 
 // Returns the expected number of new stickers in a pack, times the pack's total.
 fn Advisor.count_new_stickers(self, missing: [Int]) -> Integer {
+  claim result.value() == new_stickers(@pack, missing)
+
   var sum = Integer.from_int(0)
-  for class, count in missing { sum = sum.add(@holding[class].mul_int(count)) }
+  for class, count in missing {
+    invariant sum.value() == new_stickers(@pack, missing[..class])
+
+    sum = sum.add(@holding[class].mul_int(count))
+  }
+
   sum
+}
+
+// The functions below define the expected remaining cost, for an album that's within the limit and
+// a parent who'll buy at most `packs` more packs. To be whole numbers, the costs are in cents times
+// the pack's total to the power `packs`.
+
+pub spec fn Advisor.cost_to_order(self, missing: [Int], packs: Int) -> Int {
+  @prices.single.units * @pack.total.value().power(packs) * missing.sum()
+}
+
+// The cost of buying one pack, and then always making the cheaper choice.
+pub spec fn Advisor.cost_to_buy(self, missing: [Int], packs: Int) -> Int {
+  decreases (packs, 0, 0)
+
+  if packs < 1 { return 0 }
+  later =
+    @pack.mixes.sum(mix => mix.weight.value() * @cost_after(mix.classes, 0, missing, packs - 1))
+  @prices.pack.units * @pack.total.value().power(packs) + later
+}
+
+pub spec fn Advisor.lowest_cost(self, missing: [Int], packs: Int) -> Int {
+  decreases (packs, 1, 0)
+
+  if packs < 1 { return @cost_to_order(missing, packs) }
+  min(@cost_to_order(missing, packs), @cost_to_buy(missing, packs))
+}
+
+// Adds up the lowest cost over every way to draw the stickers of `mix[from..]`.
+pub spec fn Advisor.cost_after(self, mix: [Int], from: Int, missing: [Int], packs: Int) -> Int {
+  decreases (packs, 2, mix.size - from)
+
+  if from < 0 or from >= mix.size { return @lowest_cost(missing, packs) }
+  class = mix[from]
+  new = missing.get(class) else return 0
+  owned = @pack.stock.pool(class, mix[..from]) - new
+  new * @cost_after(mix, from + 1, missing.with_item_at(class, new - 1), packs)
+    + owned * @cost_after(mix, from + 1, missing, packs)
 }
