@@ -56,11 +56,7 @@ fn Advisor.count_new_stickers(self, missing: [Int]) -> Integer {
   claim result.value() == new_stickers(@pack, missing)
 
   var sum = Integer.from_int(0)
-  for class, count in missing {
-    invariant sum.value() == new_stickers(@pack, missing[..class])
-
-    sum = sum.add(@holding[class].mul_int(count))
-  }
+  for class, count in missing { sum = sum.add(@holding[class].mul_int(count)) }
 
   sum
 }

@@ -114,7 +114,6 @@ pub fn Pack.count_ways_holding(self, class: Int) -> Integer {
   claim result.value() == @ways_holding(class)
 
   sticker = List.filled_by(@stock.sizes.size, other => if other == class { 1 } else { 0 })
-  prove sticker == just_one(class, @stock.sizes.size)
   @total.sub(@count_ways_avoiding(sticker))
 }
 

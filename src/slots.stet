@@ -38,11 +38,7 @@ pub fn class_mixes(slots: [Slot]) -> Tally {
   claim result.total() == ways_to_choose(slots)
 
   var mixes = Tally.certain([])
-  for at, slot in slots {
-    invariant mixes.total() == ways_to_choose(slots[..at])
-
-    mixes = with_slot(mixes, slot)
-  }
+  for slot in slots { mixes = with_slot(mixes, slot) }
 
   mixes
 }

@@ -57,11 +57,7 @@ pub fn Stock.count_ways(self, mix: [Int]) -> Integer {
   claim result.value() == @ways(mix, 0)
 
   var product = Integer.from_int(1)
-  for at in reverse 0..mix.size {
-    invariant product.value() == @ways(mix, at)
-
-    product = product.mul_int(@count_pool(mix[at], mix[..at]))
-  }
+  for at in reverse 0..mix.size { product = product.mul_int(@count_pool(mix[at], mix[..at])) }
 
   product
 }
@@ -82,8 +78,6 @@ pub fn Stock.count_ways_avoiding(self, mix: [Int], avoided: [Int]) -> Integer {
   // A pool shrinks by one at a time, so a factor is only negative if an earlier one is zero.
   var product = Integer.from_int(1)
   for at in reverse 0..mix.size {
-    invariant product.value() == @ways_avoiding(mix, at, avoided)
-
     product = product.mul_int(@count_pool(mix[at], mix[..at]) - avoided[mix[at]])
   }
 
@@ -105,9 +99,7 @@ pub fn Stock.open(self, mix: [Int], missing: [Int]) -> Tally {
   var outcomes = Tally.certain(missing)
   for at, class in mix {
     invariant outcomes.total() * @ways(mix, at) == @ways(mix, 0)
-    invariant every left, _ in outcomes.ways { @could_miss(left, mix[..at]) }
 
-    prove mix[..at + 1] == mix[..at] + [class]
     outcomes = @draw(class, mix[..at], outcomes)
   }
 

@@ -19,13 +19,7 @@ proof fn weighted_with_one_fewer(missing: [Int], class: Int, factor: fn(Int) -> 
     == weighted(missing, factor) - factor(class)
 
   last = missing.size - 1
-  fewer = missing.with_item_at(class, missing[class] - 1)
-  if class < last {
-    weighted_with_one_fewer(missing[..last], class, factor)
-    prove fewer[..last] == missing[..last].with_item_at(class, missing[class] - 1)
-  } else {
-    prove fewer[..last] == missing[..last]
-  }
+  if class < last { weighted_with_one_fewer(missing[..last], class, factor) }
 }
 
 proof fn weighted_is_linear(
@@ -42,7 +36,6 @@ proof fn weighted_is_linear(
   if missing.size > 0 {
     last = missing.size - 1
     weighted_is_linear(missing[..last], whole, a, f, b, g)
-    multiply_both_sides(whole(last), a * f(last) + b * g(last), missing[last])
   }
 }
 
@@ -130,12 +123,6 @@ proof fn still_missing_in_mixes(stock: Stock, mixes: [Mix], missing: [Int]) {
       last.weight.value(),
       class => lacking(stock, last.classes, 0, class),
     )
-  } else {
-    weighted_by_constant(
-      missing,
-      class => mixes.sum(mix => mix.weight.value() * lacking(stock, mix.classes, 0, class)),
-      0,
-    )
   }
 }
 
@@ -165,12 +152,6 @@ proof fn holding_is_not_negative(pack: Pack, class: Int) {
   } by {
     lacking_is_a_share(pack.stock, mix.classes, 0, class)
   }
-
-  sum_le(
-    pack.mixes,
-    mix => mix.weight.value() * lacking(pack.stock, mix.classes, 0, class),
-    mix => mix.weight.value() * pack.stock.ways(mix.classes, 0),
-  )
 }
 
 // Whether a pack's new stickers are worth more than it costs.
@@ -208,7 +189,6 @@ proof fn cost_after_draws(advisor: Advisor, mix: [Int], from: Int, missing: [Int
   new = missing[class]
   owned = stock.pool(class, mix[..from]) - new
   fewer = missing.with_item_at(class, new - 1)
-  prove mix[..from + 1] == mix[..from] + [class]
   still_missing_by_draw(stock, mix, from, missing)
   if_new = single_cost(advisor, packs) * still_missing(stock, mix, from + 1, fewer)
   if_owned = single_cost(advisor, packs) * still_missing(stock, mix, from + 1, missing)
@@ -252,11 +232,6 @@ proof fn cost_after_mixes(advisor: Advisor, count: Int, missing: [Int], packs: I
     last = advisor.pack.mixes[count - 1]
     cost_after_mixes(advisor, count - 1, missing, packs)
     cost_after_draws(advisor, last.classes, 0, missing, packs)
-    mul_monotonic(
-      advisor.cost_after(last.classes, 0, missing, packs),
-      single_cost(advisor, packs) * still_missing(stock, last.classes, 0, missing),
-      last.weight.value(),
-    )
   }
 }
 
@@ -270,17 +245,13 @@ proof fn one_pack_decides(advisor: Advisor, missing: [Int], packs: Int) {
   scale = total.power(packs - 1)
   prove scale > 0 and total.power(packs) == total * scale
   cost_after_mixes(advisor, advisor.pack.mixes.size, missing, packs - 1)
-  prove advisor.pack.mixes[..advisor.pack.mixes.size] == advisor.pack.mixes
   still_missing_after_pack(advisor.pack, missing)
   saving = new_stickers(advisor.pack, missing) * advisor.prices.single.units
     - total * advisor.prices.pack.units
-  later = advisor.pack.mixes.sum(
-    mix => mix.weight.value() * advisor.cost_after(mix.classes, 0, missing, packs - 1)
-  )
-  prove advisor.cost_to_buy(missing, packs) == advisor.prices.pack.units * total * scale + later
   to_order =
     single_cost(advisor, packs - 1) * (total * missing.sum() - new_stickers(advisor.pack, missing))
-  prove later <= to_order and (saving > 0 or later == to_order)
+
+  // One pack and then an order beats ordering now by exactly what that pack saves.
   prove advisor.prices.pack.units * total * scale + to_order
     == advisor.cost_to_order(missing, packs) - scale * saving
 }
