@@ -1,10 +1,7 @@
 import ./model { Sketch, Terms }
-import ./slots { Choice, Slot }
-import ./stock { Stock }
 
-fn one_class(size: Size, per_pack: Size, prices: Prices) -> Advisor {
-  slot = Slot { choices: [Choice { class: 0, weight: 1 }] }
-  Advisor(Pack(Stock { sizes: [size], no_duplicates: true }, List.filled(per_pack, slot)), prices)
+fn one_class(stickers: Size, per_pack: Size, prices: Prices) -> Advisor {
+  Advisor(model.plain_pack(stickers, per_pack, no_duplicates: true), prices)
 }
 
 test "the advice is the cheaper choice, when every plan is costed" (sketch: Sketch, terms: Terms) {

@@ -104,6 +104,33 @@ pub fn after_pack(packs: Map<List<Int>, Fraction>, missing: [Int]) -> Map<List<I
   after
 }
 
+// Returns the chance that the album is complete after no packs, one, two and so on.
+pub fn Game.chances_of_completing(self, most_packs: Int) -> List<Fraction> {
+  packs = @possible_packs()
+  var albums = Map.of_pairs([(@missing, fraction(1))]), chances = List<Fraction>()
+  for _ in 0..=most_packs {
+    chances.push(albums.get(List<Int>()) else fraction(0))
+    var next = Map<List<Int>, Fraction>()
+    for missing, chance in albums {
+      for left, step in after_pack(packs, missing) {
+        add_chance(edit next, left, chance.times(step))
+      }
+    }
+
+    albums = next
+  }
+
+  chances
+}
+
+// Returns packs of stickers that are all of one class.
+pub fn plain_pack(stickers: Size, per_pack: Size, no_duplicates: Bool) -> Pack {
+  slot = Slot { choices: [Choice { class: 0, weight: 1 }] }
+  Pack(Stock { sizes: [stickers], no_duplicates }, List.filled(per_pack, slot)) catch _ {
+    panic("the pack is no larger than the album")
+  }
+}
+
 pub type SmallPrice = Int where 0 <= it <= 8
 pub type SmallLimit = Int where 0 <= it <= 9
 
