@@ -34,3 +34,7 @@ pub fn Fraction.over(self, other: Fraction) -> Fraction {
 pub fn Fraction.is_at_most(self, other: Fraction) -> Bool {
   @top.mul(other.bottom).compare(other.top.mul(@bottom)) <= 0
 }
+
+pub fn Fraction.to_float(self) -> F64 {
+  @top.divide_to_float(@bottom) else panic("the tests' fractions are small")
+}

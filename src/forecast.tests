@@ -1,0 +1,36 @@
+import ./model { Sketch, Terms, plain_pack }
+
+fn is_close(found: F64, exact: F64) -> Bool { (found - exact).abs() <= exact * 1e-12 }
+
+test "the costs match exact fractions for every plan" (sketch: Sketch, terms: Terms) {
+  set_time_limit(120s)
+  game = sketch.game()
+  found = forecast(Advisor(game.pack(), terms.prices()), game.count_by_class(game.missing))
+
+  costs = game.costs(terms)
+  expect is_close(found.advised.cost(terms.prices()), costs[game.missing].lowest().to_float())
+
+  var after_a_pack = F64(terms.pack)
+  for left, chance in model.after_pack(game.possible_packs(), game.missing) {
+    after_a_pack += chance.times(costs[left].lowest()).to_float()
+  }
+
+  expect is_close(found.after_a_pack.cost(terms.prices()), after_a_pack)
+
+  packs_alone = game.costs(Terms { pack: 1, single: 0, limit: 0 })[game.missing].lowest()
+  expect is_close(found.advised.packs_alone, packs_alone.to_float())
+}
+
+test "packs of one sticker follow the coupon collector's formula" {
+  prices = Prices { pack: 0.20, single: 0.25, limit: 50 }
+  found = forecast(Advisor(plain_pack(682, 1, no_duplicates: false), prices), [682]).advised
+
+  // With m missing, the next new sticker takes 682 / m packs on average.
+  waits = List.filled_by(682, owned => 682.0 / F64(682 - owned))
+  expect is_close(found.packs_alone, waits.sum())
+  expect is_close(found.packs, waits[..682 - 50].sum())
+  expect is_close(found.singles, 50.0)
+}
+
+expect count_states([2, 0, 9]) == 30
+expect count_states(List.filled(each(8, 20), 99)) is none
