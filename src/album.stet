@@ -1,0 +1,216 @@
+// Reads the file that describes an album. README.md has its format.
+import ./advice { Limit, Money, Price, Prices }
+import ./pack { Pack }
+import ./slots { Choice, Slot, Weight }
+import ./stickers { Run }
+import ./stock { Stock }
+
+// `names` and `missing` have an item for each class.
+pub data Album { names: List<Text>, missing: List<Int>, pack: Pack, prices: Prices }
+
+// A mistake in the file as a whole has no line number.
+pub data Mistake { line_number: Int?, message: Text }
+
+table Setting  | label: Str {
+  pack_price   | "pack price"
+  single_price | "single price"
+  order_limit  | "order limit"
+  duplicates   | "duplicates in a pack"
+}
+
+// What comes before a line's colon.
+type Heading = setting(Setting) | class(Text) | slots(Text) | owned
+
+data Line { number: Int, heading: Heading, value: Text }
+
+// Each class's stickers by its name, in the order of the file.
+type Classes = Map<Text, List<Run>>
+
+pub fn parse(text: Str) -> Album {
+  lines = parse_lines(text)
+  classes = parse_classes(lines)
+  names = classes.keys()
+  stock = Stock {
+    sizes: classes.map((_, runs) => Size(count(runs))),
+    no_duplicates: not parse_yes_or_no(line_for(:duplicates, lines)),
+  }
+
+  slots = parse_slots(lines, names)
+  pack = Pack(stock, slots) catch flaw { fail explain(flaw, names) }
+  owned = parse_owned(lines, classes)
+  missing = classes.map((_, runs) => count(stickers.without(runs, owned)))
+  prices = Prices {
+    pack: parse_price(line_for(:pack_price, lines)),
+    single: parse_price(line_for(:single_price, lines)),
+    limit: parse_limit(line_for(:order_limit, lines)),
+  }
+
+  Album { names, missing, pack, prices }
+}
+
+fn count(runs: [Run]) -> Int { runs.sum(run => run.count()) }
+
+fn Line.mistake(self, message: Str) -> Mistake { Mistake { line_number: @number, message } }
+
+fn file_mistake(message: Str) -> Mistake { Mistake { line_number: none, message } }
+
+fn explain(flaw: pack.Flaw, names: [Text]) -> Mistake {
+  file_mistake(match flaw {
+    :never_drawn(class) => "no slot can hold class {names[class]}"
+    :too_few(class) => "class {names[class]} has fewer stickers than slots that can hold it, but a pack has no duplicates"
+  })
+}
+
+fn parse_lines(text: Str) -> List<Line> {
+  var lines = List<Line>()
+  for index, whole in text.trim_prefix("\u{feff}").lines() {
+    (content, _) = whole.cut('#')
+    if content.is_blank() { continue }
+    number = index + 1
+    (before, some(value)) = content.cut(':')
+      else fail Mistake { line_number: number, message: "expected a heading and a colon" }
+    heading = parse_heading(before)
+      else fail Mistake { line_number: number, message: "unknown heading \"{before.trim()}\"" }
+    lines.push(Line { number, heading, value: value.trim() })
+  }
+
+  lines
+}
+
+fn parse_heading(text: Str) -> Heading? {
+  words = text.words().list()
+  match words {
+    ["class", name] if not name.has(',') => :class(name)
+    ["slots", count] => :slots(count)
+    ["owned"] => :owned
+    else => :setting(try Setting.all.first_where(setting => setting.label == words.join(" ")))
+  }
+}
+
+fn line_for(setting: Setting, lines: [Line]) -> Line {
+  found = lines.filter(line => line.heading == :setting(setting))
+  if found.get(1) is some(again) { fail again.mistake("\"{setting.label}\" is given twice") }
+  found.first() else fail file_mistake("there's no \"{setting.label}:\" line")
+}
+
+fn parse_price(line: Line) -> Price {
+  if Money.read(line.value) is some(amount) and Price.of(amount) is some(price) { return price }
+  fail line.mistake("expected a price such as 1.25, with at most two decimal places")
+}
+
+fn parse_limit(line: Line) -> Limit {
+  if line.value.to_int() is some(number) and Limit.of(number) is some(limit) { return limit }
+  fail line.mistake("expected a number of stickers, which is 0 if none can be ordered")
+}
+
+fn parse_yes_or_no(line: Line) -> Bool {
+  match line.value {
+    "yes" => true
+    "no" => false
+    else => fail line.mistake("expected yes or no")
+  }
+}
+
+fn parse_runs(line: Line) -> List<Run> {
+  var runs = List<Run>()
+  for part in line.value.split(',') {
+    for word in part.words() {
+      run = Run.parse(word)
+        else fail line.mistake("\"{word}\" isn't a sticker such as 7 or F3, or a run such as 1-20")
+      runs.push(run)
+    }
+  }
+
+  runs
+}
+
+fn parse_classes(lines: [Line]) -> Classes {
+  var classes = Classes(), total: Size = 0
+  for line in lines {
+    :class(name) = line.heading else continue
+    runs = parse_runs(line)
+    if runs.is_empty() {
+      fail line.mistake("expected the class's stickers, such as 1-20")
+    }
+
+    for run in runs {
+      for other_name, others in classes {
+        if others.filter_map(other => other.overlap(run)).first() is some(shared) {
+          fail line.mistake("sticker {shared.first_sticker()} is already in class {other_name}")
+        }
+      }
+
+      total = Size.of(total + run.count()) else fail line.mistake("too many stickers to count")
+      classes.get_or_insert(name, []).push(run)
+    }
+  }
+
+  if classes.is_empty() {
+    fail file_mistake("there's no line such as \"class common: 1-600\"")
+  }
+
+  classes
+}
+
+fn parse_owned(lines: [Line], classes: Classes) -> List<Run> {
+  in_album = classes.values().flat_map(runs => runs)
+  var owned = List<Run>()
+  for line in lines {
+    if line.heading is not :owned { continue }
+    for run in parse_runs(line) {
+      if stickers.without([run], in_album).min_by(stray => stray.first) is some(stray) {
+        fail line.mistake("sticker {stray.first_sticker()} isn't in any class")
+      }
+
+      owned.push(run)
+    }
+  }
+
+  owned
+}
+
+fn parse_slots(lines: [Line], names: [Text]) -> List<Slot> {
+  var slots = List<Slot>()
+  for line in lines {
+    :slots(digits) = line.heading else continue
+    how_many =
+      digits.to_int() else fail line.mistake("expected a number of slots, as in \"slots 4:\"")
+    if how_many < 1 { fail line.mistake("the number of slots has to be 1 or more") }
+    if how_many > Size.max_items() - slots.size { fail line.mistake("too many slots to count") }
+    slots.grow_by(how_many, parse_slot(line, names))
+  }
+
+  if slots.is_empty() {
+    fail file_mistake("there's no line such as \"slots 5: common\"")
+  }
+
+  slots
+}
+
+fn parse_slot(line: Line, names: [Text]) -> Slot {
+  parts = line.value.split(',').list()
+  var choices = List<Choice>()
+  for part in parts {
+    (name, weight) = match part.words().list() {
+      [only] if parts.size == 1 => (only, Weight(1))
+      [first, digits] => (first, parse_weight(line, digits))
+      else =>
+        fail line.mistake("expected a class, or classes with weights, as in \"common 9, foil 1\"")
+    }
+
+    class =
+      names.find_where(known => known == name) else fail line.mistake("unknown class \"{name}\"")
+    if choices.any(choice => choice.class == class) {
+      fail line.mistake("class {name} is given twice")
+    }
+
+    choices.push(Choice { class, weight })
+  }
+
+  Slot { choices }
+}
+
+fn parse_weight(line: Line, digits: Str) -> Weight {
+  if digits.to_int() is some(number) and Weight.of(number) is some(weight) { return weight }
+  fail line.mistake("\"{digits}\" isn't a weight, which is a whole number from 1 up")
+}

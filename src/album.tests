@@ -1,0 +1,100 @@
+const sample = """
+  pack price: 1.5
+  single price: 0.25
+  order limit: 50
+  duplicates in a pack: no
+  class common: 1-20
+  class foil: F1-5
+  slots 4: common
+  slots 1: common 3, foil 1
+  owned: 1-4, 9 F2
+  """
+
+fn mistake_in(text: Str) -> Mistake {
+  _ = parse(text) catch mistake { return mistake }
+  panic("the album has no mistake")
+}
+
+// Returns the message for an extra line at the end of the sample.
+fn adding(line: Str) -> Text {
+  mistake = mistake_in("{sample}\n{line}")
+  expect mistake.line_number == 10
+  mistake.message
+}
+
+test "a whole album" {
+  album = parse(sample)
+  expect album.names == ["common", "foil"]
+  expect album.missing == [15, 4]
+  expect album.prices == Prices { pack: 1.50, single: 0.25, limit: 50 }
+  expect album.pack.stock == Stock { sizes: [20, 5], no_duplicates: true }
+  expect album.pack.mixes.map(mix => mix.classes) == [[0, 0, 0, 0, 0], [0, 0, 0, 0, 1]]
+}
+
+test "lines come in any order, with comments, blank lines and Windows endings" {
+  text = "\u{feff}# Ours\r\n\r\n" + sample.lines().reversed().join("  # a note: 1\r\n")
+  album = parse(text)
+  expect album.names == ["foil", "common"]
+  expect album.missing == [4, 15]
+}
+
+test "a sticker that's listed twice is owned once" {
+  expect parse("{sample}\nowned: 3-5, 9, 09, f2\nowned:").missing == [14, 4]
+}
+
+test "a class can go on over several lines" {
+  expect parse("{sample}\nclass foil: G1 G2").pack.stock.sizes == [20, 7]
+}
+
+test "mistakes in stickers" {
+  expect adding("owned: 18-25") == "sticker 21 isn't in any class"
+  expect adding("owned: G1") == "sticker G1 isn't in any class"
+  expect adding("owned: 5-2") == `"5-2" isn't a sticker such as 7 or F3, or a run such as 1-20`
+  expect adding("class gold: 20-22") == "sticker 20 is already in class common"
+  expect adding("class gold: G1 G1") == "sticker G1 is already in class gold"
+  expect adding("class gold:") == "expected the class's stickers, such as 1-20"
+  expect adding("class gold: G1-72057594037927935") == "too many stickers to count"
+}
+
+test "mistakes in slots" {
+  expect adding("slots 1: gold") == `unknown class "gold"`
+  expect adding("slots 0: foil") == "the number of slots has to be 1 or more"
+  expect adding("slots two: foil") == `expected a number of slots, as in "slots 4:"`
+  expect adding("slots 9223372036854775807: foil") == "too many slots to count"
+  expect adding("slots 1: foil 1, foil 2") == "class foil is given twice"
+  expect adding("slots 1: foil 0") == `"0" isn't a weight, which is a whole number from 1 up`
+  expect adding(each("slots 1:", "slots 1: common, foil", "slots 1: common 9 foil 1"))
+    == `expected a class, or classes with weights, as in "common 9, foil 1"`
+}
+
+test "mistakes in headings" {
+  expect adding("owned 7") == "expected a heading and a colon"
+  expect adding("own: 7") == `unknown heading "own"`
+  expect adding("order limit: 50") == `"order limit" is given twice`
+}
+
+test "mistakes in settings" {
+  price = each("-1", "1.005", "1,50", "$1", "", "99999999999999999999")
+  expect mistake_in(sample.replace("1.5", price)).line_number == 1
+  expect mistake_in(sample.replace("50", each("-1", "none"))).line_number == 3
+  expect mistake_in(sample.replace(": no", ": maybe")).message == "expected yes or no"
+}
+
+test "mistakes in the file as a whole" {
+  expect mistake_in("") == file_mistake(`there's no line such as "class common: 1-600"`)
+  expect mistake_in(sample.replace("slots", "#"))
+    == file_mistake(`there's no line such as "slots 5: common"`)
+  expect mistake_in(sample.replace("order", "#")) == file_mistake(`there's no "order limit:" line`)
+  expect mistake_in("{sample}\nclass gold: G1") == file_mistake("no slot can hold class gold")
+  expect mistake_in("{sample}\nslots 5: foil") == file_mistake(
+    "class foil has fewer stickers than slots that can hold it, but a pack has no duplicates"
+  )
+}
+
+test "a damaged file is read or refused, without a panic" (position: u16, byte: u8?) {
+  var damaged = copy sample.bytes
+  at = Int(position) % damaged.size
+  if byte is some(new) { damaged[at] = new } else { damaged.truncate(at) }
+  album = parse(damaged.utf8_lossy()) catch _ { return }
+  expect album.pack.could_miss(album.missing)
+}
