@@ -1,0 +1,76 @@
+// These tests run the real main on a simulated machine.
+import server/scenarios { CommandResult, run_command }
+
+// A pack is one of the six pairs of four stickers, so its odds can be worked out by hand.
+const pairs = """
+  pack price: 1.00
+  single price: 1.50
+  order limit: 2
+  duplicates in a pack: no
+  class plain: 1-4
+  slots 2: plain
+  """
+
+fn run(arguments: Str, album: Str) -> CommandResult {
+  var outcome = CommandResult {}
+  scenarios.run(main, autostart: false, files: [("album.txt", album)], () => {
+    outcome = run_command(arguments, input: album)
+  })
+
+  outcome
+}
+
+// Returns the part of the report that starts with this title.
+fn section(title: Str, album: Str, options: Str = "") -> Text {
+  outcome = run("album.txt {options}", album)
+  expect outcome.exit_code == 0 and outcome.stderr == ""
+  found = outcome.stdout.split_text("\n\n").first_where(part => part.starts_with(title))
+  (found else panic("the report has no such section")).trim_end()
+}
+
+test "what's owned and missing" with scenarios {
+  expect section("Your album", "{pairs}\nclass foil: F1-3\nslots 1: foil\nowned: 2 F1 F3") == """
+    Your album
+      Class   Stickers  Owned  Missing
+      plain          4      1        3
+      foil           3      2        1
+      In all         7      3        4
+    """
+}
+
+test "what the next pack could add, in all and in each class" with scenarios {
+  expect section("What the next", "{pairs}\nclass foil: F1-2\nslots 1: foil\nowned: 1 2 F1") == """
+    What the next pack could add
+      New stickers  In all   plain    foil
+                 0   8.33%  16.67%  50.00%
+                 1  41.67%  66.67%  50.00%
+                 2  41.67%  16.67%      0%
+                 3   8.33%      0%      0%
+    """
+}
+
+test "each pack halves the chance that the last sticker is still missing" with scenarios {
+  expect section("Chance", "{pairs}\nowned: 1-3") == """
+    Chance of completing the album with packs alone
+      Packs  Cost  Chance
+          1  1.00  50.00%
+          2  2.00  75.00%
+          4  4.00  93.75%
+          5  5.00  96.88%
+          7  7.00  99.22%
+    """
+}
+
+test "a complete album, from standard input" with scenarios {
+  expect run("-", "{pairs}\nowned: 1-4").stdout.ends_with("0\n\nThe album is complete.\n")
+}
+
+test "a mistake names its line" with scenarios {
+  expect run("album.txt", "{pairs}\nowned: 5")
+    == CommandResult { exit_code: 1, stderr: "album: line 7: sticker 5 isn't in any class\n" }
+}
+
+test "a file that can't be read" with scenarios {
+  expect run("other.txt", pairs)
+    == CommandResult { exit_code: 2, stderr: "album: \"other.txt\": no such file or folder\n" }
+}

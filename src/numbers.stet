@@ -1,0 +1,25 @@
+// Writes chances and amounts for people to read.
+import big { Integer }
+import ./completion { Steps, certain }
+
+// Rounds to a hundredth of a percent, but never to an impossibility or a certainty.
+pub fn percent(chance: Steps) -> Text {
+  if chance == certain { return "100%" }
+  if chance == certain - 1 { return ">99.99%" }
+  if chance == 0 { return "<0.01%" }
+  "{hundredths(Integer.from_int((chance + 1) / 2))}%"
+}
+
+pub fn ways_as_percent(ways: Integer, total: Integer) -> Text {
+  if ways.is_zero() { return "0%" }
+  steps = ways.mul_int(certain).div_rounded(total, :floor)?.to_int()
+  percent(Steps(steps else panic("a chance is from 0 to 1")))
+}
+
+// Writes a count of hundredths, such as cents, with two decimal places.
+pub fn hundredths(count: Integer) -> Text {
+  require count.sign() >= 0
+
+  digits = count.decimal().pad_start(3, '0')
+  "{digits[..digits.size - 2].with_commas()}.{digits[digits.size - 2..]}"
+}
