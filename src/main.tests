@@ -74,3 +74,61 @@ test "a file that can't be read" with scenarios {
   expect run("other.txt", pairs)
     == CommandResult { exit_code: 2, stderr: "album: \"other.txt\": no such file or folder\n" }
 }
+
+test "the advice is to buy while an order would be over the limit" with scenarios {
+  expect section("Advice", "{pairs}\nowned: 1") == """
+    Advice: buy another pack.
+      You're missing 3, and the limit on single orders is 2.
+    """
+}
+
+test "the advice is to buy while that's cheaper" with scenarios {
+  expect section("Advice", "{pairs}\nowned: 1 2") == """
+    Advice: buy another pack.
+      Ordering the rest would cost 3.00, and buying on is cheaper on average.
+    """
+}
+
+test "the advice is to order once that's cheaper" with scenarios {
+  expect section("Advice", "{pairs}\nowned: 1-3") == """
+    Advice: stop buying packs, and order the rest.
+      That costs 1.50, and more packs wouldn't save anything on average.
+    """
+}
+
+test "the stop table has a column for a class only if it matters" with scenarios {
+  album = """
+    pack price: 0.30
+    single price: 1.00
+    order limit: 5
+    duplicates in a pack: yes
+    class plain: 1-10
+    class foil: F1-20
+    slots 1: plain
+    slots 1: foil
+    """
+  expect section("When to stop", album) == """
+    When to stop buying packs
+      Missing in all  Of those, foil          Advice
+      up to 3                    any  order the rest
+      up to 4              2 or more  order the rest
+      up to 5              4 or more  order the rest
+      otherwise                           buy a pack
+    """
+}
+
+test "the stop table when nothing can be ordered" with scenarios {
+  expect section("When to stop", pairs.replace("limit: 2", "limit: 0")) == """
+    When to stop buying packs
+      Missing in all      Advice
+      any number      buy a pack
+    """
+}
+
+test "the stop table when it's already time to stop" with scenarios {
+  expect section("When to stop", "{pairs}\nowned: 1-3") == """
+    When to stop buying packs
+      Missing in all          Advice
+      up to 1         order the rest
+    """
+}

@@ -1,19 +1,28 @@
 // Writes the report, one section to a function.
 import big { Integer, Nat }
 import unicode { Align }
+import ./advice { Advisor }
 import ./album { Album }
 import ./completion { Completion, Steps }
 import ./numbers
+import ./stop_table
 
 // The completion table has a row for the pack that first reaches each of these percentages.
 const milestones = [1, 5, 10, 25, 50, 75, 90, 95, 99]
 
 pub fn report(album: Album) -> Text {
   if album.missing.sum() == 0 { return "{summary(album)}\nThe album is complete.\n" }
-  [summary(album), next_pack(album), chances(album)].join("\n")
+  advisor = Advisor(album.pack, album.prices)
+  [
+    summary(album),
+    next_pack(album),
+    chances(album),
+    when_to_stop(album, advisor),
+    advice_now(album, advisor),
+  ].join("\n")
 }
 
-// Lays out a title and a table, whose first column is words and whose others are numbers.
+// Lays out a title and a table. Only the first column can be aligned left.
 fn section(title: Str, rows: [List<Text>], first_column: Align = :right) -> Text {
   var alignments = List.filled(rows[0].size, Align.right)
   alignments[0] = first_column
@@ -80,4 +89,52 @@ fn chances(album: Album) -> Text {
   }
 
   section("Chance of completing the album with packs alone", rows)
+}
+
+fn when_to_stop(album: Album, advisor: Advisor) -> Text {
+  stops = stop_table.rows(advisor, album.missing)
+  rarer = List
+    .filled_by(album.names.size, class => class)
+    .filter(class => stops.any(stop => stop.at_least[class] > 0))
+
+  var header: List<Text> = ["Missing in all"]
+  for class in rarer { header.push("Of those, {album.names[class]}") }
+  var rows: List<List<Text>> = [header + ["Advice"]]
+  for stop in stops {
+    if stop.most_missing == 0 { continue }  // There would be nothing to order.
+    counts = rarer.map(class => at_least(stop.at_least[class]))
+    rows.push(["up to {stop.most_missing.with_commas()}"] + counts + ["order the rest"])
+  }
+
+  others: Text = if rows.size == 1 { "any number" } else { "otherwise" }
+  if not stops.any(stop => stop.most_missing == album.missing.sum() and stop.at_least.sum() == 0) {
+    rows.push([others] + rarer.map(_ => Text("")) + ["buy a pack"])
+  }
+
+  section("When to stop buying packs", rows, :left)
+}
+
+fn at_least(count: Int) -> Text {
+  if count == 0 { "any" } else { "{count.with_commas()} or more" }
+}
+
+fn advice_now(album: Album, advisor: Advisor) -> Text {
+  missing = album.missing.sum()
+  limit = album.prices.limit
+  cost = numbers.hundredths(Integer.from_int(album.prices.single.units).mul_int(missing))
+  if advisor.advise(album.missing) is :order {
+    return """
+      Advice: stop buying packs, and order the rest.
+        That costs {cost}, and more packs wouldn't save anything on average.
+
+      """
+  }
+
+  reason = if missing > limit {
+    "You're missing {missing.with_commas()}, and the limit on single orders is {limit.with_commas()}."
+  } else {
+    "Ordering the rest would cost {cost}, and buying on is cheaper on average."
+  }
+
+  "Advice: buy another pack.\n  {reason}\n"
 }
