@@ -1,8 +1,12 @@
 import cli
 import io
 import system
-import ./album
+import ./album { Album }
+import ./forecast
 import ./report
+
+// About where the expected cost starts to take seconds.
+const many_states = 5_000_000
 
 // Gives the odds and the cost of finishing a sticker album, and says when to stop buying packs.
 data Options {
@@ -20,9 +24,31 @@ fn main() -> u8 {
     return stop(1, "{place}{mistake.message}")
   }
 
-  output = report.report(described)
-  io.write_stdout(output) catch e { return stop(3, "the report is incomplete: {e}") }
+  print_report(described) catch failure {
+    return match failure {
+      TooManyStates(_) => stop(1, "too many stickers are missing to work out the expected cost")
+      io.Error(e) => stop(3, "the report is incomplete: {e}")
+    }
+  }
+
   0
+}
+
+type TooManyStates {}
+
+// Prints the quick sections first, so that they can be read while the cost is worked out.
+fn print_report(described: Album) {
+  io.write_stdout(report.odds_and_advice(described))
+  if described.missing.sum() == 0 { return }
+
+  states = forecast.count_states(described.missing) else fail TooManyStates {}
+  if states > many_states {
+    io.print_error(
+      "album: the expected cost may take a while, as it covers {states.with_commas()} states of the album"
+    )
+  }
+
+  io.write_stdout("\n" + report.expected_cost(described))
 }
 
 // Prints the message on standard error, and returns the exit code.

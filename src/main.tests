@@ -132,3 +132,35 @@ test "the stop table when it's already time to stop" with scenarios {
       up to 1         order the rest
     """
 }
+
+test "the expected cost beside that of ordering now" with scenarios {
+  // Five packs in six add something. One of those five completes the album, and four leave one.
+  expect section("Expected cost", "{pairs}\nowned: 1 2") == """
+    Expected cost of finishing
+      Plan                Packs  Singles  Cost
+      Follow the advice    1.20     0.80  2.40
+      Order the rest now   0.00     2.00  3.00
+      Never order          2.80     0.00  2.80
+    """
+}
+
+test "the expected cost beside that of one more pack" with scenarios {
+  expect section("Expected cost", "{pairs}\nowned: 1-3") == """
+    Expected cost of finishing
+      Plan                     Packs  Singles  Cost
+      Follow the advice         0.00     1.00  1.50
+      Buy one more pack first   1.00     0.50  1.75
+      Never order               2.00     0.00  2.00
+    """
+}
+
+test "no cost is shown for an order that's over the limit" with scenarios {
+  expect not section("Expected cost", pairs).contains("Order the rest now")
+}
+
+test "an album too large to cost still gets its odds and advice" with scenarios {
+  outcome = run("album.txt", "{pairs}\nclass vast: V1-999999999999999\nslots 1: vast")
+  expect outcome.exit_code == 1
+  expect outcome.stdout.contains("Advice: buy another pack.")
+  expect outcome.stderr == "album: too many stickers are missing to work out the expected cost\n"
+}

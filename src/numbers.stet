@@ -23,3 +23,16 @@ pub fn hundredths(count: Integer) -> Text {
   digits = count.decimal().pad_start(3, '0')
   "{digits[..digits.size - 2].with_commas()}.{digits[digits.size - 2..]}"
 }
+
+// Writes an average that was worked out in floating point, and is given in hundredths. From a
+// hundred million up, its last digits can't be trusted, so only the first six are given.
+pub fn average(count: F64) -> Text {
+  rounded = Integer.from_float(count.round()) else panic("an average is finite")
+  if count < 1e10 { return hundredths(rounded) }
+
+  dropped = rounded.decimal().size - 6
+  kept = rounded.div_rounded(Integer.from_int(10).pow(dropped), :half_up)
+    else panic("a power of ten isn't zero")
+  whole = kept.decimal() + "0".repeat(dropped - 2)
+  "about {whole.with_commas()}"
+}

@@ -18,3 +18,10 @@ test "rounding never makes a chance impossible or certain" {
 
 expect hundredths(Integer.from_int(0)) == "0.00"
 expect hundredths(Integer.from_int(123_456_705)) == "1,234,567.05"
+
+test "a huge average shows only the digits that can be trusted" {
+  expect average(1234.5) == "12.35"
+  expect average(9_999_999_999.0) == "99,999,999.99"
+  expect average(12_345_678_901.0) == "about 123,457,000"
+  expect average(9.9999999e21) == "about 100,000,000,000,000,000,000"
+}

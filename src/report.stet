@@ -1,16 +1,18 @@
 // Writes the report, one section to a function.
 import big { Integer, Nat }
 import unicode { Align }
-import ./advice { Advisor }
+import ./advice { Advisor, Prices }
 import ./album { Album }
 import ./completion { Completion, Steps }
+import ./forecast { Outlook }
 import ./numbers
 import ./stop_table
 
 // The completion table has a row for the pack that first reaches each of these percentages.
 const milestones = [1, 5, 10, 25, 50, 75, 90, 95, 99]
 
-pub fn report(album: Album) -> Text {
+// Returns all of the report but the expected cost, which can take much longer.
+pub fn odds_and_advice(album: Album) -> Text {
   if album.missing.sum() == 0 { return "{summary(album)}\nThe album is complete.\n" }
   advisor = Advisor(album.pack, album.prices)
   [
@@ -137,4 +139,31 @@ fn advice_now(album: Album, advisor: Advisor) -> Text {
   }
 
   "Advice: buy another pack.\n  {reason}\n"
+}
+
+pub fn expected_cost(album: Album) -> Text {
+  require forecast.count_states(album.missing) is not none
+
+  advisor = Advisor(album.pack, album.prices)
+  expected = forecast.forecast(advisor, album.missing)
+  missing = album.missing.sum()
+  var rows: List<List<Text>> = [["Plan", "Packs", "Singles", "Cost"]]
+  rows.push(plan_row("Follow the advice", expected.advised, album.prices))
+  if advisor.advise(album.missing) is :order {
+    rows.push(plan_row("Buy one more pack first", expected.after_a_pack, album.prices))
+  } else if missing <= album.prices.limit {
+    rows.push(plan_row("Order the rest now", Outlook { singles: F64(missing) }, album.prices))
+  }
+
+  rows.push(plan_row("Never order", Outlook { packs: expected.advised.packs_alone }, album.prices))
+  section("Expected cost of finishing", rows, :left)
+}
+
+fn plan_row(plan: Str, outlook: Outlook, prices: Prices) -> List<Text> {
+  [
+    plan,
+    numbers.average(outlook.packs * 100.0),
+    numbers.average(outlook.singles * 100.0),
+    numbers.average(outlook.cost(prices)),
+  ]
 }
