@@ -32,6 +32,8 @@ pub fn rows(advisor: Advisor, missing: [Int]) -> List<Row> {
       found.push(Row { most_missing: most, at_least: rarer })
     }
 
+    // This is the usual case, in which only the limit matters, so no other row could add anything.
+    if rarer.sum() == 0 and most == min(advisor.prices.limit, missing.sum()) { break }
     rarer = next_to_order(advisor, rarer, commonest, missing) else break
   }
 

@@ -51,6 +51,12 @@ test "there's one row if only the limit matters" {
   expect rows(advisor, [600, 60, 20]) == [Row { most_missing: 50, at_least: [0, 0, 0] }]
 }
 
+test "that row is found without trying every mix of many classes" {
+  advisor =
+    Advisor(one_of_each(List.filled(12, 100)), Prices { pack: 1.00, single: 0.25, limit: 50 })
+  expect rows(advisor, List.filled(12, 100)).map(row => row.most_missing) == [50]
+}
+
 test "there's one row for one class" {
   pack = plain_pack(100, 5, no_duplicates: true)
   advisor = Advisor(pack, Prices { pack: 1.00, single: 0.50, limit: 100 })
