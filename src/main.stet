@@ -1,9 +1,10 @@
+import big { Nat }
 import cli
 import io
 import system
 import ./album { Album }
 import ./forecast
-import ./report
+import ./report { Extras }
 
 // About where the expected cost starts to take seconds.
 const many_states = 5_000_000
@@ -11,9 +12,11 @@ const many_states = 5_000_000
 // Gives the odds and the cost of finishing a sticker album, and says when to stop buying packs.
 data Options {
   file: cli.FileOrDash,  // the album's description, or - for standard input
+  packs: List<Nat>,      // also give the chance of completing with N packs
+  fractions: Bool,       // give the next pack's chances as exact fractions
 }
 
-Options is cli.Cli { file as "FILE" }
+Options is cli.Cli { file as "FILE", packs as "--packs N" }
 
 fn main() -> u8 {
   options = cli.read<Options>("album") catch e { return cli.report(e) }
@@ -24,7 +27,8 @@ fn main() -> u8 {
     return stop(1, "{place}{mistake.message}")
   }
 
-  print_report(described) catch failure {
+  extras = Extras { extra_packs: options.packs, shows_fractions: options.fractions }
+  print_report(described, extras) catch failure {
     return match failure {
       TooManyStates(_) => stop(1, "too many stickers are missing to work out the expected cost")
       io.Error(e) => stop(3, "the report is incomplete: {e}")
@@ -37,8 +41,8 @@ fn main() -> u8 {
 type TooManyStates {}
 
 // Prints the quick sections first, so that they can be read while the cost is worked out.
-fn print_report(described: Album) {
-  io.write_stdout(report.odds_and_advice(described))
+fn print_report(described: Album, extras: Extras) {
+  io.write_stdout(report.odds_and_advice(described, extras))
   if described.missing.sum() == 0 { return }
 
   states = forecast.count_states(described.missing) else fail TooManyStates {}

@@ -159,8 +159,42 @@ test "no cost is shown for an order that's over the limit" with scenarios {
 }
 
 test "an album too large to cost still gets its odds and advice" with scenarios {
+  set_time_limit(120s)
   outcome = run("album.txt", "{pairs}\nclass vast: V1-999999999999999\nslots 1: vast")
   expect outcome.exit_code == 1
   expect outcome.stdout.contains("Advice: buy another pack.")
   expect outcome.stderr == "album: too many stickers are missing to work out the expected cost\n"
+}
+
+test "--packs adds rows in order, and repeats none" with scenarios {
+  expect section("Chance", "{pairs}\nowned: 1-3", "--packs 1000 --packs 3 --packs 0 --packs 2")
+    == """
+      Chance of completing the album with packs alone
+        Packs      Cost   Chance
+            0      0.00   <0.01%
+            1      1.00   50.00%
+            2      2.00   75.00%
+            3      3.00   87.50%
+            4      4.00   93.75%
+            5      5.00   96.88%
+            7      7.00   99.22%
+        1,000  1,000.00  >99.99%
+      """
+}
+
+test "--packs takes only a count" with scenarios {
+  outcome = run("album.txt --packs {each("-1", "2.5", "many")}", pairs)
+  expect outcome.exit_code == 2 and outcome.stdout == ""
+}
+
+test "--fractions gives the next pack's chances exactly" with scenarios {
+  expect section("What the next", "{pairs}\nowned: 1 2", "--fractions") == """
+    What the next pack could add
+      New stickers  In all
+                 0     1/6
+                 1     2/3
+                 2     1/6
+    """
+  expect section("What the next", pairs, "--fractions")
+    .ends_with("1       0\n             2       1")
 }

@@ -16,6 +16,14 @@ pub fn ways_as_percent(ways: Integer, total: Integer) -> Text {
   percent(Steps(steps else panic("a chance is from 0 to 1")))
 }
 
+// Writes the chance exactly, in lowest terms.
+pub fn ways_as_fraction(ways: Integer, total: Integer) -> Text {
+  divisor = ways.magnitude.gcd(total.magnitude).to_integer()
+  top = ways.div_rounded(divisor, :floor) else panic("the total isn't zero")
+  bottom = total.div_rounded(divisor, :floor) else panic("the total isn't zero")
+  if bottom.to_int() == 1 { "{top}" } else { "{top}/{bottom}" }
+}
+
 // Writes a count of hundredths, such as cents, with two decimal places.
 pub fn hundredths(count: Integer) -> Text {
   require count.sign() >= 0

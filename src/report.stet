@@ -11,14 +11,17 @@ import ./stop_table
 // The completion table has a row for the pack that first reaches each of these percentages.
 const milestones = [1, 5, 10, 25, 50, 75, 90, 95, 99]
 
+// `extra_packs` are more rows for the completion table.
+pub data Extras { extra_packs: List<Nat>, shows_fractions: Bool }
+
 // Returns all of the report but the expected cost, which can take much longer.
-pub fn odds_and_advice(album: Album) -> Text {
+pub fn odds_and_advice(album: Album, extras: Extras) -> Text {
   if album.missing.sum() == 0 { return "{summary(album)}\nThe album is complete.\n" }
   advisor = Advisor(album.pack, album.prices)
   [
     summary(album),
-    next_pack(album),
-    chances(album),
+    next_pack(album, extras.shows_fractions),
+    chances(album, extras.extra_packs),
     when_to_stop(album, advisor),
     advice_now(album, advisor),
   ].join("\n")
@@ -50,7 +53,7 @@ fn summary_row(name: Str, stickers: Int, missing: Int) -> List<Text> {
   [name, stickers.with_commas(), (stickers - missing).with_commas(), missing.with_commas()]
 }
 
-fn next_pack(album: Album) -> Text {
+fn next_pack(album: Album, shows_fractions: Bool) -> Text {
   var header: List<Text> = ["New stickers", "In all"]
   var columns: List<List<Integer>> = [album.pack.ways_to_add(album.missing)]
   if album.names.size > 1 {
@@ -64,20 +67,29 @@ fn next_pack(album: Album) -> Text {
 
   var rows: List<List<Text>> = [header]
   for new in 0..=min(album.pack.size, album.missing.sum()) {
-    cells = columns.map(column => numbers.ways_as_percent(column[new], album.pack.total))
+    cells = columns.map(column => {
+      ways = column[new]
+      if shows_fractions {
+        numbers.ways_as_fraction(ways, album.pack.total)
+      } else {
+        numbers.ways_as_percent(ways, album.pack.total)
+      }
+    })
+
     rows.push(["{new}"] + cells)
   }
 
   section("What the next pack could add", rows)
 }
 
-fn chances(album: Album) -> Text {
+fn chances(album: Album, extra_packs: [Nat]) -> Text {
   var odds = Completion(album.pack, album.missing)
-  var counts = List<Nat>()
+  var counts = copy extra_packs
   for percent in milestones {
     counts.push(odds.packs_for(Steps(percent * completion.certain / 100)))
   }
 
+  counts.sort_with((a, b) => a.compare(b) < 0)
   counts.dedup()
 
   var rows: List<List<Text>> = [["Packs", "Cost", "Chance"]]
