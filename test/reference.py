@@ -1,0 +1,107 @@
+#!/usr/bin/env python3
+"""Compares the built program with textbook formulas, on albums too large for the tests' model.
+
+Each album has two classes. Its packs have no duplicates, some common stickers, and one more that's
+common or foil at odds of 3 to 2.
+"""
+import os
+import subprocess
+from collections import defaultdict
+from decimal import Decimal
+from functools import cache
+from math import comb
+
+
+class Album:
+    def __init__(self, common, foil, size, single_cents):
+        self.common, self.foil, self.size, self.single_cents = common, foil, size, single_cents
+        self.total = 5 * comb(common, size) * comb(common, size - 1) * foil
+
+    def report(self, *options):
+        """Returns the words of each table's rows, by the first word of its title."""
+        text = f"""
+            pack price: 1
+            single price: {Decimal(self.single_cents) / 100}
+            order limit: 50
+            duplicates in a pack: no
+            class common: 1-{self.common}
+            class foil: F1-{self.foil}
+            slots {self.size - 1}: common
+            slots 1: common 3, foil 2
+        """
+        command = [os.environ["PROGRAM"], "-", *options]
+        output = subprocess.run(command, input=text, text=True, capture_output=True, check=True)
+        sections = [part.replace(",", "").splitlines() for part in output.stdout.split("\n\n")]
+        return {lines[0].split()[0]: [line.split() for line in lines[2:]] for lines in sections}
+
+    @cache
+    def hypergeometric(self, missing, drawn):
+        return [comb(missing, new) * comb(self.common - missing, drawn - new)
+                for new in range(min(missing, drawn) + 1)]
+
+    def outcomes(self, common, foil):
+        """Returns the ways, out of the total, to each state that one pack can lead to."""
+        after = defaultdict(int)
+        for new, ways in enumerate(self.hypergeometric(common, self.size)):
+            after[common - new, foil] += 3 * ways * comb(self.common, self.size - 1) * self.foil
+        for new, ways in enumerate(self.hypergeometric(common, self.size - 1)):
+            ways *= 2 * comb(self.common, self.size)
+            after[common - new, foil] += ways * (self.foil - foil)
+            if foil > 0:
+                after[common - new, foil - 1] += ways * foil
+        assert sum(after.values()) == self.total
+        return after
+
+
+def percent(ways, total):
+    hundredths = (20_000 * ways + total) // (2 * total)
+    if hundredths == 0:
+        return "<0.01%"
+    return ">99.99%" if hundredths == 10_000 else f"{Decimal(hundredths) / 100:.2f}%"
+
+
+def check_chances(album, most_packs):
+    """Follows every state's exact chance, one pack at a time."""
+    rows = album.report(*[f"--packs={packs}" for packs in range(most_packs + 1)])["Chance"]
+    outcomes = cache(album.outcomes)
+    states = {(album.common, album.foil): 1}
+    for packs in range(most_packs + 1):
+        expected = [str(packs), f"{packs}.00", percent(states.get((0, 0), 0), album.total**packs)]
+        assert rows[packs] == expected, (rows[packs], expected)
+        after = defaultdict(int)
+        for state, before in states.items():
+            for reached, ways in outcomes(*state).items():
+                after[reached] += before * ways
+        states = after
+
+
+def table_orders(rows, common, foil):
+    """Reads rows such as "up to 40  3 or more  order the rest"."""
+    return any(common + foil <= int(row[2]) and foil >= (int(row[3]) if row[3].isdigit() else 0)
+               for row in rows if row[0] == "up")
+
+
+def check_costs(album):
+    """Costs both choices in every state to 28 digits, and takes the cheaper one."""
+    report = album.report()
+    best, never_order = {(0, 0): 0}, {(0, 0): 0}
+    for state in [(c, f) for c in range(album.common + 1) for f in range(album.foil + 1)][1:]:
+        after = album.outcomes(*state)
+        moves = album.total - after.pop(state)
+
+        def buy_on(costs):
+            return Decimal(album.total + sum(w * costs[s] for s, w in after.items())) / moves
+
+        buy, order = buy_on(best), Decimal(sum(state) * album.single_cents) / 100
+        orders = sum(state) <= 50 and order <= buy
+        assert table_orders(report["When"], *state) == orders, state
+        best[state] = order if orders else buy
+        never_order[state] = buy_on(never_order)
+
+    start = (album.common, album.foil)
+    costs = [row[-1] for row in report["Expected"]]
+    assert costs == [f"{best[start]:.2f}", f"{never_order[start]:.2f}"], costs
+
+
+check_chances(Album(common=40, foil=6, size=4, single_cents=25), most_packs=160)
+check_costs(Album(common=912, foil=68, size=7, single_cents=401))
