@@ -14,6 +14,7 @@ data Options {
   file: cli.FileOrDash,  // the album's description, or - for standard input
   packs: List<Nat>,      // also give the chance of completing with N packs
   fractions: Bool,       // give the next pack's chances as exact fractions
+  full_table: Bool,      // list every case of when to stop, however many there are
 }
 
 Options is cli.Cli { file as "FILE", packs as "--packs N" }
@@ -27,7 +28,12 @@ fn main() -> u8 {
     return stop(1, "{place}{mistake.message}")
   }
 
-  extras = Extras { extra_packs: options.packs, shows_fractions: options.fractions }
+  extras = Extras {
+    extra_packs: options.packs,
+    shows_fractions: options.fractions,
+    shows_full_table: options.full_table,
+  }
+
   print_report(described, extras) catch failure {
     return match failure {
       TooManyStates(_) => stop(1, "too many stickers are missing to work out the expected cost")

@@ -198,3 +198,33 @@ test "--fractions gives the next pack's chances exactly" with scenarios {
   expect section("What the next", pairs, "--fractions")
     .ends_with("1       0\n             2       1")
 }
+
+test "a long stop table is summed up, unless all of it is asked for" with scenarios {
+  // Each missing sticker adds 0.10, 0.05 or 0.02 to what a pack is worth.
+  album = """
+    pack price: 1.00
+    single price: 1.00
+    order limit: 40
+    duplicates in a pack: yes
+    class plain: 1-10
+    class foil: F1-20
+    class gold: G1-50
+    slots 1: plain
+    slots 1: foil
+    slots 1: gold
+    """
+  expect section("When to stop", album) == """
+    When to stop buying packs
+      Missing in all                    Advice
+      up to 10                  order the rest
+      11 to 40        depends on their classes
+      over 40                       buy a pack
+      Run this again as the album fills, or add --full-table for every case.
+    """
+
+  // Two plain stickers and 38 gold ones are worth 0.96, and three and 37 are worth 1.04.
+  rows =
+    section("When to stop", album, "--full-table").lines().map(row => row.words().list().join(" "))
+  expect rows.has("up to 40 any 38 or more order the rest")
+  expect not rows.has("up to 40 any 37 or more order the rest")
+}

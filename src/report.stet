@@ -6,13 +6,17 @@ import ./album { Album }
 import ./completion { Completion, Steps }
 import ./forecast { Outlook }
 import ./numbers
-import ./stop_table
+import ./stop_table { Row }
 
 // The completion table has a row for the pack that first reaches each of these percentages.
 const milestones = [1, 5, 10, 25, 50, 75, 90, 95, 99]
 
+// With three classes or more, the stop table can have thousands of rows. Past this many, it's
+// summed up.
+const readable_rows = 50
+
 // `extra_packs` are more rows for the completion table.
-pub data Extras { extra_packs: List<Nat>, shows_fractions: Bool }
+pub data Extras { extra_packs: List<Nat>, shows_fractions: Bool, shows_full_table: Bool }
 
 // Returns all of the report but the expected cost, which can take much longer.
 pub fn odds_and_advice(album: Album, extras: Extras) -> Text {
@@ -22,7 +26,7 @@ pub fn odds_and_advice(album: Album, extras: Extras) -> Text {
     summary(album),
     next_pack(album, extras.shows_fractions),
     chances(album, extras.extra_packs),
-    when_to_stop(album, advisor),
+    when_to_stop(album, advisor, extras.shows_full_table),
     advice_now(album, advisor),
   ].join("\n")
 }
@@ -105,8 +109,31 @@ fn chances(album: Album, extra_packs: [Nat]) -> Text {
   section("Chance of completing the album with packs alone", rows)
 }
 
-fn when_to_stop(album: Album, advisor: Advisor) -> Text {
+fn when_to_stop(album: Album, advisor: Advisor, shows_full_table: Bool) -> Text {
   stops = stop_table.rows(advisor, album.missing)
+  title = "When to stop buying packs"
+  if shows_full_table or stops.size <= readable_rows {
+    return section(title, full_stop_table(album, stops), :left)
+  }
+
+  section(title, short_stop_table(stops), :left)
+    + "  Run this again as the album fills, or add --full-table for every case.\n"
+}
+
+fn short_stop_table(stops: [Row]) -> List<List<Text>> {
+  whichever = stops.first_where(stop => stop.at_least.sum() == 0)
+    else panic("a row covers the complete album")
+  sure = whichever.most_missing
+  possible = stops[stops.size - 1].most_missing
+
+  var rows: List<List<Text>> = [["Missing in all", "Advice"]]
+  if sure > 0 { rows.push(["up to {sure.with_commas()}", "order the rest"]) }
+  rows.push(["{(sure + 1).with_commas()} to {possible.with_commas()}", "depends on their classes"])
+  rows.push(["over {possible.with_commas()}", "buy a pack"])
+  rows
+}
+
+fn full_stop_table(album: Album, stops: [Row]) -> List<List<Text>> {
   rarer = List
     .filled_by(album.names.size, class => class)
     .filter(class => stops.any(stop => stop.at_least[class] > 0))
@@ -125,7 +152,7 @@ fn when_to_stop(album: Album, advisor: Advisor) -> Text {
     rows.push([others] + rarer.map(_ => Text("")) + ["buy a pack"])
   }
 
-  section("When to stop buying packs", rows, :left)
+  rows
 }
 
 fn at_least(count: Int) -> Text {

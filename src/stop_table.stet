@@ -13,7 +13,8 @@ pub fn Row.fits(self, missing: [Int]) -> Bool {
     and every class in 0..missing.size { missing[class] >= @at_least[class] }
 }
 
-// From `missing` onward, the advice is to order just when one of these rows fits.
+// From `missing` onward, the advice is to order just when one of these rows fits. They're sorted by
+// `most_missing`.
 pub fn rows(advisor: Advisor, missing: [Int]) -> List<Row> {
   require advisor.pack.could_miss(missing)
   claim every row in result { row.most_missing <= advisor.prices.limit }
