@@ -22,3 +22,19 @@
 ## Other rules
 - Stickers of one class are equally likely, and packs are independent of each other.
 - If ordering and buying on cost the same on average, the advice is to order, whose cost is certain.
+- A single sticker has the same price in every class. There's no postage, and no swapping.
+- Packs and costs are counted from now on, leaving out what's already been spent.
+- A sticker's letters may be in either case, and its leading zeros are ignored, so 00 is sticker 0.
+  A class's name has to be spelled the same way each time.
+- A sticker that's listed twice as owned counts once. One that's in no class, or is listed twice in
+  the classes, is refused.
+- Several `class` lines with one name make one class. A class that no slot can hold is refused.
+- The completion table has a row for the first pack that reaches 1, 5, 10, 25, 50, 75, 90, 95 and 99
+  percent.
+- 0% and 100% are never the result of rounding, which gives <0.01% and >99.99%. The completion table
+  also shows <0.01% when there are too few packs to hold what's missing.
+- An expected cost that's exactly on a half cent may be rounded either way.
+- The stop table covers only the states that this album can still reach.
+- For a complete album, the report only says what's in it, and that it's complete.
+- The expected cost is printed last. Past 5 million states, standard error says that it may take a
+  while. Past 2^48, it's refused with exit code 1, after the rest of the report.
