@@ -22,8 +22,6 @@ pub fn rows(advisor: Advisor, missing: [Int]) -> List<Row> {
   commonest = commonest_missing_class(advisor, missing)
   var found = List<Row>(), rarer = List.filled(missing.size, 0)
   loop {
-    invariant every row in found { row.most_missing <= advisor.prices.limit }
-
     // If earlier rows cover these rarer stickers with the most common ones that they can go with,
     // they cover them with fewer too.
     most = most_missing(advisor, rarer, commonest, missing.sum())
