@@ -38,3 +38,4 @@
 - For a complete album, the report only says what's in it, and that it's complete.
 - The expected cost is printed last. Past 5 million states, standard error says that it may take a
   while. Past 2^48, it's refused with exit code 1, after the rest of the report.
+- A pack of more than a million stickers is refused, as its odds could never be worked out.

@@ -5,6 +5,9 @@ import ./slots { Choice, Slot, Weight }
 import ./stickers { Run }
 import ./stock { Stock }
 
+// The work grows with the square of a pack's size, so a larger one would never be finished.
+const most_slots = 1_000_000
+
 // `names` and `missing` have an item for each class.
 pub data Album { names: List<Text>, missing: List<Int>, pack: Pack, prices: Prices }
 
@@ -35,7 +38,7 @@ pub fn parse(text: Str) -> Album {
     no_duplicates: not parse_yes_or_no(line_for(:duplicates, lines)),
   }
 
-  slots = parse_slots(lines, names)
+  slots = parse_slots(lines, names, stock)
   pack = Pack(stock, slots) catch flaw { fail explain(flaw, names) }
   owned = parse_owned(lines, classes)
   missing = classes.map((_, runs) => count(stickers.without(runs, owned)))
@@ -169,14 +172,18 @@ fn parse_owned(lines: [Line], classes: Classes) -> List<Run> {
   owned
 }
 
-fn parse_slots(lines: [Line], names: [Text]) -> List<Slot> {
+fn parse_slots(lines: [Line], names: [Text], stock: Stock) -> List<Slot> {
   var slots = List<Slot>()
   for line in lines {
     :slots(digits) = line.heading else continue
     how_many =
       digits.to_int() else fail line.mistake("expected a number of slots, as in \"slots 4:\"")
     if how_many < 1 { fail line.mistake("the number of slots has to be 1 or more") }
-    if how_many > Size.max_items() - slots.size { fail line.mistake("too many slots to count") }
+    if how_many > most_slots - slots.size { fail line.mistake("too many slots to work out") }
+    if stock.no_duplicates and slots.size + how_many > stock.sizes.sum() {
+      fail line.mistake("a pack with no duplicates can't have more stickers than the album")
+    }
+
     slots.grow_by(how_many, parse_slot(line, names))
   }
 

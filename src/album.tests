@@ -60,7 +60,9 @@ test "mistakes in slots" {
   expect adding("slots 1: gold") == `unknown class "gold"`
   expect adding("slots 0: foil") == "the number of slots has to be 1 or more"
   expect adding("slots two: foil") == `expected a number of slots, as in "slots 4:"`
-  expect adding("slots 9223372036854775807: foil") == "too many slots to count"
+  expect adding("slots {each(94967296, Int.max_value())}: foil") == "too many slots to work out"
+  expect adding("slots 21: common")
+    == "a pack with no duplicates can't have more stickers than the album"
   expect adding("slots 1: foil 1, foil 2") == "class foil is given twice"
   expect adding("slots 1: foil 0") == `"0" isn't a weight, which is a whole number from 1 up`
   expect adding(each("slots 1:", "slots 1: common, foil", "slots 1: common 9 foil 1"))
