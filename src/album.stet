@@ -1,4 +1,6 @@
 // Reads the file that describes an album. README.md has its format.
+part proofs/album
+
 import ./advice { Limit, Money, Price, Prices }
 import ./pack { Pack }
 import ./slots { Choice, Slot, Weight }
@@ -30,6 +32,24 @@ data Line { number: Int, heading: Heading, value: Text }
 type Classes = Map<Text, List<Run>>
 
 pub fn parse(text: Str) -> Album {
+  // A class's size is the number of its stickers, and those that aren't owned are the missing ones.
+  // - Reading the runs of stickers from the text is only tested.
+  claim if succeeds
+      and parse_lines(text) returns lines
+      and parse_classes(lines) returns classes
+      and parse_owned(lines, classes) returns owned {
+    result.names == classes.keys()
+      and result.pack.stock.sizes.size == classes.size
+      and result.missing.size == classes.size
+      and every class, entry in classes.entry_list() {
+        result.pack.stock.sizes[class] == entry.value.sum(run => run.last - run.first + 1)
+          and result.missing[class] == entry.value.sum(run => run.count_outside(owned))
+      }
+  }
+
+  // No count of missing stickers is negative, or more than its class has.
+  claim if succeeds { result.pack.stock.could_miss(result.missing, []) }
+
   lines = parse_lines(text)
   classes = parse_classes(lines)
   names = classes.keys()
@@ -51,7 +71,15 @@ pub fn parse(text: Str) -> Album {
   Album { names, missing, pack, prices }
 }
 
-fn count(runs: [Run]) -> Int { runs.sum(run => run.count()) }
+fn count(runs: [Run]) -> Int {
+  claim result == runs.sum(run => run.last - run.first + 1)
+
+  runs.sum(run => run.count())
+}
+
+spec fn times_in_album(classes: Classes, prefix: Str, number: Int) -> Int {
+  classes.entry_list().sum(entry => stickers.times_listed(entry.value, prefix, number))
+}
 
 fn Line.mistake(self, message: Str) -> Mistake { Mistake { line_number: @number, message } }
 
@@ -128,8 +156,19 @@ fn parse_runs(line: Line) -> List<Run> {
 }
 
 fn parse_classes(lines: [Line]) -> Classes {
+  // No sticker is in two classes, or twice in one.
+  claim if succeeds {
+    every prefix: Text {
+      every number: Int { times_in_album(result, prefix, number) <= 1 }
+    }
+  }
+
   var classes = Classes(), total: Size = 0
   for line in lines {
+    invariant every prefix: Text {
+      every number: Int { times_in_album(classes, prefix, number) <= 1 }
+    }
+
     :class(name) = line.heading else continue
     runs = parse_runs(line)
     if runs.is_empty() {
@@ -137,14 +176,30 @@ fn parse_classes(lines: [Line]) -> Classes {
     }
 
     for run in runs {
+      invariant every prefix: Text {
+        every number: Int { times_in_album(classes, prefix, number) <= 1 }
+      }
+
       for other_name, others in classes {
+        invariant every seen, its in classes {
+          _rest.has(seen) or its.all(other => run.is_apart_from(other))
+        }
+
         if others.filter_map(other => other.overlap(run)).first() is some(shared) {
           fail line.mistake("sticker {shared.first_sticker()} is already in class {other_name}")
         }
       }
 
       total = Size.of(total + run.count()) else fail line.mistake("too many stickers to count")
+      proof is_new_to_album(run, classes)
+      spec before = classes
       classes.get_or_insert(name, []).push(run)
+      prove every prefix: Text {
+        every number: Int {
+          times_in_album(classes, prefix, number)
+            == times_in_album(before, prefix, number) + if run.has(prefix, number) { 1 } else { 0 }
+        }
+      }
     }
   }
 
@@ -156,11 +211,36 @@ fn parse_classes(lines: [Line]) -> Classes {
 }
 
 fn parse_owned(lines: [Line], classes: Classes) -> List<Run> {
+  // Every sticker that's owned is in the album.
+  claim if succeeds {
+    every prefix: Text {
+      every number: Int {
+        stickers.times_listed(result, prefix, number) == 0
+          or times_in_album(classes, prefix, number) > 0
+      }
+    }
+  }
+
   in_album = classes.values().flat_map(runs => runs)
+  proof listed_in_all_classes(classes)
   var owned = List<Run>()
   for line in lines {
+    invariant every prefix: Text {
+      every number: Int {
+        stickers.times_listed(owned, prefix, number) == 0
+          or stickers.times_listed(in_album, prefix, number) > 0
+      }
+    }
+
     if line.heading is not :owned { continue }
     for run in parse_runs(line) {
+      invariant every prefix: Text {
+        every number: Int {
+          stickers.times_listed(owned, prefix, number) == 0
+            or stickers.times_listed(in_album, prefix, number) > 0
+        }
+      }
+
       if stickers.without([run], in_album).min_by(stray => stray.first) is some(stray) {
         fail line.mistake("sticker {stray.first_sticker()} isn't in any class")
       }

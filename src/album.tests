@@ -100,3 +100,59 @@ test "a damaged file is read or refused, without a panic" (position: u16, byte: 
   album = parse(damaged.utf8_lossy()) catch _ { return }
   expect album.pack.could_miss(album.missing)
 }
+
+type Number = Int where 0 <= it <= 7
+type Place = plain | foil | owned
+
+// A run of stickers on a line of its own. It may be spelled in either case, or with a leading zero.
+data Listing { place: Place, has_prefix: Bool, a: Number, b: Number, is_spelled_oddly: Bool }
+
+fn Listing.line(self) -> Text {
+  heading = if @place is :owned { Text("owned") } else { "class {@place.name}" }
+  prefix = if not @has_prefix { "" } else if @is_spelled_oddly { "f" } else { "F" }
+  zero = if @is_spelled_oddly { "0" } else { "" }
+  "{heading}: {prefix}{zero}{min(@a, @b)}-{max(@a, @b)}"
+}
+
+fn stickers_in(listings: [Listing], place: Place) -> List<(Bool, Int)> {
+  listings
+    .filter(listing => listing.place == place)
+    .flat_map(
+      listing => List.filled_by(
+        (listing.a - listing.b).abs() + 1,
+        at => (listing.has_prefix, min(listing.a, listing.b) + at),
+      )
+    )
+}
+
+test "what's missing, and what's refused, match a list of every sticker" (drawn: [Listing]) {
+  var listings = List<Listing>()
+  for listing in drawn {
+    tried = listings + [listing]
+    plain = [(false, 100)] + stickers_in(tried, :plain)
+    foil = [(true, 100)] + stickers_in(tried, :foil)
+    owned = Set.of(stickers_in(tried, :owned))
+    in_album = Set.of(plain + foil)
+    text = """
+      pack price: 1
+      single price: 1
+      order limit: 1
+      duplicates in a pack: yes
+      class plain: 100
+      class foil: F100
+      slots 1: plain 1, foil 1
+      {tried.map(each => each.line()).join("\n")}
+      """
+
+    // A line that's refused is left out, so that the later ones are still tried.
+    if in_album.size < plain.size + foil.size or not in_album.has_all(owned) {
+      expect mistake_in(text).line_number == 7 + tried.size
+      continue
+    }
+
+    album = parse(text)
+    expect album.pack.stock.sizes == [plain.size, foil.size]
+    expect album.missing == [plain, foil].map(class => class.count(each => not owned.has(each)))
+    listings = tried
+  }
+}

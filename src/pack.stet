@@ -22,6 +22,8 @@ pub type Flaw =
   | never_drawn(Int)  // No slot can hold this class.
 
 pub fn Pack.new(stock: Stock, places: [Slot]) -> Pack {
+  claim if succeeds { result.stock == stock }
+
   entries = slots.class_mixes(places).ways.entry_list()
   for class in 0..stock.sizes.size {
     if not entries.any(entry => entry.key.has(class)) { fail Flaw.never_drawn(class) }

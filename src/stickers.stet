@@ -1,4 +1,5 @@
 // Stickers as they're numbered in an album, such as 17 or ARG4.
+part proofs/stickers
 
 // The stickers from `first` to `last` that have this prefix, which is in capitals and may be empty.
 pub data Run { prefix: Text, first: Size, last: Size } where first <= last
@@ -22,8 +23,28 @@ pub fn Run.count(self) -> Int { @last - @first + 1 }
 
 pub fn Run.first_sticker(self) -> Text { "{@prefix}{@first}" }
 
+pub spec fn Run.has(self, prefix: Str, number: Int) -> Bool {
+  @prefix == prefix and @first <= number <= @last
+}
+
+pub spec fn times_listed(runs: [Run], prefix: Str, number: Int) -> Int {
+  runs.count(run => run.has(prefix, number))
+}
+
+// Goes through the run's stickers one by one, and counts those that aren't in any of `others`.
+pub spec fn Run.count_outside(self, others: [Run]) -> Int {
+  range_list(@first, @last + 1).count(number => times_listed(others, @prefix, number) == 0)
+}
+
 // Returns the stickers that are in both runs.
 pub fn Run.overlap(self, other: Run) -> Run? {
+  claim every prefix: Text {
+    every number: Int {
+      (result is some(both) and both.has(prefix, number))
+        == (@has(prefix, number) and other.has(prefix, number))
+    }
+  }
+
   first = max(@first, other.first)
   last = min(@last, other.last)
   if first <= last and @prefix == other.prefix {
@@ -35,14 +56,67 @@ pub fn Run.overlap(self, other: Run) -> Run? {
 
 // Returns the stickers of `runs` that aren't in any of `removed`, in no particular order.
 pub fn without(runs: [Run], removed: [Run]) -> List<Run> {
+  // A sticker is gone however often it's removed, and no other is lost or repeated.
+  claim every prefix: Text {
+    every number: Int {
+      times_listed(result, prefix, number)
+        == if times_listed(removed, prefix, number) > 0 {
+          0
+        } else {
+          times_listed(runs, prefix, number)
+        }
+    }
+  }
+
+  claim result.sum(run => run.last - run.first + 1) == runs.sum(run => run.count_outside(removed))
+
   var left = copy runs
-  for other in removed {
+  for done, other in removed {
+    invariant every prefix: Text {
+      every number: Int {
+        times_listed(left, prefix, number)
+          == if times_listed(removed[..done], prefix, number) > 0 {
+            0
+          } else {
+            times_listed(runs, prefix, number)
+          }
+      }
+    }
+
+    invariant left.sum(run => run.count_outside(removed))
+      == runs.sum(run => run.count_outside(removed))
+    invariant every run in left {
+      every earlier in removed[..done] { run.is_apart_from(earlier) }
+    }
+
+    spec before = left
     for at in reverse 0..left.size {
+      invariant at <= left.size
+      invariant every i in at..left.size { left[i].is_apart_from(other) }
+      invariant every run in left {
+        every earlier in removed[..done] { run.is_apart_from(earlier) }
+      }
+
+      invariant every prefix: Text {
+        every number: Int {
+          other.has(prefix, number)
+            or times_listed(left, prefix, number) == times_listed(before, prefix, number)
+        }
+      }
+
+      invariant left.sum(run => run.count_outside(removed))
+        == runs.sum(run => run.count_outside(removed))
+
       gap = left[at].overlap(other) else continue
       run = left.swap_remove(at)
+      proof gap_counts_for_nothing(run, gap, removed, done)
       if run.first < gap.first { left.push(Run { ..run, last: gap.first - 1 }) }
       if gap.last < run.last { left.push(Run { ..run, first: gap.last + 1 }) }
     }
+  }
+
+  prove every run in left { run.count_outside(removed) == run.last - run.first + 1 } by {
+    all_are_outside(run, removed)
   }
 
   left

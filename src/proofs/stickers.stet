@@ -1,0 +1,29 @@
+// Why taking runs away leaves the right number of stickers.
+part of stickers
+
+pub spec fn Run.is_apart_from(self, other: Run) -> Bool {
+  @prefix != other.prefix or @last < other.first or other.last < @first
+}
+
+spec fn outside_between(prefix: Str, from: Int, to: Int, others: [Run]) -> Int {
+  range_list(from, to).count(number => times_listed(others, prefix, number) == 0)
+}
+
+proof fn gap_counts_for_nothing(run: Run, gap: Run, removed: [Run], at: Int) {
+  require 0 <= at < removed.size, removed[at].prefix == run.prefix
+  require run.first <= gap.first, gap.last <= run.last
+  require removed[at].first <= gap.first, gap.last <= removed[at].last
+  claim run.count_outside(removed)
+    == outside_between(run.prefix, run.first, gap.first, removed)
+      + outside_between(run.prefix, gap.last + 1, run.last + 1, removed)
+
+  prove every number in gap.first..=gap.last { times_listed(removed, run.prefix, number) > 0 }
+  prove outside_between(run.prefix, gap.first, gap.last + 1, removed) == 0
+}
+
+proof fn all_are_outside(run: Run, removed: [Run]) {
+  require every other in removed { run.is_apart_from(other) }
+  claim run.count_outside(removed) == run.last - run.first + 1
+
+  prove every number in run.first..=run.last { times_listed(removed, run.prefix, number) == 0 }
+}
