@@ -9,6 +9,7 @@ pub data Mix { classes: List<Int>, weight: Integer }
 // A chance for one pack is a number of ways out of `total`.
 pub type Pack {
   pub readonly stock: Stock,
+  pub readonly places: ProofOnly<List<Slot>>,
   pub readonly size: Size,
   pub readonly mixes: List<Mix>,
   pub readonly total: Integer,
@@ -16,13 +17,22 @@ pub type Pack {
   claim @total.value() > 0
   claim @total.value() == @mixes.sum(mix => mix.weight.value() * @stock.ways(mix.classes, 0))
   claim every mix in @mixes { mix.weight.value() > 0 and @stock.can_fill(mix.classes) }
+  // Each mix has just the chance that the slots give it. As no mix is listed twice and their
+  // chances total one, none is left out.
+  claim every mix in @mixes {
+    mix.weight.value() * @stock.ways(mix.classes, 0) * slots.ways_to_choose(@places)
+      == slots.ways_to_hold(@places, mix.classes) * @total.value()
+  }
+  claim every at, mix in @mixes {
+    mix.classes.is_sorted() and every earlier in 0..at { @mixes[earlier].classes != mix.classes }
+  }
 
 pub type Flaw =
   | too_few(Int)      // A pack could need more different stickers than this class has.
   | never_drawn(Int)  // No slot can hold this class.
 
 pub fn Pack.new(stock: Stock, places: [Slot]) -> Pack {
-  claim if succeeds { result.stock == stock }
+  claim if succeeds { result.stock == stock and result.places == places }
 
   entries = slots.class_mixes(places).ways.entry_list()
   for class in 0..stock.sizes.size {
@@ -41,12 +51,27 @@ pub fn Pack.new(stock: Stock, places: [Slot]) -> Pack {
     invariant mixes.sum(mix => mix.weight.value() * stock.ways(mix.classes, 0))
       == common.value() * entries[..done].sum(each => each.value.value())
     invariant every mix in mixes { mix.weight.value() > 0 and stock.can_fill(mix.classes) }
+    invariant mixes.size == done and every at, mix in mixes {
+      mix.classes == entries[at].key
+        and mix.weight.value() * stock.ways(mix.classes, 0)
+          == entries[at].value.value() * common.value()
+    }
 
     scale = exact_quotient(common, stock.count_ways(entry.key))
     mixes.push(Mix { classes: entry.key, weight: entry.value.mul(scale) })
   }
 
-  Pack { stock, size: places.size, mixes, total: slots.count_ways_to_choose(places).mul(common) }
+  prove every entry in entries {
+    entry.key.is_sorted() and entry.value.value() == slots.ways_to_hold(places, entry.key)
+  }
+
+  Pack {
+    stock,
+    places: proof_only(places),
+    size: places.size,
+    mixes,
+    total: slots.count_ways_to_choose(places).mul(common),
+  }
 }
 
 // Whether the album can lack this many stickers of each class.

@@ -7,6 +7,10 @@ pub type Tally { pub readonly ways: Map<List<Int>, Integer> }
 
 pub spec fn Tally.total(self) -> Int { @ways.entry_list().sum(entry => entry.value.value()) }
 
+pub spec fn Tally.ways_to(self, outcome: List<Int>) -> Int {
+  if @ways.get(outcome) is some(count) { count.value() } else { 0 }
+}
+
 pub fn Tally.new() -> Tally {
   claim result.total() == 0 and result.ways.is_empty()
 
@@ -17,6 +21,7 @@ pub fn Tally.new() -> Tally {
 pub fn Tally.certain(outcome: List<Int>) -> Tally {
   claim result.total() == 1
   claim every other, _ in result.ways { other == outcome }
+  claim result.ways_to(outcome) == 1
 
   var tally = Tally.new()
   tally.add(outcome, Integer.from_int(1))
@@ -27,6 +32,9 @@ pub fn Tally.add(edit self, outcome: List<Int>, ways: Integer) {
   require ways.sign() > 0
   claim @total() == (old self).total() + ways.value()
   claim every other, _ in @ways { other == outcome or (old @ways).has(other) }
+  claim every other: List<Int> {
+    @ways_to(other) == (old self).ways_to(other) + if other == outcome { ways.value() } else { 0 }
+  }
 
   sum = if @ways.get(outcome) is some(before) { before.add(ways) } else { ways }
   @ways[outcome] = sum
