@@ -1,7 +1,7 @@
 // The exact odds of what one pack holds.
 import big { Integer }
 import ./slots { Slot }
-import ./stock { Stock }
+import ./stock { Stock, leaves }
 
 // The class of each sticker in a pack. Every way to draw those stickers counts `weight` times.
 pub data Mix { classes: List<Int>, weight: Integer }
@@ -90,20 +90,47 @@ pub fn Pack.ways_to_add(self, missing: [Int]) -> List<Integer> {
   claim result.sum(ways => ways.value()) == @total.value()
   claim every ways in result { ways.value() >= 0 }
 
+  // Each is the chance of just that many new stickers.
+  claim result.size == @size + 1
+  claim every new, ways in result {
+    ways.value() == @mixes.sum(
+      mix => mix.weight.value() * @stock.ways_to_leave(mix.classes, 0, missing, missing.sum() - new)
+    )
+  }
+
+  in_all = missing.sum()
   var by_new = List.filled(@size + 1, Integer.from_int(0))
   for done, mix in @mixes {
     invariant by_new.sum(ways => ways.value())
       == @mixes[..done].sum(each => each.weight.value() * @stock.ways(each.classes, 0))
     invariant every ways in by_new { ways.value() >= 0 }
+    invariant by_new.size == @size + 1
+    invariant every new, ways in by_new {
+      ways.value() == @mixes[..done].sum(
+        each => each.weight.value() * @stock.ways_to_leave(each.classes, 0, missing, in_all - new)
+      )
+    }
 
-    spec before = by_new.sum(ways => ways.value())
+    spec before = by_new
     outcomes = @stock.open(mix.classes, missing).ways.entry_list()
+    prove every new in 0..by_new.size {
+      outcomes.sum(each => each.value.value() * leaves(each.key, in_all - new))
+        == @stock.ways_to_leave(mix.classes, 0, missing, in_all - new)
+    }
+
     for at, outcome in outcomes {
       invariant by_new.sum(ways => ways.value())
-        == before + mix.weight.value() * outcomes[..at].sum(each => each.value.value())
+        == before.sum(ways => ways.value())
+          + mix.weight.value() * outcomes[..at].sum(each => each.value.value())
       invariant every ways in by_new { ways.value() >= 0 }
+      invariant by_new.size == before.size
+      invariant every new, ways in by_new {
+        ways.value() - before[new].value()
+          == mix.weight.value()
+            * outcomes[..at].sum(each => each.value.value() * leaves(each.key, in_all - new))
+      }
 
-      new = missing.sum() - outcome.key.sum()
+      new = in_all - outcome.key.sum()
       by_new[new] = by_new[new].add(mix.weight.mul(outcome.value))
     }
   }

@@ -2,6 +2,8 @@
 //
 // Stickers of one class are alike, so all that matters about an album is `missing`, the number that
 // it lacks in each class.
+part proofs/stock
+
 import big { Integer }
 import ./tally { Tally }
 
@@ -84,6 +86,35 @@ pub fn Stock.count_ways_avoiding(self, mix: [Int], avoided: [Int]) -> Integer {
   product
 }
 
+// Adds up a `value` of what's still missing, over every way to draw the stickers of `mix[from..]`.
+// Each is either one of the missing stickers of its class, or one of the others in its pool.
+pub spec fn Stock.sum_over_draws(
+  self,
+  mix: [Int],
+  from: Int,
+  missing: [Int],
+  value: fn([Int]) -> Int,
+) -> Int {
+  decreases mix.size - from
+
+  if from < 0 or from >= mix.size { return value(missing) }
+  class = mix[from]
+  new = missing.get(class) else return 0
+  owned = @pool(class, mix[..from]) - new
+  new * @sum_over_draws(mix, from + 1, missing.with_item_at(class, new - 1), value)
+    + owned * @sum_over_draws(mix, from + 1, missing, value)
+}
+
+// The ways to draw `mix[from..]` that leave `count` stickers missing in all.
+pub spec fn Stock.ways_to_leave(self, mix: [Int], from: Int, missing: [Int], count: Int) -> Int {
+  @sum_over_draws(mix, from, missing, left => leaves(left, count))
+}
+
+// It's 1 if `count` stickers are missing in all, and otherwise 0.
+pub spec fn leaves(missing: [Int], count: Int) -> Int {
+  if missing.sum() == count { 1 } else { 0 }
+}
+
 // Counts the ways that a pack with this mix leads to each new value of `missing`.
 pub fn Stock.open(self, mix: [Int], missing: [Int]) -> Tally {
   proved require @could_miss(missing, [])
@@ -96,34 +127,74 @@ pub fn Stock.open(self, mix: [Int], missing: [Int]) -> Tally {
     }
   }
 
-  var outcomes = Tally.certain(missing)
-  for at, class in mix {
-    invariant outcomes.total() * @ways(mix, at) == @ways(mix, 0)
+  // Each number of stickers that can be left has its own share of the total.
+  claim every count: Int {
+    result.sum(left => leaves(left, count)) == @ways_to_leave(mix, 0, missing, count)
+  }
 
-    outcomes = @draw(class, mix[..at], outcomes)
+  var outcomes = Tally.certain(missing)
+  for at in 0..mix.size {
+    invariant outcomes.total() * @ways(mix, at) == @ways(mix, 0)
+    invariant every left, _ in outcomes.ways { @could_miss(left, mix[..at]) }
+    invariant every count: Int {
+      @ways_onward(mix, at, outcomes, count) == @ways_to_leave(mix, 0, missing, count)
+    }
+
+    outcomes = @draw(mix, at, outcomes)
   }
 
   outcomes
 }
 
-fn Stock.draw(self, class: Int, earlier: [Int], before: Tally) -> Tally {
-  proved require every missing, _ in before.ways { @could_miss(missing, earlier) }
-  claim result.total() == before.total() * @pool(class, earlier)
-  claim every left, _ in result.ways { @could_miss(left, earlier + [class]) }
+// Draws the sticker at `mix[at]`.
+fn Stock.draw(self, mix: [Int], at: Int, before: Tally) -> Tally {
+  proved require 0 <= at < mix.size
+  proved require every missing, _ in before.ways { @could_miss(missing, mix[..at]) }
+  claim result.total() == before.total() * @pool(mix[at], mix[..at])
+  claim every left, _ in result.ways { @could_miss(left, mix[..at + 1]) }
+  claim every count: Int {
+    @ways_onward(mix, at + 1, result, count) == @ways_onward(mix, at, before, count)
+  }
 
-  pool = @count_pool(class, earlier)
+  class = mix[at]
+  pool = @count_pool(class, mix[..at])
   entries = before.ways.entry_list()
   var after = Tally.new()
   for done, entry in entries {
     invariant after.total() == pool * entries[..done].sum(each => each.value.value())
-    invariant every left, _ in after.ways { @could_miss(left, earlier + [class]) }
+    invariant every left, _ in after.ways { @could_miss(left, mix[..at + 1]) }
+    invariant every count: Int {
+      @ways_onward(mix, at + 1, after, count) == entries[..done].sum(
+        each => each.value.value() * @ways_to_leave(mix, at, each.key, count)
+      )
+    }
 
     new = entry.key[class]
-    if new < pool { after.add(entry.key, entry.value.mul_int(pool - new)) }
+    if new < pool {
+      spec was = after
+      after.add(entry.key, entry.value.mul_int(pool - new))
+      proof @onward_after_adding(
+        mix,
+        at + 1,
+        was,
+        after,
+        entry.key,
+        entry.value.value() * (pool - new),
+      )
+    }
+
     if new > 0 {
       var left = copy entry.key
       left[class] -= 1
+      spec was = after
       after.add(left, entry.value.mul_int(new))
+      proof @onward_after_adding(mix, at + 1, was, after, left, entry.value.value() * new)
+    }
+
+    prove every count: Int {
+      @ways_to_leave(mix, at, entry.key, count)
+        == (pool - new) * @ways_to_leave(mix, at + 1, entry.key, count)
+          + new * @ways_to_leave(mix, at + 1, entry.key.with_item_at(class, new - 1), count)
     }
   }
 

@@ -11,6 +11,11 @@ pub spec fn Tally.ways_to(self, outcome: List<Int>) -> Int {
   if @ways.get(outcome) is some(count) { count.value() } else { 0 }
 }
 
+// Adds up a `value` of the outcome, over all the ways.
+pub spec fn Tally.sum(self, value: fn([Int]) -> Int) -> Int {
+  @ways.entry_list().sum(entry => entry.value.value() * value(entry.key))
+}
+
 pub fn Tally.new() -> Tally {
   claim result.total() == 0 and result.ways.is_empty()
 
@@ -36,8 +41,46 @@ pub fn Tally.add(edit self, outcome: List<Int>, ways: Integer) {
     @ways_to(other) == (old self).ways_to(other) + if other == outcome { ways.value() } else { 0 }
   }
 
+  claim @extends(old self, outcome, ways.value())
+
   sum = if @ways.get(outcome) is some(before) { before.add(ways) } else { ways }
   @ways[outcome] = sum
+}
+
+// Whether this is `before` with more ways to one outcome, whose entry is changed or comes last.
+pub spec fn Tally.extends(self, before: Tally, outcome: [Int], ways: Int) -> Bool {
+  opaque
+
+  now = @ways.entry_list()
+  was = before.ways.entry_list()
+  if was.find_where(entry => entry.key == outcome) is some(at) {
+    now.size == was.size
+      and now == was.with_item_at(at, now[at])
+      and now[at].key == outcome
+      and now[at].value.value() == was[at].value.value() + ways
+  } else {
+    now.last() is some(last)
+      and now == was + [last]
+      and last.key == outcome
+      and last.value.value() == ways
+  }
+}
+
+pub proof fn sum_after_adding(
+  before: Tally,
+  after: Tally,
+  outcome: [Int],
+  ways: Int,
+  value: fn([Int]) -> Int,
+) {
+  require after.extends(before, outcome, ways)
+  claim after.sum(value) == before.sum(value) + ways * value(outcome)
+
+  now = after.ways.entry_list()
+  was = before.ways.entry_list()
+  if was.find_where(entry => entry.key == outcome) is some(at) {
+    sum_with(was, at, now[at], entry => entry.value.value() * value(entry.key))
+  }
 }
 
 test "ways to the same outcome are added up" {
