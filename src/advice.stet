@@ -33,8 +33,16 @@ pub fn Advisor.new(pack: Pack, prices: Prices) -> Advisor {
   Advisor { pack, prices, holding }
 }
 
+// Whether the advice is to order, for other claims to use.
+pub spec fn Advisor.orders(self, missing: [Int]) -> Bool {
+  opaque
+
+  missing.sum() <= @prices.limit and not pack_pays(self, missing)
+}
+
 pub fn Advisor.advise(self, missing: [Int]) -> Advice {
   require missing.size == @holding.size
+  claim (result is :order) == @orders(missing)
   claim if result is :order { missing.sum() <= @prices.limit }
 
   // Within the limit, it's the choice with the lower expected cost, however far one plans ahead.
@@ -49,6 +57,41 @@ pub fn Advisor.advise(self, missing: [Int]) -> Advice {
   if missing.sum() > @prices.limit { return :buy }
   worth = @count_new_stickers(missing).mul_int(@prices.single.units)
   if worth.compare(@pack.total.mul_int(@prices.pack.units)) > 0 { :buy } else { :order }
+}
+
+// If the advice is to order with `later` missing, it's also to order with `sooner` missing, which
+// has no more in all, and no more of any class that's commoner than `holding`, nor fewer of any
+// that's rarer.
+pub proof fn orders_sooner_if_rarer(advisor: Advisor, sooner: [Int], later: [Int], holding: Int) {
+  require sooner.size == later.size, holding >= 0, sooner.sum() <= later.sum()
+  require every class in 0..sooner.size {
+    (advisor.pack.ways_holding(class) <= holding or sooner[class] <= later[class])
+      and (advisor.pack.ways_holding(class) >= holding or sooner[class] >= later[class])
+  }
+
+  claim if advisor.orders(later) { advisor.orders(sooner) }
+
+  weighted_by_threshold(sooner, later, class => advisor.pack.ways_holding(class), holding)
+  prove new_stickers(advisor.pack, sooner) <= new_stickers(advisor.pack, later)
+  mul_monotonic(
+    new_stickers(advisor.pack, sooner),
+    new_stickers(advisor.pack, later),
+    advisor.prices.single.units,
+  )
+}
+
+// Finding stickers never turns the advice back to buying.
+pub proof fn orders_with_fewer(advisor: Advisor, fewer: [Int], missing: [Int]) {
+  require fewer.size == missing.size,
+    every class in 0..fewer.size { fewer[class] <= missing[class] }
+  claim fewer.sum() <= missing.sum()
+  claim if advisor.orders(missing) { advisor.orders(fewer) }
+
+  prove every class in 0..fewer.size { advisor.pack.ways_holding(class) >= 0 } by {
+    holding_is_not_negative(advisor.pack, class)
+  }
+
+  orders_sooner_if_rarer(advisor, fewer, missing, 0)
 }
 
 // Returns the expected number of new stickers in a pack, times the pack's total.

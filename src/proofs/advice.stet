@@ -60,6 +60,22 @@ proof fn weighted_by_one_class(missing: [Int], factor: fn(Int) -> Int, only: Int
   }
 }
 
+proof fn weighted_by_threshold(a: [Int], b: [Int], factor: fn(Int) -> Int, threshold: Int) {
+  require a.size == b.size
+  require every class in 0..a.size {
+    (factor(class) <= threshold or a[class] <= b[class])
+      and (factor(class) >= threshold or a[class] >= b[class])
+  }
+
+  claim weighted(a, factor) - threshold * a.sum() <= weighted(b, factor) - threshold * b.sum()
+
+  if a.size > 0 {
+    last = a.size - 1
+    weighted_by_threshold(a[..last], b[..last], factor, threshold)
+    prove (b[last] - a[last]) * (factor(last) - threshold) >= 0
+  }
+}
+
 // The ways that `mix[from..]` lacks a given sticker of this class.
 spec fn lacking(stock: Stock, mix: [Int], from: Int, class: Int) -> Int {
   stock.ways_avoiding(mix, from, pack.just_one(class, stock.sizes.size))
@@ -143,7 +159,7 @@ proof fn still_missing_after_pack(pack: Pack, missing: [Int]) {
   )
 }
 
-proof fn holding_is_not_negative(pack: Pack, class: Int) {
+pub proof fn holding_is_not_negative(pack: Pack, class: Int) {
   claim pack.ways_holding(class) >= 0
 
   prove every mix in pack.mixes {
