@@ -34,7 +34,8 @@
 - 0% and 100% are never the result of rounding, which gives <0.01% and >99.99%. The completion table
   also shows <0.01% when there are too few packs to hold what's missing.
 - An expected cost that's exactly on a half cent may be rounded either way.
-- The stop table covers only the states that this album can still reach.
+- The stop table covers only the states that this album can still reach. Its short form says
+  "depends on their classes" only for totals at which some of those states order and some buy.
 - For a complete album, the report only says what's in it, and that it's complete.
 - The expected cost is printed last. Past 5 million states, standard error says that it may take a
   while. Past 2^48, it's refused with exit code 1, after the rest of the report.

@@ -94,6 +94,13 @@ pub proof fn orders_with_fewer(advisor: Advisor, fewer: [Int], missing: [Int]) {
   orders_sooner_if_rarer(advisor, fewer, missing, 0)
 }
 
+pub proof fn orders_when_complete(advisor: Advisor, missing: [Int]) {
+  require every count in missing { count == 0 }
+  claim advisor.orders(missing)
+
+  prove new_stickers(advisor.pack, missing) == 0
+}
+
 // Returns the expected number of new stickers in a pack, times the pack's total.
 fn Advisor.count_new_stickers(self, missing: [Int]) -> Integer {
   claim result.value() == new_stickers(@pack, missing)

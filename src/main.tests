@@ -228,3 +228,34 @@ test "a long stop table is summed up, unless all of it is asked for" with scenar
   expect rows.has("up to 40 any 38 or more order the rest")
   expect not rows.has("up to 40 any 37 or more order the rest")
 }
+
+test "the short stop table leaves out the states that the album is already past" with scenarios {
+  // The last two plain stickers are worth 0.20, and 24 foil ones are worth 0.80.
+  album = """
+    pack price: 1.00
+    single price: 1.00
+    order limit: 40
+    duplicates in a pack: yes
+    class plain: 1-10
+    class foil: F1-30
+    class gold: G1-50
+    slots 1: plain
+    slots 1: foil
+    slots 1: gold
+    owned: 1-8
+    """
+  expect section("When to stop", album) == """
+    When to stop buying packs
+      Missing in all                    Advice
+      up to 26                  order the rest
+      27 to 40        depends on their classes
+      over 40                       buy a pack
+      Run this again as the album fills, or add --full-table for every case.
+    """
+  expect section("When to stop", "{album} F1-15 G1-35") == """
+    When to stop buying packs
+      Missing in all          Advice
+      up to 32        order the rest
+      Run this again as the album fills, or add --full-table for every case.
+    """
+}

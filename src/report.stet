@@ -6,7 +6,7 @@ import ./album { Album }
 import ./completion { Completion, Steps }
 import ./forecast { Outlook }
 import ./numbers
-import ./stop_table { Row }
+import ./stop_table { Row, Summary }
 
 // The completion table has a row for the pack that first reaches each of these percentages.
 const milestones = [1, 5, 10, 25, 50, 75, 90, 95, 99]
@@ -116,20 +116,23 @@ fn when_to_stop(album: Album, advisor: Advisor, shows_full_table: Bool) -> Text 
     return section(title, full_stop_table(album, stops), :left)
   }
 
-  section(title, short_stop_table(stops), :left)
+  short = stop_table.sum_up(stops, advisor, album.missing)
+  section(title, short_stop_table(short, album.missing.sum()), :left)
     + "  Run this again as the album fills, or add --full-table for every case.\n"
 }
 
-fn short_stop_table(stops: [Row]) -> List<List<Text>> {
-  whichever = stops.first_where(stop => stop.at_least.sum() == 0)
-    else panic("a row covers the complete album")
-  sure = whichever.most_missing
-  possible = stops[stops.size - 1].most_missing
-
+fn short_stop_table(short: Summary, missing: Int) -> List<List<Text>> {
+  sure = short.sure.with_commas()
+  possible = short.possible.with_commas()
   var rows: List<List<Text>> = [["Missing in all", "Advice"]]
-  if sure > 0 { rows.push(["up to {sure.with_commas()}", "order the rest"]) }
-  rows.push(["{(sure + 1).with_commas()} to {possible.with_commas()}", "depends on their classes"])
-  rows.push(["over {possible.with_commas()}", "buy a pack"])
+  if short.sure > 0 { rows.push(["up to {sure}", "order the rest"]) }
+  if short.sure < short.possible {
+    first = (short.sure + 1).with_commas()
+    totals = if first == possible { first } else { "{first} to {possible}" }
+    rows.push([totals, "depends on their classes"])
+  }
+
+  if short.possible < missing { rows.push(["over {possible}", "buy a pack"]) }
   rows
 }
 

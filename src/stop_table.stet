@@ -5,7 +5,7 @@
 // ones.
 part proofs/stop_table
 
-import ./advice { Advisor }
+import ./advice { Advice, Advisor }
 
 // Order if at most `most_missing` are missing in all, with `at_least` so many in each class.
 pub data Row { most_missing: Int, at_least: List<Int> }
@@ -29,18 +29,29 @@ pub spec fn can_reach(missing: [Int], state: [Int]) -> Bool {
     and every class in 0..state.size { 0 <= state[class] <= missing[class] }
 }
 
+pub spec fn agree_with_advice(stops: [Row], advisor: Advisor, missing: [Int]) -> Bool {
+  every state: List<Int> {
+    if can_reach(missing, state) { stops.any(row => row.covers(state)) == advisor.orders(state) }
+  }
+}
+
+// Whether the rows are sorted by `most_missing`, and ask for nothing that the album can't reach.
+pub spec fn are_in_order(stops: [Row], missing: [Int]) -> Bool {
+  stops.last() is some(last) and every at, row in stops {
+    can_reach(missing, row.at_least)
+      and row.at_least.sum() <= row.most_missing <= last.most_missing
+      and last.most_missing <= missing.sum()
+      and (at == 0 or stops[at - 1].most_missing <= row.most_missing)
+  }
+}
+
 pub fn rows(advisor: Advisor, missing: [Int]) -> List<Row> {
   require advisor.pack.could_miss(missing)
   claim every row in result { row.most_missing <= advisor.prices.limit }
-  claim every row in result { can_reach(missing, row.at_least) }
-  claim every at in 1..result.size { result[at - 1].most_missing <= result[at].most_missing }
+  claim are_in_order(result, missing)
 
   // From `missing` onward, the advice is to order just when one of these rows fits.
-  claim every state: List<Int> {
-    if can_reach(missing, state) {
-      result.any(row => row.covers(state)) == advisor.orders(state)
-    }
-  }
+  claim agree_with_advice(result, advisor, missing)
 
   commonest = commonest_missing_class(advisor, missing)
   spec search = Search { advisor, missing, commonest }
@@ -87,6 +98,80 @@ pub fn rows(advisor: Advisor, missing: [Int]) -> List<Row> {
   sorted
 }
 
+// The table's short form. Order with up to `sure` missing in all, and buy with over `possible`.
+pub data Summary { sure: Int, possible: Int }
+
+pub fn sum_up(stops: [Row], advisor: Advisor, missing: [Int]) -> Summary {
+  require advisor.pack.could_miss(missing)
+  proved require agree_with_advice(stops, advisor, missing) and are_in_order(stops, missing)
+  claim every state: List<Int> {
+    if can_reach(missing, state) {
+      (state.sum() > result.sure or advisor.orders(state))
+        and (state.sum() <= result.possible or not advisor.orders(state))
+    }
+  }
+
+  // Each total in between really does depend on the classes.
+  claim every total in result.sure + 1..=result.possible {
+    can_advise(advisor, missing, total, :order) and can_advise(advisor, missing, total, :buy)
+  } by {
+    can_order_up_to_last_row(stops, advisor, missing, total)
+    can_buy_with_more(advisor, missing, result.sure + 1, total)
+  }
+
+  Summary {
+    sure: most_of_any_classes(advisor, missing),
+    possible: stops[stops.size - 1].most_missing,
+  }
+}
+
+// Whether the album can reach a state with this many missing in all, and with this advice.
+pub spec fn can_advise(advisor: Advisor, missing: [Int], total: Int, advised: Advice) -> Bool {
+  any state: List<Int> {
+    can_reach(missing, state)
+      and state.sum() == total
+      and advisor.orders(state) == (advised is :order)
+  }
+}
+
+// Returns the largest total at which the advice is to order, whichever stickers are left. The worst
+// case is that they're the commonest ones, so it adds the classes from the commonest down.
+fn most_of_any_classes(advisor: Advisor, missing: [Int]) -> Int {
+  proved require advisor.pack.stock.could_miss(missing, [])
+  claim 0 <= result <= missing.sum()
+  claim every state: List<Int> {
+    if can_reach(missing, state) and state.sum() <= result { advisor.orders(state) }
+  }
+
+  claim result == missing.sum() or can_advise(advisor, missing, result + 1, :buy)
+
+  var worst = List.filled(missing.size, 0), rest = copy missing
+  proof advice.orders_when_complete(advisor, worst)
+  while rest.any(count => count > 0) {
+    invariant has_the_commonest(advisor, missing, worst, rest) and advisor.orders(worst)
+
+    commonest = commonest_missing_class(advisor, rest)
+    cap = worst.sum() + rest[commonest]
+    most = most_missing(advisor, worst, commonest, cap)
+    if most < cap {
+      proof stops_within_class(advisor, missing, worst, rest, commonest, most)
+      return most
+    }
+
+    worst[commonest] = rest[commonest]
+    rest[commonest] = 0
+  }
+
+  prove worst == missing
+  prove every state: List<Int> {
+    if can_reach(missing, state) { advisor.orders(state) }
+  } by {
+    advice.orders_with_fewer(advisor, state, missing)
+  }
+
+  missing.sum()
+}
+
 // Of the classes with stickers missing, returns the one whose stickers each turn up most often.
 fn commonest_missing_class(advisor: Advisor, missing: [Int]) -> Int {
   proved require missing.size == advisor.holding.size
@@ -106,29 +191,29 @@ fn commonest_missing_class(advisor: Advisor, missing: [Int]) -> Int {
 }
 
 // Returns the largest total, up to `cap`, at which the advice is to order when the missing stickers
-// are `rarer` and otherwise all of the commonest class.
-fn most_missing(advisor: Advisor, rarer: [Int], commonest: Int, cap: Int) -> Int {
-  require rarer[commonest] == 0, advisor.advise(rarer) is :order
+// are `others` and otherwise all of this class.
+fn most_missing(advisor: Advisor, others: [Int], class: Int, cap: Int) -> Int {
+  require others[class] == 0, advisor.advise(others) is :order
   claim result <= advisor.prices.limit
-  claim 0 <= commonest < rarer.size and rarer.sum() <= result <= max(cap, rarer.sum())
-  claim advisor.orders(topped_up(rarer, commonest, result))
-  claim result >= cap or not advisor.orders(topped_up(rarer, commonest, result + 1))
+  claim 0 <= class < others.size and others.sum() <= result <= max(cap, others.sum())
+  claim advisor.orders(topped_up(others, class, result))
+  claim result >= cap or not advisor.orders(topped_up(others, class, result + 1))
 
-  var state = copy rarer
-  var orders = rarer.sum(), too_many = cap + 1
+  var state = copy others
+  var orders = others.sum(), too_many = cap + 1
   while orders + 1 < too_many {
     invariant orders <= advisor.prices.limit
-      and state.size == rarer.size
-      and state.with_item_at(commonest, 0) == rarer
-    invariant advisor.orders(topped_up(rarer, commonest, orders))
-    invariant too_many > cap or not advisor.orders(topped_up(rarer, commonest, too_many))
-    invariant rarer.sum() <= orders <= max(cap, rarer.sum())
+      and state.size == others.size
+      and state.with_item_at(class, 0) == others
+    invariant advisor.orders(topped_up(others, class, orders))
+    invariant too_many > cap or not advisor.orders(topped_up(others, class, too_many))
+    invariant others.sum() <= orders <= max(cap, others.sum())
       and too_many <= cap + 1
       and (orders < too_many or orders >= cap)
 
     middle = (orders + too_many) / 2
-    state[commonest] = middle - rarer.sum()
-    prove state == topped_up(rarer, commonest, middle)
+    state[class] = middle - others.sum()
+    prove state == topped_up(others, class, middle)
     if advisor.advise(state) is :order { orders = middle } else { too_many = middle }
   }
 

@@ -4,13 +4,9 @@
 // search visits the rarer stickers of every state whose advice is to order.
 part of stop_table
 
-// The state with the `rarer` stickers missing, and enough of the commonest class to make `total`.
-spec fn topped_up(rarer: [Int], commonest: Int, total: Int) -> [Int] {
-  if 0 <= commonest < rarer.size {
-    rarer.with_item_at(commonest, total - rarer.sum())
-  } else {
-    rarer
-  }
+// The state with the `others` missing, and enough of this class to make `total`.
+spec fn topped_up(others: [Int], class: Int, total: Int) -> [Int] {
+  if 0 <= class < others.size { others.with_item_at(class, total - others.sum()) } else { others }
 }
 
 // The last class in which two states differ, or -1.
@@ -192,4 +188,104 @@ proof fn Search.agrees_with_advice(self, found: [Row], sorted: [Row]) {
       advice.orders_sooner_if_rarer(@advisor, state, worst, @advisor.pack.ways_holding(@commonest))
     }
   }
+}
+
+// A state between `low` and `high`, with this many missing in all.
+spec fn between(low: [Int], high: [Int], total: Int) -> [Int] {
+  claim result.size == low.size
+  claim if can_reach(high, low) and low.sum() <= total <= high.sum() {
+    result.sum() == total
+      and every class in 0..low.size { low[class] <= result[class] <= high[class] }
+  }
+
+  if low.is_empty() or low.size != high.size { return low }
+  last = low.size - 1
+  count = min(high[last], total - low[..last].sum())
+  between(low[..last], high[..last], total - count) + [count]
+}
+
+proof fn advises_in(advisor: Advisor, missing: [Int], state: [Int], advised: Advice) {
+  require advisor.pack.stock.could_miss(missing, []), can_reach(missing, state)
+  require advisor.orders(state) == (advised is :order)
+  claim can_advise(advisor, missing, state.sum(), advised)
+}
+
+proof fn can_order_up_to_last_row(stops: [Row], advisor: Advisor, missing: [Int], total: Int) {
+  require advisor.pack.stock.could_miss(missing, [])
+  require agree_with_advice(stops, advisor, missing), are_in_order(stops, missing)
+  require 0 <= total <= stops[stops.size - 1].most_missing
+  claim can_advise(advisor, missing, total, :order)
+
+  last = stops[stops.size - 1]
+  fullest = between(last.at_least, missing, last.most_missing)
+  prove can_reach(missing, fullest) and last.covers(fullest)
+  prove advisor.orders(fullest)
+  state = between(missing.map(_ => 0), fullest, total)
+  advice.orders_with_fewer(advisor, state, fullest)
+  advises_in(advisor, missing, state, :order)
+}
+
+proof fn can_buy_with_more(advisor: Advisor, missing: [Int], fewer: Int, total: Int) {
+  require advisor.pack.stock.could_miss(missing, [])
+  require can_advise(advisor, missing, fewer, :buy), fewer <= total <= missing.sum()
+  claim can_advise(advisor, missing, total, :buy)
+
+  prove every state: List<Int> {
+    if can_reach(missing, state) and state.sum() == fewer and not advisor.orders(state) {
+      can_advise(advisor, missing, total, :buy)
+    }
+  } by {
+    more = between(state, missing, total)
+    advice.orders_with_fewer(advisor, state, more)
+    advises_in(advisor, missing, more, :buy)
+  }
+}
+
+// Whether `worst` has whole classes of what's missing, and `rest` has the others, none commoner.
+spec fn has_the_commonest(advisor: Advisor, missing: [Int], worst: [Int], rest: [Int]) -> Bool {
+  can_reach(missing, worst) and can_reach(missing, rest) and every class in 0..missing.size {
+    worst[class] + rest[class] == missing[class]
+      and (worst[class] == 0 or rest[class] == 0)
+      and every other in 0..missing.size {
+        if worst[class] > 0 and rest[other] > 0 {
+          advisor.pack.ways_holding(other) <= advisor.pack.ways_holding(class)
+        }
+      }
+  }
+}
+
+proof fn stops_within_class(
+  advisor: Advisor,
+  missing: [Int],
+  worst: [Int],
+  rest: [Int],
+  class: Int,
+  most: Int,
+) {
+  require advisor.pack.stock.could_miss(missing, []),
+    has_the_commonest(advisor, missing, worst, rest)
+  require 0 <= class < rest.size, worst.sum() <= most < worst.sum() + rest[class]
+  require every other, count in rest {
+    if count > 0 {
+      advisor.pack.ways_holding(other) <= advisor.pack.ways_holding(class)
+    }
+  }
+
+  require advisor.orders(topped_up(worst, class, most)),
+    not advisor.orders(topped_up(worst, class, most + 1))
+  claim 0 <= most < missing.sum() and can_advise(advisor, missing, most + 1, :buy)
+  claim every state: List<Int> {
+    if can_reach(missing, state) and state.sum() <= most { advisor.orders(state) }
+  } by {
+    advice.holding_is_not_negative(advisor.pack, class)
+    advice.orders_sooner_if_rarer(
+      advisor,
+      state,
+      topped_up(worst, class, most),
+      advisor.pack.ways_holding(class),
+    )
+  }
+
+  advice.orders_with_fewer(advisor, topped_up(worst, class, most + 1), missing)
+  advises_in(advisor, missing, topped_up(worst, class, most + 1), :buy)
 }

@@ -1,0 +1,91 @@
+// These tests read the stop table's words as a parent would, in every state that it covers.
+import ./pack { Pack }
+import ./slots { Choice, Slot }
+import ./stock { Stock }
+
+type Count = Int where 0 <= it <= 5
+type Cents = Int where 0 <= it <= 40
+type Limit = Int where 0 <= it <= 20
+
+// An album of four classes, with a slot for each.
+data Drawn { missing: [Count; 4], owned: [Count; 4], pack: Cents, single: Cents, limit: Limit }
+
+fn Drawn.album(self) -> Album {
+  sizes = List.filled_by(4, class => Size(max(@missing[class] + @owned[class], 1)))
+  places = List.filled_by(4, class => Slot { choices: [Choice { class, weight: 1 }] })
+  Album {
+    names: ["a", "b", "c", "d"],
+    missing: List.filled_by(4, class => Int(@missing[class])),
+    pack: Pack(Stock { sizes, no_duplicates: false }, places) catch _ { panic("it's valid") },
+    prices: Prices {
+      pack: advice.Money.units(@pack),
+      single: advice.Money.units(@single),
+      limit: @limit,
+    },
+  }
+}
+
+// Returns each state that the album can reach, short of being complete.
+fn states_of(album: Album) -> List<List<Int>> {
+  var states: List<List<Int>> = [[]]
+  for most in album.missing {
+    states = states.flat_map(state => List.filled_by(most + 1, count => state + [Int(count)]))
+  }
+
+  states.filter(state => state.sum() > 0)
+}
+
+fn number(word: Str) -> Int { word.to_int() else panic("the cell has a number there") }
+
+fn describes(cell: Str, count: Int) -> Bool {
+  match cell.words().list() {
+    [] | ["any"] | ["any", "number"] | ["otherwise"] => true
+    ["up", "to", most] => count <= number(most)
+    ["over", most] => count > number(most)
+    [least, "or", "more"] => count >= number(least)
+    [least, "to", most] => number(least) <= count <= number(most)
+    [only] => count == number(only)
+    else => panic("a parent can't read this cell")
+  }
+}
+
+// Returns the advice of the first row that describes the state.
+fn look_up(rows: [List<Text>], album: Album, state: [Int]) -> Text {
+  counts = rows[0][..rows[0].size - 1].map(heading => {
+    name = heading.strip_prefix("Of those, ") else return state.sum()
+    state[album.names.find_where(known => known == name) else panic("it names a class")]
+  })
+
+  found = rows[1..].first_where(row => every at, count in counts { describes(row[at], count) })
+  (found else panic("a row describes every state"))[counts.size]
+}
+
+fn in_words(advisor: Advisor, state: [Int]) -> Text {
+  if advisor.advise(state) is :order { "order the rest" } else { "buy a pack" }
+}
+
+test "the full stop table gives the advice" (drawn: Drawn) {
+  album = drawn.album()
+  advisor = Advisor(album.pack, album.prices)
+  rows = full_stop_table(album, stop_table.rows(advisor, album.missing))
+  for state in states_of(album) {
+    expect look_up(rows, album, state) == in_words(advisor, state)
+  }
+}
+
+test "the short stop table only says that it depends when it does" (drawn: Drawn) {
+  album = drawn.album()
+  advisor = Advisor(album.pack, album.prices)
+  short = stop_table.sum_up(stop_table.rows(advisor, album.missing), advisor, album.missing)
+  rows = short_stop_table(short, album.missing.sum())
+  var used = Set<Text>()
+  for _, states in states_of(album).group_by(state => state.sum()) {
+    answers = Set.of(states.map(state => in_words(advisor, state))).keys()
+    expected: Text = if answers.size == 1 { answers[0] } else { "depends on their classes" }
+    expect look_up(rows, album, states[0]) == expected
+    used.add(expected)
+  }
+
+  // No row is for totals that the album can't reach.
+  expect rows[1..].size == used.size
+}
