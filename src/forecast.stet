@@ -97,16 +97,20 @@ fn Solver.new(pack: Pack, missing: [Int]) -> Solver {
 
   var ring_size = 1
   while ring_size <= reach { ring_size *= 2 }
+  chances = pack.ways_by_mix().map(ways => to_float(ways, pack.total))
   Solver {
     missing,
     wheels,
-    recipes: pack.mixes.map(mix => recipe(pack, mix, missing, strides)),
+    recipes: List.filled_by(chances.size, at => Recipe {
+      chance: chances[at],
+      shares: shares_of(pack, pack.mixes[at], missing, strides),
+    }),
     solved: List.filled(ring_size, Outlook {}),
     state: List.filled(missing.size, 0),
   }
 }
 
-fn recipe(pack: Pack, mix: Mix, missing: [Int], strides: [Int]) -> Recipe {
+fn shares_of(pack: Pack, mix: Mix, missing: [Int], strides: [Int]) -> List<Share> {
   var shares = List<Share>()
 
   // The last share is the innermost loop, so it should be the longest.
@@ -116,10 +120,7 @@ fn recipe(pack: Pack, mix: Mix, missing: [Int], strides: [Int]) -> Recipe {
     shares.push(Share { class, stride: strides[class], gains })
   }
 
-  Recipe {
-    chance: to_float(mix.weight.mul(pack.stock.count_ways(mix.classes)), pack.total),
-    shares,
-  }
+  shares
 }
 
 // `drawn` has the same class once for each sticker of it in the pack.
@@ -130,11 +131,8 @@ fn class_gains(pack: Pack, drawn: [Int], count: Int) -> Gains {
   if not pack.could_miss(state) { panic("no more are missing than the class has") }
 
   total = pack.stock.count_ways(drawn)
-  var by_new = List.filled(min(drawn.size, count) + 1, 0.0)
-  for left, ways in pack.stock.open(drawn, state).ways {
-    by_new[count - left[class]] = to_float(ways, total)
-  }
-
+  exact = pack.stock.ways_to_add(drawn, state)
+  by_new = exact.first_items(count + 1).map(ways => to_float(ways, total))
   Gains { any_new: by_new[1..].sum(), by_new }
 }
 
@@ -154,6 +152,11 @@ fn Solver.next_pack(self) -> NextPack {
 
     next.adds_none += adds_none
     next.gained.add(@average(recipe.shares, @index), recipe.chance)
+  }
+
+  // The exact odds are proved to total one, but no proof covers putting them together here.
+  if not ((next.adds_none + next.adds_some - 1.0).abs() <= 1e-9) {
+    panic("a pack's chances total one")
   }
 
   next

@@ -1,3 +1,4 @@
+import ./count_model { LargerSketch }
 import ./model { Sketch, Terms, plain_pack }
 
 fn is_close(found: F64, exact: F64) -> Bool { (found - exact).abs() <= exact * 1e-12 }
@@ -19,6 +20,49 @@ test "the costs match exact fractions for every plan" (sketch: Sketch, terms: Te
 
   packs_alone = game.costs(Terms { pack: 1, single: 0, limit: 0 })[game.missing].lowest()
   expect is_close(found.advised.packs_alone, packs_alone.to_float())
+}
+
+test "the odds in floating point are the pack's, in every state" (sketch: LargerSketch) {
+  set_time_limit(120s)
+  game = sketch.game()
+  missing = sketch.missing()
+
+  // With these in place of outlooks, `gained` is an average over where the pack leads.
+  var solver = Solver(game.pack(), missing)
+  loop {
+    var stays = 0.0, moves = 0.0, marks = 0.0
+    for left, chance in count_model.after_pack(game, solver.state) {
+      if left == solver.state {
+        stays += chance
+        continue
+      }
+
+      moves += chance
+      marks += chance * mark(left)
+    }
+
+    next = solver.next_pack()
+    expect is_close(next.adds_none, stays) and is_close(next.adds_some, moves)
+    expect is_close(next.gained.packs, moves) and is_close(next.gained.singles, marks)
+    if solver.state == missing { break }
+    solver.advance(Outlook { packs: 1.0, singles: mark(solver.state) })
+  }
+}
+
+// Returns a different number for each state.
+fn mark(state: [Int]) -> F64 {
+  var number = 1.0
+  for count in state { number = number * 20.0 + F64(count) }
+  number
+}
+
+test "the costs match a plain model in larger albums" (sketch: LargerSketch, terms: Terms) {
+  set_time_limit(120s)
+  game = sketch.game()
+  missing = sketch.missing()
+  found = forecast(Advisor(game.pack(), terms.prices()), missing)
+  costs = count_model.lowest_costs(game, missing, F64(terms.pack), F64(terms.single), terms.limit)
+  expect is_close(found.advised.cost(terms.prices()), costs[missing])
 }
 
 test "packs of one sticker follow the coupon collector's formula" {

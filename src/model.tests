@@ -32,21 +32,27 @@ pub data Game {
 }
 
 pub fn Sketch.game(self) -> Game {
-  var slots =
-    List.filled_by(@slot_count, at => List.filled_by(@class_count, c => Int(@slots[at][c])))
+  slots = List.filled_by(@slot_count, at => List.filled_by(@class_count, c => Int(@slots[at][c])))
+  empty = Game.empty(List.filled_by(@class_count, c => Int(@sizes[c])), slots, @no_duplicates)
+  Game { ..empty, missing: empty.missing.filter(sticker => not @owned[sticker]) }
+}
+
+// Returns an album with nothing owned. It adds to the sizes and the weights if that's needed to
+// make it valid.
+pub fn Game.empty(sizes: [Int], take slots: List<List<Int>>, no_duplicates: Bool) -> Game {
   for edit weights in slots {
     if weights.sum() == 0 { weights[0] = 1 }
   }
 
   var classes = List<Int>()
-  for class in 0..@class_count {
+  for class, size in sizes {
     if slots.all(weights => weights[class] == 0) { slots[0][class] = 1 }
-    needed = if @no_duplicates { slots.count(weights => weights[class] > 0) } else { 1 }
-    classes.grow_by(max(@sizes[class], needed), class)
+    needed = if no_duplicates { slots.count(weights => weights[class] > 0) } else { 1 }
+    classes.grow_by(max(size, needed), class)
   }
 
-  missing = List.filled_by(classes.size, sticker => Int(sticker)).filter(each => not @owned[each])
-  Game { class_count: @class_count, classes, slots, no_duplicates: @no_duplicates, missing }
+  missing = List.filled_by(classes.size, sticker => Int(sticker))
+  Game { class_count: sizes.size, classes, slots, no_duplicates, missing }
 }
 
 pub fn Game.pack(self) -> Pack {

@@ -1,7 +1,7 @@
 // The exact odds of what one pack holds.
 import big { Integer }
 import ./slots { Slot }
-import ./stock { Stock, leaves }
+import ./stock { Stock }
 
 // The class of each sticker in a pack. Every way to draw those stickers counts `weight` times.
 pub data Mix { classes: List<Int>, weight: Integer }
@@ -17,6 +17,7 @@ pub type Pack {
   claim @total.value() > 0
   claim @total.value() == @mixes.sum(mix => mix.weight.value() * @stock.ways(mix.classes, 0))
   claim every mix in @mixes { mix.weight.value() > 0 and @stock.can_fill(mix.classes) }
+  claim every mix in @mixes { mix.classes.size == @size }
   // Each mix has just the chance that the slots give it. As no mix is listed twice and their
   // chances total one, none is left out.
   claim every mix in @mixes {
@@ -82,6 +83,17 @@ pub fn Pack.could_miss(self, missing: [Int]) -> Bool {
     and every class in 0..missing.size { 0 <= missing[class] <= @stock.sizes[class] }
 }
 
+// Counts the ways that a pack has each of its mixes.
+pub fn Pack.ways_by_mix(self) -> List<Integer> {
+  claim result.sum(ways => ways.value()) == @total.value()
+  claim result.size == @mixes.size and every at, ways in result {
+    ways.value() * slots.ways_to_choose(@places)
+      == slots.ways_to_hold(@places, @mixes[at].classes) * @total.value()
+  }
+
+  @mixes.map(mix => mix.weight.mul(@stock.count_ways(mix.classes)))
+}
+
 // Counts the ways that a pack adds no new sticker, one, two and so on, up to a pack full.
 pub fn Pack.ways_to_add(self, missing: [Int]) -> List<Integer> {
   require @could_miss(missing)
@@ -98,7 +110,6 @@ pub fn Pack.ways_to_add(self, missing: [Int]) -> List<Integer> {
     )
   }
 
-  in_all = missing.sum()
   var by_new = List.filled(@size + 1, Integer.from_int(0))
   for done, mix in @mixes {
     invariant by_new.sum(ways => ways.value())
@@ -107,31 +118,24 @@ pub fn Pack.ways_to_add(self, missing: [Int]) -> List<Integer> {
     invariant by_new.size == @size + 1
     invariant every new, ways in by_new {
       ways.value() == @mixes[..done].sum(
-        each => each.weight.value() * @stock.ways_to_leave(each.classes, 0, missing, in_all - new)
+        each => each.weight.value()
+          * @stock.ways_to_leave(each.classes, 0, missing, missing.sum() - new)
       )
     }
 
     spec before = by_new
-    outcomes = @stock.open(mix.classes, missing).ways.entry_list()
-    prove every new in 0..by_new.size {
-      outcomes.sum(each => each.value.value() * leaves(each.key, in_all - new))
-        == @stock.ways_to_leave(mix.classes, 0, missing, in_all - new)
-    }
-
-    for at, outcome in outcomes {
-      invariant by_new.sum(ways => ways.value())
-        == before.sum(ways => ways.value())
-          + mix.weight.value() * outcomes[..at].sum(each => each.value.value())
-      invariant every ways in by_new { ways.value() >= 0 }
+    in_mix = @stock.ways_to_add(mix.classes, missing)
+    for new, ways in in_mix {
+      invariant by_new.sum(each => each.value())
+        == before.sum(each => each.value())
+          + mix.weight.value() * in_mix[..new].sum(each => each.value())
       invariant by_new.size == before.size
-      invariant every new, ways in by_new {
-        ways.value() - before[new].value()
-          == mix.weight.value()
-            * outcomes[..at].sum(each => each.value.value() * leaves(each.key, in_all - new))
+      invariant every at, each in by_new {
+        each.value()
+          == before[at].value() + if at < new { mix.weight.value() * in_mix[at].value() } else { 0 }
       }
 
-      new = in_all - outcome.key.sum()
-      by_new[new] = by_new[new].add(mix.weight.mul(outcome.value))
+      by_new[new] = by_new[new].add(mix.weight.mul(ways))
     }
   }
 

@@ -1,4 +1,5 @@
 // These tests read the stop table's words as a parent would, in every state that it covers.
+import ./count_model
 import ./pack { Pack }
 import ./slots { Choice, Slot }
 import ./stock { Stock }
@@ -27,12 +28,7 @@ fn Drawn.album(self) -> Album {
 
 // Returns each state that the album can reach, short of being complete.
 fn states_of(album: Album) -> List<List<Int>> {
-  var states: List<List<Int>> = [[]]
-  for most in album.missing {
-    states = states.flat_map(state => List.filled_by(most + 1, count => state + [Int(count)]))
-  }
-
-  states.filter(state => state.sum() > 0)
+  count_model.states_within(album.missing).filter(state => state.sum() > 0)
 }
 
 fn number(word: Str) -> Int { word.to_int() else panic("the cell has a number there") }

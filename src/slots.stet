@@ -24,6 +24,7 @@ pub spec fn ways_to_choose(slots: [Slot]) -> Int {
 // them, and the other slots hold the rest.
 pub spec fn ways_to_hold(slots: [Slot], mix: [Int]) -> Int {
   decreases slots.size
+  claim result == 0 or mix.size == slots.size
 
   last = slots.last() else return if mix.is_empty() { 1 } else { 0 }
   last.choices.sum(choice => if mix.find(choice.class) is some(at) {

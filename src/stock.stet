@@ -115,6 +115,38 @@ pub spec fn leaves(missing: [Int], count: Int) -> Int {
   if missing.sum() == count { 1 } else { 0 }
 }
 
+// Counts the ways that a pack with this mix adds no new sticker, one, two and so on.
+pub fn Stock.ways_to_add(self, mix: [Int], missing: [Int]) -> List<Integer> {
+  proved require @could_miss(missing, [])
+  claim result.size == mix.size + 1 and result.sum(ways => ways.value()) == @ways(mix, 0)
+  claim every new, ways in result {
+    ways.value() >= 0 and ways.value() == @ways_to_leave(mix, 0, missing, missing.sum() - new)
+  }
+
+  in_all = missing.sum()
+  outcomes = @open(mix, missing).ways.entry_list()
+  prove every new in 0..=mix.size {
+    outcomes.sum(each => each.value.value() * leaves(each.key, in_all - new))
+      == @ways_to_leave(mix, 0, missing, in_all - new)
+  }
+
+  var by_new = List.filled(mix.size + 1, Integer.from_int(0))
+  for done, outcome in outcomes {
+    invariant by_new.sum(ways => ways.value()) == outcomes[..done].sum(each => each.value.value())
+    invariant by_new.size == mix.size + 1
+    invariant every new, ways in by_new {
+      ways.value() >= 0
+        and ways.value()
+          == outcomes[..done].sum(each => each.value.value() * leaves(each.key, in_all - new))
+    }
+
+    new = in_all - outcome.key.sum()
+    by_new[new] = by_new[new].add(outcome.value)
+  }
+
+  by_new
+}
+
 // Counts the ways that a pack with this mix leads to each new value of `missing`.
 pub fn Stock.open(self, mix: [Int], missing: [Int]) -> Tally {
   proved require @could_miss(missing, [])
