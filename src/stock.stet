@@ -2,9 +2,10 @@
 //
 // Stickers of one class are alike, so all that matters about an album is `missing`, the number that
 // it lacks in each class.
-part proofs/stock
+part proofs/independence, proofs/stock
 
 import big { Integer }
+import ./counting { product }
 import ./tally { Tally }
 
 // `sizes` has the number of different stickers in each class.
@@ -58,10 +59,10 @@ pub spec fn Stock.ways(self, mix: [Int], from: Int) -> Int {
 pub fn Stock.count_ways(self, mix: [Int]) -> Integer {
   claim result.value() == @ways(mix, 0)
 
-  var product = Integer.from_int(1)
-  for at in reverse 0..mix.size { product = product.mul_int(@count_pool(mix[at], mix[..at])) }
+  var ways = Integer.from_int(1)
+  for at in reverse 0..mix.size { ways = ways.mul_int(@count_pool(mix[at], mix[..at])) }
 
-  product
+  ways
 }
 
 // How many of those ways avoid some given stickers, of which `avoided` has the number in each
@@ -78,12 +79,12 @@ pub fn Stock.count_ways_avoiding(self, mix: [Int], avoided: [Int]) -> Integer {
   claim result.value() == @ways_avoiding(mix, 0, avoided)
 
   // A pool shrinks by one at a time, so a factor is only negative if an earlier one is zero.
-  var product = Integer.from_int(1)
+  var ways = Integer.from_int(1)
   for at in reverse 0..mix.size {
-    product = product.mul_int(@count_pool(mix[at], mix[..at]) - avoided[mix[at]])
+    ways = ways.mul_int(@count_pool(mix[at], mix[..at]) - avoided[mix[at]])
   }
 
-  product
+  ways
 }
 
 // Adds up a `value` of what's still missing, over every way to draw the stickers of `mix[from..]`.
