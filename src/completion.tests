@@ -1,4 +1,5 @@
-import ./model { Sketch, plain_pack }
+import ./count_model { LargerSketch }
+import ./model { Game, Sketch, plain_pack }
 import ./slots { Choice, Slot }
 import ./stock { Stock }
 
@@ -10,6 +11,67 @@ test "the chances match opening every possible pack in turn" (sketch: Sketch) {
     steps = exact.top.mul_int(certain).div_rounded(exact.bottom, :floor)?.to_int()
     expect completion.chance(Nat.from_u64(u64(packs))) == steps
   }
+}
+
+// Returns the expected number of stickers that are still missing after these packs.
+fn shortfall_after(game: Game, missing: [Int], packs: Int) -> F64 {
+  List
+    .filled_by(
+      missing.size,
+      class => F64(missing[class]) * count_model.chance_of_lacking(game, class).pow(F64(packs)),
+    )
+    .sum()
+}
+
+// The model's chances are in floating point, so one that's right on a step may be on either side.
+fn is_rounded_down(steps: Steps, chance: F64) -> Bool {
+  -1e-6 <= chance * F64(certain) - F64(steps) < 1.0 + 1e-6
+}
+
+test "the chances match a plain model in larger albums" (sketch: LargerSketch) {
+  set_time_limit(120s)
+  game = sketch.game()
+  missing = sketch.missing()
+  var completion = Completion(game.pack(), missing)
+  chances = count_model.chances_of_completing(game, missing, 64)
+  for packs in [0, 1, 2, 3, 4, 6, 8, 12, 16, 32, 64] {
+    expect is_rounded_down(completion.chance(Nat.from_u64(u64(packs))), chances[packs])
+  }
+}
+
+// The shortcut for a shortfall of ten rests on this, which no proof covers.
+test "the chance is at most e^-shortfall" (sketch: LargerSketch) {
+  set_time_limit(120s)
+  game = sketch.game()
+  missing = sketch.missing()
+  lacking = List.filled_by(missing.size, class => count_model.chance_of_lacking(game, class))
+  for packs, chance in count_model.chances_of_completing(game, missing, 64) {
+    // Finding one sticker never makes another likelier.
+    var if_independent = 1.0
+    for class, count in missing {
+      if_independent *= (1.0 - lacking[class].pow(F64(packs))).pow(F64(count))
+    }
+
+    expect chance <= if_independent * (1.0 + 1e-9)
+    expect chance <= (-shortfall_after(game, missing, packs)).exp() * (1.0 + 1e-9)
+  }
+}
+
+expect (-10.0).exp() * F64(certain) < 1.0
+
+test "the chances are right on both sides of a shortfall of ten" {
+  set_time_limit(120s)
+  game = Game.empty([40, 12], [[1, 0], [9, 1], [3, 1]], no_duplicates: each(false, true))
+  missing = [40, 12]
+  var completion = Completion(game.pack(), missing)
+  chances = count_model.chances_of_completing(game, missing, 60)
+  for packs, chance in chances {
+    expect is_rounded_down(completion.chance(Nat.from_u64(u64(packs))), chance)
+  }
+
+  // The shortcut was taken when the album could be complete, and later the chance passed a step.
+  expect chances[25] > 0.0 and shortfall_after(game, missing, 25) > 10.0
+  expect chances[60] * F64(certain) > 1.0
 }
 
 test "a chance that falls right on a step is settled" {

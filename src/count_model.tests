@@ -105,3 +105,24 @@ pub fn lowest_costs(
 
   costs
 }
+
+// Returns the chance that the album is complete after no packs, one, two and so on.
+pub fn chances_of_completing(game: Game, missing: [Int], most_packs: Int) -> List<F64> {
+  states = states_within(missing)
+  positions = Map.of_pairs(List.filled_by(states.size, at => (states[at], at)))
+  moves = states.map(state => after_pack(game, state).map((left, step) => (positions[left], step)))
+  var by_state = states.map(state => if state.sum() == 0 { 1.0 } else { 0.0 })
+  var chances = List<F64>()
+  for _ in 0..=most_packs {
+    chances.push(by_state[states.size - 1])
+    by_state = moves.map(steps => steps.map(((left, step)) => step * by_state[left]).sum())
+  }
+
+  chances
+}
+
+// Returns the chance that a given sticker of this class isn't in a pack.
+pub fn chance_of_lacking(game: Game, class: Int) -> F64 {
+  sticker = List.filled_by(game.class_count, each => if each == class { 1 } else { 0 })
+  after_pack(game, sticker).get(sticker) else 0.0
+}

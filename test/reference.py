@@ -75,6 +75,30 @@ def check_chances(album, most_packs):
         states = after
 
 
+def check_first_chances(album):
+    """Checks the chances where the expected shortfall falls from 11 to 9.
+
+    The program takes a shortcut from 10 up. In an album this large, the chance reaches 0.005% just
+    below that. Here it's worked out by inclusion and exclusion, with sets of up to 70 stickers.
+    """
+    @cache
+    def avoids(common, foil):
+        return Decimal(album.outcomes(common, foil)[common, foil]) / album.total
+
+    def shortfall(packs):
+        return album.common * avoids(1, 0)**packs + album.foil * avoids(0, 1)**packs
+
+    counts = [packs for packs in range(2000) if 9 < shortfall(packs) < 11]
+    rows = album.report(*[f"--packs={packs}" for packs in counts])["Chance"]
+    printed = {int(row[0]): row[2] for row in rows}
+    for packs in counts:
+        chance = sum((-1)**(c + f) * comb(album.common, c) * comb(album.foil, f) * avoids(c, f)**packs
+                     for c in range(71) for f in range(min(70 - c, album.foil) + 1))
+        assert 0 < chance < (-shortfall(packs)).exp(), packs
+        assert printed[packs] == percent(*chance.as_integer_ratio()), (packs, chance)
+    assert printed[counts[0]] == "<0.01%" and printed[counts[-1]] == "0.01%"
+
+
 def table_orders(rows, common, foil):
     """Reads rows such as "up to 40  3 or more  order the rest"."""
     return any(common + foil <= int(row[2]) and foil >= (int(row[3]) if row[3].isdigit() else 0)
@@ -104,4 +128,5 @@ def check_costs(album):
 
 
 check_chances(Album(common=40, foil=6, size=4, single_cents=25), most_packs=160)
+check_first_chances(Album(common=912, foil=68, size=7, single_cents=25))
 check_costs(Album(common=912, foil=68, size=7, single_cents=401))
