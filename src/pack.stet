@@ -1,7 +1,10 @@
 // The exact odds of what one pack holds.
+part proofs/outcomes
+
 import big { Integer }
+import ./counting { choose, product }
 import ./slots { Slot }
-import ./stock { Stock }
+import ./stock { Stock, can_reach }
 
 // The class of each sticker in a pack. Every way to draw those stickers counts `weight` times.
 pub data Mix { classes: List<Int>, weight: Integer }
@@ -81,6 +84,11 @@ pub fn Pack.could_miss(self, missing: [Int]) -> Bool {
 
   missing.size == @stock.sizes.size
     and every class in 0..missing.size { 0 <= missing[class] <= @stock.sizes[class] }
+}
+
+// Adds up a `value` of what's still missing, over every way that one pack can turn out.
+pub spec fn Pack.sum_over_outcomes(self, missing: [Int], value: fn([Int]) -> Int) -> Int {
+  @mixes.sum(mix => mix.weight.value() * @stock.sum_over_draws(mix.classes, 0, missing, value))
 }
 
 // Counts the ways that a pack has each of its mixes.

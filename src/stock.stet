@@ -48,6 +48,12 @@ pub spec fn Stock.could_miss(self, missing: [Int], earlier: [Int]) -> Bool {
     and every class in 0..missing.size { 0 <= missing[class] <= @pool(class, earlier) }
 }
 
+// Whether finding more stickers can take an album from lacking `missing` to lacking `state`.
+pub spec fn can_reach(missing: [Int], state: [Int]) -> Bool {
+  state.size == missing.size
+    and every class in 0..state.size { 0 <= state[class] <= missing[class] }
+}
+
 // The number of equally likely ways to draw the stickers of `mix[from..]`.
 pub spec fn Stock.ways(self, mix: [Int], from: Int) -> Int {
   decreases mix.size - from

@@ -6,6 +6,7 @@
 part proofs/stop_table
 
 import ./advice { Advice, Advisor }
+import ./stock { can_reach }
 
 // Order if at most `most_missing` are missing in all, with `at_least` so many in each class.
 pub data Row { most_missing: Int, at_least: List<Int> }
@@ -21,12 +22,6 @@ pub fn Row.fits(self, missing: [Int]) -> Bool {
 
   missing.sum() <= @most_missing
     and every class in 0..missing.size { missing[class] >= @at_least[class] }
-}
-
-// Whether finding more stickers can take an album from lacking `missing` to lacking `state`.
-pub spec fn can_reach(missing: [Int], state: [Int]) -> Bool {
-  state.size == missing.size
-    and every class in 0..state.size { 0 <= state[class] <= missing[class] }
 }
 
 pub spec fn agree_with_advice(stops: [Row], advisor: Advisor, missing: [Int]) -> Bool {
