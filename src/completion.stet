@@ -4,14 +4,47 @@
 // all the packs avoid that set, where sets of odd size count as negative. Cut off after any size,
 // the sum is too high if that size is even, and too low if it's odd. So only small sets are ever
 // needed.
+part proofs/inclusion_exclusion
+
 import big { Integer, Nat }
-import ./pack { Pack }
+import ./counting { choose, choose_from_two }
+import ./pack { Pack, count_sets, sets_in_class }
+import ./stock { can_reach, leaves }
 
 // A chance is rounded down to a whole number of steps, of which there are this many in a certainty.
 // That's enough to round it to a hundredth of a percent.
 pub const certain = 20_000
 
 pub type Steps = Int where 0 <= it <= certain
+
+// The ways that so many packs, opened one after another, leave nothing missing. They're out of the
+// pack's total to the power `packs`.
+pub spec fn ways_to_complete(pack: Pack, missing: [Int], packs: Int) -> Int {
+  decreases (packs, 0, 0)
+
+  if packs <= 0 { return leaves(missing, 0) }
+  pack.mixes.sum(
+    mix => mix.weight.value() * ways_to_complete_after(pack, mix.classes, 0, missing, packs - 1)
+  )
+}
+
+// The same, for drawing the stickers of `mix[from..]` and then opening the packs.
+pub spec fn ways_to_complete_after(
+  pack: Pack,
+  mix: [Int],
+  from: Int,
+  missing: [Int],
+  packs: Int,
+) -> Int {
+  decreases (packs, 1, mix.size - from)
+
+  if from < 0 or from >= mix.size { return ways_to_complete(pack, missing, packs) }
+  class = mix[from]
+  new = missing.get(class) else return 0
+  owned = pack.stock.pool(class, mix[..from]) - new
+  new * ways_to_complete_after(pack, mix, from + 1, missing.with_item_at(class, new - 1), packs)
+    + owned * ways_to_complete_after(pack, mix, from + 1, missing, packs)
+}
 
 // All the sets that have `avoided` stickers of each class. There are `count` of them, and a pack
 // avoids each in `ways` ways.
