@@ -342,3 +342,59 @@ pub proof fn chance_never_falls(pack: Pack, missing: [Int], packs: Int) {
     left => ways_to_complete(pack, left, fewer),
   )
 }
+
+proof fn second_term_is_shortfall(pack: Pack, missing: [Int], packs: Int, from: Int) {
+  require pack.stock.could_miss(missing, []), 0 <= from <= missing.size
+  decreases missing.size - from
+  claim grown(pack, missing, packs, zeros(missing.size), from, 1)
+    == range_list(from, missing.size).sum(class => shortfall_in(pack, missing, packs, class))
+
+  if from == missing.size { return }
+  none_yet = zeros(missing.size)
+  sticker = just_one(from, missing.size)
+  second_term_is_shortfall(pack, missing, packs, from + 1)
+  first_term_is_all_ways(pack, missing, packs)
+  counting.choose_one_more(missing[from], 0)
+  sets_in_proportion(from, 1, missing, sticker, missing[from], missing, none_yet)
+  prove one_more(none_yet, from) == sticker
+}
+
+// An album that isn't complete lacks at most `most` stickers, so any shortfall rules out a
+// certainty.
+proof fn shortfall_needs_failures(pack: Pack, missing: [Int], packs: Int, most: Int) {
+  require pack.stock.could_miss(missing, []), packs >= 0, most >= missing.sum()
+  decreases packs
+  claim exact_term(pack, missing, packs, 1)
+    <= most * exact_term(pack, missing, packs, 0) - most * ways_to_complete(pack, missing, packs)
+
+  if packs == 0 {
+    term_with_no_packs(pack, missing, 0)
+    term_with_no_packs(pack, missing, 1)
+    counting.choose_one_more(missing.sum(), 0)
+    return
+  }
+
+  fewer = packs - 1
+  chance_after_pack(pack, missing, fewer)
+  prove every state: List<Int> {
+    if can_reach(missing, state) {
+      exact_term(pack, state, fewer, 1)
+        <= most * exact_term(pack, state, fewer, 0) - most * ways_to_complete(pack, state, fewer)
+    }
+  } by {
+    prove state.sum() <= missing.sum()
+    shortfall_needs_failures(pack, state, fewer, most)
+  }
+
+  (empty, single) = (0, 1)
+  term_after_pack(pack, missing, fewer, empty)
+  term_after_pack(pack, missing, fewer, single)
+  pack.sums_compare(
+    missing,
+    left => exact_term(pack, left, fewer, single),
+    most,
+    left => exact_term(pack, left, fewer, empty),
+    -most,
+    left => ways_to_complete(pack, left, fewer),
+  )
+}

@@ -247,3 +247,18 @@ proof fn draws_avoid_nothing(stock: Stock, mix: [Int], from: Int, avoided: [Int]
 
   if 0 <= from < mix.size { draws_avoid_nothing(stock, mix, from + 1, avoided) }
 }
+
+pub proof fn Pack.avoiding_is_not_negative(self, missing: [Int], avoided: [Int]) {
+  require @stock.could_miss(missing, []),
+    can_reach(missing, avoided),
+    count_sets(missing, avoided) > 0
+  claim @ways_avoiding(avoided) >= 0
+
+  prove every state: List<Int> { count_sets(state, avoided) >= 0 } by {
+    counting.product_is_not_negative(state.size, class => sets_in_class(state, avoided, class))
+  }
+
+  @sets_after_pack(missing, avoided)
+  @sums_are_linear(missing, _ => 0, 0, _ => 0, 0, _ => 0)
+  @sums_compare(missing, _ => 0, 1, left => count_sets(left, avoided), 0, _ => 0)
+}
