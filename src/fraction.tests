@@ -38,3 +38,14 @@ pub fn Fraction.is_at_most(self, other: Fraction) -> Bool {
 pub fn Fraction.to_float(self) -> F64 {
   @top.divide_to_float(@bottom) else panic("the tests' fractions are small")
 }
+
+// Rounds to the nearest hundredth of a percent, with halves going up, but not to 0% or 100%.
+pub fn Fraction.as_percent(self) -> Text {
+  if @top == @bottom { return "100%" }
+  nearest = @times(fraction(10_000)).plus(fraction(1, 2))
+  match floor_quotient(nearest.top, nearest.bottom).to_int() else panic("a chance is at most 1") {
+    0 => "<0.01%"
+    10_000 => ">99.99%"
+    count => "{count / 100}.{(count % 100).zero_pad(2)}%"
+  }
+}

@@ -1,5 +1,7 @@
 // These tests run the real main on a simulated machine.
 import server/scenarios { CommandResult, run_command }
+import ./fraction { Fraction, fraction }
+import ./model { Game, Sketch, Terms }
 
 // A pack is one of the six pairs of four stickers, so its odds can be worked out by hand.
 const pairs = """
@@ -68,6 +70,19 @@ test "a complete album, from standard input" with scenarios {
 test "a mistake names its line" with scenarios {
   expect run("album.txt", "{pairs}\nowned: 5")
     == CommandResult { exit_code: 1, stderr: "album: line 7: sticker 5 isn't in any class\n" }
+}
+
+test "a mistake in the file as a whole names no line" with scenarios {
+  expect run("album.txt", pairs.replace("order", "#"))
+    == CommandResult { exit_code: 1, stderr: "album: there's no \"order limit:\" line\n" }
+}
+
+test "a file that isn't text" with scenarios {
+  scenarios.run(main, autostart: false, () => {
+    scenarios.write_file("album.txt", concat([pairs, [0xff]]))
+    expect run_command("album.txt")
+      == CommandResult { exit_code: 1, stderr: "album: the file isn't UTF-8 text\n" }
+  })
 }
 
 test "a file that can't be read" with scenarios {
@@ -258,4 +273,77 @@ test "the short stop table leaves out the states that the album is already past"
       up to 32        order the rest
       Run this again as the album fills, or add --full-table for every case.
     """
+}
+
+// Writes the game as a parent would. Each sticker's number is its position in the game.
+fn file_for(game: Game, terms: Terms) -> Text {
+  var text = """
+    pack price: {terms.pack}
+    single price: {terms.single}
+    order limit: {terms.limit}
+    duplicates in a pack: {if game.no_duplicates { "no" } else { "yes" }}
+
+    """
+  for sticker, class in game.classes {
+    text.add("class c{class}: {sticker}\n")
+    if not game.missing.has(sticker) { text.add("owned: {sticker}\n") }
+  }
+
+  for weights in game.slots {
+    classes = List.filled_by(weights.size, class => class).filter(class => weights[class] > 0)
+    text.add("slots 1: {classes.map(class => "c{class} {weights[class]}").join(", ")}\n")
+  }
+
+  text
+}
+
+// Returns the words of each row in the table with this title.
+fn rows_under(title: Str, report: Str) -> List<List<Text>> {
+  found = report.split_text("\n\n").first_where(part => part.starts_with(title))
+    else panic("the report has no such section")
+  found.trim_end().lines()[2..].map(row => row.words().map(word => Text(word)))
+}
+
+fn as_fraction(chance: Fraction) -> Text { "{chance.top}/{chance.bottom}".trim_suffix("/1") }
+
+test "the report gives the model's numbers, from the file to the screen" (
+  sketch: Sketch,
+  terms: Terms,
+) with scenarios {
+  set_time_limit(120s)
+  game = sketch.game()
+  report = run("album.txt --fractions --packs 1 --packs 2 --packs 3", file_for(game, terms)).stdout
+  expect report.ends_with("The album is complete.\n") == game.missing.is_empty()
+  if game.missing.is_empty() { return }
+
+  outcomes = model.after_pack(game.possible_packs(), game.missing)
+  missing = game.count_by_class(game.missing)
+  rows = rows_under("What the next", report)
+  expect rows.size == min(game.slots.size, game.missing.size) + 1
+  for new, row in rows {
+    var chances = List.filled(1 + game.class_count, fraction(0))
+    for left, chance in outcomes {
+      by_class = game.count_by_class(left)
+      gains = [game.missing.size - left.size]
+        + List.filled_by(missing.size, c => missing[c] - by_class[c])
+      for column, gain in gains {
+        if gain == new { chances[column] = chances[column].plus(chance) }
+      }
+    }
+
+    columns = if game.class_count == 1 { 1 } else { chances.size }
+    expect row == ["{new}"] + chances[..columns].map(chance => as_fraction(chance))
+  }
+
+  completing = game.chances_of_completing(3)
+  for packs in 1..=3 {
+    expected: List<Text> = ["{packs}", "{packs * terms.pack}.00", completing[packs].as_percent()]
+    expect rows_under("Chance", report)[packs - 1] == expected
+  }
+
+  costs = game.costs(terms)[game.missing]
+  expect report.contains("Advice: stop buying packs") == costs.says_order()
+  expect report.contains("Advice: buy another pack") != costs.says_order()
+  cost = rows_under("Expected cost", report)[0].last()?.replace(",", "").to_float()
+  expect cost is some(shown) and (shown - costs.lowest().to_float()).abs() <= 0.005 + 1e-9
 }

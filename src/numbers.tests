@@ -1,3 +1,5 @@
+import ./fraction { fraction }
+
 fn as_percent(ways: Int, total: Int) -> Text {
   ways_as_percent(Integer.from_int(ways), Integer.from_int(total))
 }
@@ -7,6 +9,12 @@ test "a chance is rounded to the nearest hundredth of a percent, with halves goi
   expect as_percent(2, 3) == "66.67%"
   expect as_percent(1, 32) == "3.13%"
   expect as_percent(1, 20_000) == "0.01%"
+}
+
+test "so is each step, and each chance between two steps" {
+  for ways in 1..=40_000 {
+    expect as_percent(ways, 40_000) == fraction(ways, 40_000).as_percent()
+  }
 }
 
 test "rounding never makes a chance impossible or certain" {
