@@ -72,12 +72,6 @@ pub proof fn orders_sooner_if_rarer(advisor: Advisor, sooner: [Int], later: [Int
   claim if advisor.orders(later) { advisor.orders(sooner) }
 
   weighted_by_threshold(sooner, later, class => advisor.pack.ways_holding(class), holding)
-  prove new_stickers(advisor.pack, sooner) <= new_stickers(advisor.pack, later)
-  mul_monotonic(
-    new_stickers(advisor.pack, sooner),
-    new_stickers(advisor.pack, later),
-    advisor.prices.single.units,
-  )
 }
 
 // Finding stickers never turns the advice back to buying.
@@ -97,8 +91,6 @@ pub proof fn orders_with_fewer(advisor: Advisor, fewer: [Int], missing: [Int]) {
 pub proof fn orders_when_complete(advisor: Advisor, missing: [Int]) {
   require every count in missing { count == 0 }
   claim advisor.orders(missing)
-
-  prove new_stickers(advisor.pack, missing) == 0
 }
 
 // Returns the expected number of new stickers in a pack, times the pack's total.

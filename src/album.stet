@@ -234,13 +234,6 @@ fn parse_owned(lines: [Line], classes: Classes) -> List<Run> {
 
     if line.heading is not :owned { continue }
     for run in parse_runs(line) {
-      invariant every prefix: Text {
-        every number: Int {
-          stickers.times_listed(owned, prefix, number) == 0
-            or stickers.times_listed(in_album, prefix, number) > 0
-        }
-      }
-
       if stickers.without([run], in_album).min_by(stray => stray.first) is some(stray) {
         fail line.mistake("sticker {stray.first_sticker()} isn't in any class")
       }

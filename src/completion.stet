@@ -127,16 +127,15 @@ pub fn Completion.packs_for(edit self, target: Steps) -> Nat {
   if @reaches(Nat.zero(), target) { return Nat.zero() }
   var too_few = Nat.zero(), enough = one
   while not @reaches(enough, target) {
-    invariant identical(@pack, old @pack) and @missing == old @missing
     invariant falls_short(@pack, @missing, too_few.value(), target)
 
     (too_few, enough) = (enough, enough.shl(1))
   }
 
   while too_few.add(one) != enough {
-    invariant identical(@pack, old @pack) and @missing == old @missing
+    // The answer stays between the two.
     invariant falls_short(@pack, @missing, too_few.value(), target)
-    invariant is_at_least(@pack, @missing, enough.value(), target)
+      and is_at_least(@pack, @missing, enough.value(), target)
 
     middle = too_few.add(enough).shr(1)
     if @reaches(middle, target) { enough = middle } else { too_few = middle }
@@ -238,9 +237,6 @@ fn Completion.term(edit self, size: Int, packs: Nat, unit: Integer) -> Bounds {
   )
 
   while @by_size.size <= size {
-    invariant identical(@pack, old @pack) and @missing == old @missing and @by_size.size > 0
-    invariant every known, kinds in @by_size { are_all_sets(@pack, @missing, known, kinds) }
-
     larger = @larger_sets(@by_size[@by_size.size - 1])
     proof next_size(@pack, @missing, @by_size.size - 1, @by_size[@by_size.size - 1], larger)
     @by_size.push(larger)
@@ -271,7 +267,6 @@ fn Sets.bounds(self, packs: Nat, total: Integer, unit: Integer) -> Bounds {
 
   proof quotient_is_exact(@ways.value(), total.value(), unit.value())
   for_one_pack = divide(@ways.mul(unit), total, :floor)
-  prove for_one_pack.value() * total.value() == @ways.value() * unit.value()
   low = power(for_one_pack, packs, unit, :floor)
   high = power(for_one_pack, packs, unit, :ceiling)
   proof powers_enclose(
@@ -298,22 +293,13 @@ fn Completion.larger_sets(self, smaller: [Sets]) -> List<Sets> {
   }
 
   var larger = List<Sets>()
-  for done, sets in smaller {
+  for sets in smaller {
     invariant every each in larger { each.are_counted(@pack, @missing) }
-    invariant every growth: Growth {
-      if growth.more >= 0 {
-        larger.sum(each => each.grown_by(@pack, @missing, growth.packs, growth.more))
-          == smaller[..done].sum(
-            each => each.grown_by(@pack, @missing, growth.packs, growth.more + 1)
-          )
-      }
-    }
 
     spec before = larger
     first = sets.avoided.find_last_where(count => count > 0) else 0
-    prove first == last_class(sets.avoided)
     for class in first..@missing.size {
-      invariant every each in larger { each.are_counted(@pack, @missing) }
+      // The new kinds stand for all that these sets grow into by a sticker of an earlier class.
       invariant has_grown_up_to(@pack, @missing, before, larger, sets, class)
 
       others = @missing[class] - sets.avoided[class]

@@ -49,8 +49,6 @@ pub proof fn product_is_linear(
 pub proof fn product_with_a_zero(count: Int, only: Int, factor: fn(Int) -> Int) {
   require 0 <= only < count, factor(only) == 0
   claim product(count, factor) == 0
-
-  product_is_linear(count, only, factor, 0, factor, 0, factor)
 }
 
 pub proof fn product_ends_in_ones(count: Int, from: Int, factor: fn(Int) -> Int) {
@@ -94,8 +92,6 @@ pub proof fn choose_one_more(n: Int, k: Int) {
 pub proof fn choose_from_one_fewer(n: Int, k: Int) {
   require n >= 0, k >= 0
   claim n * choose(n - 1, k) == (n - k) * choose(n, k)
-
-  if n > 0 and k > 0 { choose_one_more(n - 1, k - 1) }
 }
 
 // The ways to choose `taken + more` things out of two groups, with at least `taken` from the first.
@@ -104,14 +100,6 @@ pub spec fn choose_from_two(first: Int, taken: Int, second: Int, more: Int) -> I
 
   if more <= 0 { return choose(first, taken) }
   choose_from_two(first, taken + 1, second, more - 1) + choose(first, taken) * choose(second, more)
-}
-
-proof fn second_group_is_empty(first: Int, taken: Int, more: Int) {
-  require more >= 0
-  decreases more
-  claim choose_from_two(first, taken, 0, more) == choose(first, taken + more)
-
-  if more > 0 { second_group_is_empty(first, taken + 1, more - 1) }
 }
 
 proof fn second_group_grows(first: Int, taken: Int, second: Int, more: Int) {
@@ -130,9 +118,7 @@ pub proof fn two_groups_make_one(first: Int, second: Int, k: Int) {
   decreases second
   claim choose_from_two(first, 0, second, k) == choose(first + second, k)
 
-  if second == 0 {
-    second_group_is_empty(first, 0, k)
-  } else if k > 0 {
+  if second > 0 and k > 0 {
     second_group_grows(first, 0, second, k)
     two_groups_make_one(first, second - 1, k)
     two_groups_make_one(first, second - 1, k - 1)

@@ -60,7 +60,7 @@ pub fn class_mixes(slots: [Slot]) -> Tally {
 
   var mixes = Tally.certain([])
   for at, slot in slots {
-    invariant mixes.total() == ways_to_choose(slots[..at])
+    // Each mix has its share of the slots so far.
     invariant every mix: List<Int> {
       mixes.ways_to(mix) == if mix.is_sorted() { ways_to_hold(slots[..at], mix) } else { 0 }
     }

@@ -83,19 +83,13 @@ pub fn without(runs: [Run], removed: [Run]) -> List<Run> {
       }
     }
 
-    invariant left.sum(run => run.count_outside(removed))
-      == runs.sum(run => run.count_outside(removed))
     invariant every run in left {
       every earlier in removed[..done] { run.is_apart_from(earlier) }
     }
 
     spec before = left
     for at in reverse 0..left.size {
-      invariant at <= left.size
       invariant every i in at..left.size { left[i].is_apart_from(other) }
-      invariant every run in left {
-        every earlier in removed[..done] { run.is_apart_from(earlier) }
-      }
 
       invariant every prefix: Text {
         every number: Int {

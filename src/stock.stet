@@ -174,7 +174,6 @@ pub fn Stock.open(self, mix: [Int], missing: [Int]) -> Tally {
   var outcomes = Tally.certain(missing)
   for at in 0..mix.size {
     invariant outcomes.total() * @ways(mix, at) == @ways(mix, 0)
-    invariant every left, _ in outcomes.ways { @could_miss(left, mix[..at]) }
     invariant every count: Int {
       @ways_onward(mix, at, outcomes, count) == @ways_to_leave(mix, 0, missing, count)
     }

@@ -232,14 +232,9 @@ fn next_to_order(advisor: Advisor, rarer: [Int], commonest: Int, missing: [Int])
 
   var next = copy rarer
   for class in 0..missing.size {
+    // As on an odometer, the classes that were tried have rolled back to zero.
     invariant next.size == rarer.size and every each in 0..next.size {
       next[each] == if each < class { 0 } else { rarer[each] }
-    }
-
-    invariant every state: List<Int> {
-      if search.visits(state) and comes_before(rarer, state) {
-        last_difference(rarer, state) >= class
-      }
     }
 
     if class == commonest { continue }

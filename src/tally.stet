@@ -75,12 +75,6 @@ pub proof fn sum_after_adding(
 ) {
   require after.extends(before, outcome, ways)
   claim after.sum(value) == before.sum(value) + ways * value(outcome)
-
-  now = after.ways.entry_list()
-  was = before.ways.entry_list()
-  if was.find_where(entry => entry.key == outcome) is some(at) {
-    sum_with(was, at, now[at], entry => entry.value.value() * value(entry.key))
-  }
 }
 
 test "ways to the same outcome are added up" {

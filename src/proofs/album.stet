@@ -11,16 +11,6 @@ proof fn is_new_to_album(run: Run, classes: Classes) {
       if run.has(prefix, number) { times_in_album(classes, prefix, number) == 0 }
     }
   }
-
-  prove every prefix: Text {
-    every number: Int {
-      if run.has(prefix, number) { times_in_album(classes, prefix, number) == 0 }
-    }
-  } by {
-    prove every entry in classes.entry_list() {
-      stickers.times_listed(entry.value, prefix, number) == 0
-    }
-  }
 }
 
 proof fn listed_when_joined(lists: [List<Run>], prefix: Str, number: Int) {

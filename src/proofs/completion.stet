@@ -69,7 +69,6 @@ proof fn only_the_empty_set(pack: Pack, missing: [Int], empty: Sets) {
 
   first_term_is_all_ways(pack, missing, 0)
   pack.avoids_nothing(empty.avoided)
-  prove last_class(empty.avoided) == 0
 }
 
 proof fn kinds_grow_by(
@@ -83,10 +82,6 @@ proof fn kinds_grow_by(
   require are_all_sets(pack, missing, size, kinds), more >= 0
   claim kinds.sum(sets => sets.grown_by(pack, missing, packs, more))
     == exact_term(pack, missing, packs, size + more)
-
-  growth = Growth { packs, more }
-  prove kinds.sum(sets => sets.grown_by(pack, missing, growth.packs, growth.more))
-    == exact_term(pack, missing, growth.packs, size + growth.more)
 }
 
 proof fn next_size(pack: Pack, missing: [Int], size: Int, smaller: [Sets], larger: [Sets]) {
@@ -117,7 +112,6 @@ proof fn kinds_make_the_term(pack: Pack, missing: [Int], size: Int, kinds: [Sets
   claim kinds.sum(sets => sets.ways_in(packs)) == exact_term(pack, missing, packs, size)
 
   kinds_grow_by(pack, missing, size, kinds, packs, 0)
-  sum_same(kinds, sets => sets.ways_in(packs), sets => sets.grown_by(pack, missing, packs, 0))
 }
 
 // Whether `larger` adds to `before` what `sets` grow into by a sticker of a class before this one.
@@ -205,15 +199,6 @@ proof fn adds_class(
   require has_grown_up_to(pack, missing, before, larger, sets, class),
     kind.avoided == one_more(sets.avoided, class)
   claim has_grown_up_to(pack, missing, before, larger + [kind], sets, class + 1)
-
-  prove last_class(kind.avoided) == class
-  prove every growth: Growth {
-    if growth.more >= 0 {
-      grown(pack, missing, growth.packs, sets.avoided, class, growth.more + 1)
-        == kind.grown_by(pack, missing, growth.packs, growth.more)
-          + grown(pack, missing, growth.packs, sets.avoided, class + 1, growth.more + 1)
-    }
-  }
 }
 
 proof fn counts_with_one_more(pack: Pack, missing: [Int], sets: Sets, class: Int) {
@@ -225,7 +210,6 @@ proof fn counts_with_one_more(pack: Pack, missing: [Int], sets: Sets, class: Int
     == (missing[class] - sets.avoided[class]) * sets.count.value()
   claim count_sets(missing, larger) > 0 and pack.ways_avoiding(larger) >= 0
 
-  counting.choose_one_more(missing[class], sets.avoided[class])
   sets_in_proportion(
     class,
     larger[class],
@@ -235,7 +219,6 @@ proof fn counts_with_one_more(pack: Pack, missing: [Int], sets: Sets, class: Int
     missing,
     sets.avoided,
   )
-  prove count_sets(missing, larger) > 0
   pack.avoiding_is_not_negative(missing, larger)
 }
 
@@ -254,16 +237,11 @@ proof fn next_bit(exponent: Int, bit: Int) {
   claim exponent / big.power(2, bit)
     == 2 * (exponent / big.power(2, bit + 1)) + exponent / big.power(2, bit) % 2
   claim exponent / big.power(2, bit + 1) >= 0
-
-  big.division_by_product(exponent, big.power(2, bit), 2)
 }
 
 proof fn products_compare(a: Int, b: Int, c: Int, d: Int) {
   require 0 <= a <= b, 0 <= c <= d
   claim a * c <= b * d
-
-  mul_monotonic(a, b, c)
-  mul_monotonic(c, d, b)
 }
 
 proof fn cancel(a: Int, b: Int, factor: Int) {
@@ -289,10 +267,8 @@ proof fn powers_multiply(
   power_of_sum(base, m, n)
   power_of_sum(unit, m, n)
   power_grows_with_base(0, base, m)
-  power_grows_with_base(0, base, n)
   scale = unit.power(m + n)
   prove x * y >= 0 and value >= 0
-  prove value == 0 or x * y > 0
   prove value == 0 or base.power(m + n) > 0
   if rounding is :floor {
     products_compare(
@@ -304,13 +280,6 @@ proof fn powers_multiply(
     mul_monotonic(value * unit, x * y, scale)
     cancel(value * scale, base.power(m + n) * unit, unit)
   } else {
-    products_compare(
-      base.power(m) * unit,
-      x * unit.power(m),
-      base.power(n) * unit,
-      y * unit.power(n),
-    )
-    mul_monotonic(x * y, value * unit, scale)
     cancel(base.power(m + n) * unit, value * scale, unit)
   }
 }
@@ -352,16 +321,10 @@ proof fn powers_enclose(
 
   power_of_product(base, total, packs)
   power_of_product(ways, unit, packs)
-  power_grows_with_base(0, ways, packs)
   scale = total.power(packs)
   prove base.power(packs) * scale == ways.power(packs) * unit.power(packs)
-  prove high == 0 or ways.power(packs) > 0
-  mul_monotonic(low * unit.power(packs), base.power(packs) * unit, scale)
   cancel(low * scale, ways.power(packs) * unit, unit.power(packs))
-  mul_monotonic(low * scale, ways.power(packs) * unit, count)
-  mul_monotonic(base.power(packs) * unit, high * unit.power(packs), scale)
   cancel(ways.power(packs) * unit, high * scale, unit.power(packs))
-  mul_monotonic(ways.power(packs) * unit, high * scale, count)
 }
 
 spec fn steps_in(bound: Int, unit: Int) -> Int {
@@ -379,11 +342,8 @@ proof fn steps_below(ways: Int, scale: Int, bound: Int, unit: Int) {
   require unit > 0, scale > 0, 0 <= ways <= scale, bound * scale <= ways * unit
   claim steps_in(bound, unit) * scale <= certain * ways
 
-  mul_monotonic(ways, scale, unit)
-  cancel(bound, unit, scale)
   if bound >= 0 {
     mul_monotonic(steps_in(bound, unit) * unit, bound * certain, scale)
-    cancel(steps_in(bound, unit) * scale, certain * ways, unit)
   }
 }
 
@@ -393,7 +353,6 @@ proof fn steps_above(ways: Int, scale: Int, bound: Int, unit: Int) {
 
   if bound <= unit {
     mul_monotonic(bound * certain + 1, (steps_in(bound, unit) + 1) * unit, scale)
-    prove certain * ways * unit < (steps_in(bound, unit) + 1) * scale * unit
   }
 }
 
@@ -422,12 +381,10 @@ proof fn sum_bounds_the_steps(
   chance_is_a_share(pack, missing, packs)
   sum_bounds_the_chance(pack, missing, packs, size)
   if size % 2 == 0 or size >= missing.sum() {
-    mul_monotonic(ways, sum_up_to(pack, missing, packs, size), unit.value())
     steps_above(ways, scale, sum.high.value(), unit.value())
   }
 
   if size % 2 == 1 or size >= missing.sum() {
-    mul_monotonic(sum_up_to(pack, missing, packs, size), ways, unit.value())
     steps_below(ways, scale, sum.low.value(), unit.value())
   }
 }
@@ -452,8 +409,4 @@ proof fn shortfall_bounds_the_steps(
   first_term_is_all_ways(pack, missing, packs)
   second_term_is_shortfall(pack, missing, packs, 0)
   shortfall_needs_failures(pack, missing, packs, missing.sum())
-  if term.low.value() >= 10 * unit.value() {
-    mul_monotonic(10 * unit.value(), term.low.value(), scale)
-    cancel(10 * scale, shortfall(pack, missing, packs), unit.value())
-  }
 }

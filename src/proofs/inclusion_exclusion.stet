@@ -237,7 +237,6 @@ pub proof fn sum_bounds_the_chance(pack: Pack, missing: [Int], packs: Int, size:
         ways_to_complete(pack, state, fewer) <= sum_up_to(pack, state, fewer, size)
       }
     } by {
-      prove state.sum() <= missing.sum()
       sum_bounds_the_chance(pack, state, fewer, size)
     }
 
@@ -382,7 +381,6 @@ proof fn shortfall_needs_failures(pack: Pack, missing: [Int], packs: Int, most: 
         <= most * exact_term(pack, state, fewer, 0) - most * ways_to_complete(pack, state, fewer)
     }
   } by {
-    prove state.sum() <= missing.sum()
     shortfall_needs_failures(pack, state, fewer, most)
   }
 

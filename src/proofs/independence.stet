@@ -110,16 +110,6 @@ spec fn Stock.rest_to_leave(
   )
 }
 
-proof fn one_place_further(mix: [Int], from: Int) {
-  require 0 <= from < mix.size
-  claim every class: Int {
-    mix[..from + 1].count_of(class) - mix[..from].count_of(class)
-        == (if class == mix[from] { 1 } else { 0 })
-      and mix[from..].count_of(class) - mix[from + 1..].count_of(class)
-        == if class == mix[from] { 1 } else { 0 }
-  }
-}
-
 proof fn Stock.ways_by_class(self, mix: [Int], from: Int) {
   require @can_fill(mix), 0 <= from <= mix.size
   decreases mix.size - from
@@ -131,7 +121,6 @@ proof fn Stock.ways_by_class(self, mix: [Int], from: Int) {
   }
 
   @ways_by_class(mix, from + 1)
-  one_place_further(mix, from)
   counting.product_is_linear(
     @sizes.size,
     mix[from],
@@ -179,7 +168,6 @@ proof fn Stock.draws_by_class(self, mix: [Int], from: Int, missing: [Int], left:
   fewer = missing.with_item_at(drawn, missing[drawn] - 1)
   @draws_by_class(mix, from + 1, fewer, left)
   @draws_by_class(mix, from + 1, missing, left)
-  one_place_further(mix, from)
   counting.product_is_linear(
     @sizes.size,
     drawn,

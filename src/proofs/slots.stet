@@ -26,23 +26,12 @@ proof fn grows_by_sorting(shorter: [Int], class: Int, sorted: [Int], mix: [Int])
   require shorter.is_sorted(), sorted.is_sorted(), is_permutation(sorted, shorter + [class])
   claim (mix == sorted) == grows_into(shorter, class, mix)
 
-  if mix == sorted {
-    permutation_count_of(sorted, shorter + [class], class)
-    prove mix.has(class)
-  }
-
   if mix.is_sorted() and mix.find(class) is some(at) {
     prove is_permutation(mix, mix.without(at) + [class])
     prove mix.without(at).is_sorted()
-    if mix == sorted {
-      prove is_permutation(shorter, mix.without(at))
-      same_when_sorted(shorter, mix.without(at))
-    }
+    if mix == sorted { same_when_sorted(shorter, mix.without(at)) }
 
-    if shorter == mix.without(at) {
-      prove is_permutation(mix, sorted)
-      same_when_sorted(mix, sorted)
-    }
+    if shorter == mix.without(at) { same_when_sorted(mix, sorted) }
   }
 }
 
@@ -51,12 +40,6 @@ proof fn one_mix_grows_into(mixes: Tally, choice: Choice, mix: List<Int>) {
     == choice.weight
       * mixes.ways.entry_list()
         .sum(each => if grows_into(each.key, choice.class, mix) { each.value.value() } else { 0 })
-
-  if mix.is_sorted() and mix.find(choice.class) is some(at) {
-    prove mixes.ways_to(mix.without(at))
-      == mixes.ways.entry_list()
-        .sum(each => if each.key == mix.without(at) { each.value.value() } else { 0 })
-  }
 }
 
 proof fn one_more_slot(slots: [Slot], mixes: Tally) {

@@ -18,7 +18,6 @@ proof fn gap_counts_for_nothing(run: Run, gap: Run, removed: [Run], at: Int) {
       + outside_between(run.prefix, gap.last + 1, run.last + 1, removed)
 
   prove every number in gap.first..=gap.last { times_listed(removed, run.prefix, number) > 0 }
-  prove outside_between(run.prefix, gap.first, gap.last + 1, removed) == 0
 }
 
 proof fn all_are_outside(run: Run, removed: [Run]) {

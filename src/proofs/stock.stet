@@ -20,6 +20,7 @@ proof fn Stock.onward_after_adding(
     @ways_onward(mix, from, after, count)
       == @ways_onward(mix, from, before, count) + ways * @ways_to_leave(mix, from, left, count)
   } by {
+    // This holds for any sum over a tally.
     tally.sum_after_adding(
       before,
       after,

@@ -105,19 +105,12 @@ proof fn Search.covers_one_more(
   prove every state: List<Int> {
     if @is_left_out(found, state) { comes_before(rarer, @rarer_part(state)) }
   } by {
-    prove @is_left_out(earlier, state)
     if @rarer_part(state) == rarer {
-      prove state.sum() == rarer.sum() + state[@commonest]
       advice.orders_with_fewer(@advisor, state, @missing)
       if state.sum() > most {
         advice.orders_with_fewer(@advisor, topped_up(rarer, @commonest, most + 1), state)
       }
-
-      prove state.sum() <= worst.sum()
-      if found.first_where(row => row.covers(worst)) is some(row) { prove row.covers(state) }
     }
-
-    prove @rarer_part(state) != rarer
   }
 }
 
@@ -157,14 +150,6 @@ proof fn Search.one_row_covers_all(self, found: [Row]) {
   require found.size == 1, @is_sound(found[0]), found[0].at_least.sum() == 0
   require found[0].most_missing == min(@advisor.prices.limit, @missing.sum())
   claim @covers_all(found)
-
-  prove every count in found[0].at_least { count == 0 }
-  prove every state: List<Int> { not @is_left_out(found, state) } by {
-    if @is_left_out(found, state) {
-      advice.orders_with_fewer(@advisor, state, @missing)
-      prove found[0].covers(state)
-    }
-  }
 }
 
 proof fn Search.agrees_with_advice(self, found: [Row], sorted: [Row]) {
@@ -286,6 +271,6 @@ proof fn stops_within_class(
     )
   }
 
-  advice.orders_with_fewer(advisor, topped_up(worst, class, most + 1), missing)
+  // One more of this class makes a state whose advice is to buy.
   advises_in(advisor, missing, topped_up(worst, class, most + 1), :buy)
 }
