@@ -68,20 +68,47 @@ minutes or far longer.
 
 ## What's proved, and what's tested
 
-Proved, for every album:
-- The advice is never to order more stickers than the limit, and no row of the stop table goes past
-  it.
-- Within the limit, the advice is to order exactly when that costs no more, on average, than buying
-  a pack and then choosing as well as possible, however many packs ahead one plans. This takes the
-  odds of a pack's classes as given.
-- The exact chances of what a pack could add total one, and none is negative. One division that this
-  relies on is checked on every run.
-- A pack with no duplicates always leaves you with at least as many different stickers of each class
-  as it held.
+The proofs are about every album, and the numbers that are worked out for it. They start from these
+definitions: each slot chooses its class by its weights, a class's stickers are equally likely, and
+packs are independent. None says that the program finishes, or that it accepts a valid file.
 
-Only tested:
-- That each of a pack's chances is the right one, the chances of completing, the expected costs, and
-  that the stop table agrees with the advice. They're compared with a model that follows every
-  single sticker of small albums in exact fractions, and all but the first with textbook formulas on
-  larger albums.
-- Reading the file, counting what's missing, and rounding and printing the report.
+**Proved**
+
+- **What's missing.** No sticker is in the album twice, and each owned one is in it. A class's
+  number missing is the number of its stickers that aren't owned, however often one is listed.
+- **The next pack.** Each mix of classes has the chance that the slots give it, and each number of
+  new stickers has just its own chance. These total one, and none is negative.
+- **No duplicates.** Such a pack always leaves you with at least as many different stickers of each
+  class as it held.
+- **The advice** is never to order more than the limit. Within the limit, it's to order exactly when
+  that costs no more, on average, than buying a pack and then choosing as well as possible, however
+  many packs ahead one plans.
+- **The stop table.** With any of what's missing still left, a row fits exactly when the advice is
+  to order, and no row goes past the limit. The short form's two totals are right too: the advice is
+  to order up to the first and to buy past the second, and at each total between, it does depend on
+  the classes.
+- **The chances of completing.** Before it's rounded to be printed, none is above the true chance,
+  and the packs that are named for a milestone do reach it. Each is also within 0.005% of the true
+  chance, and no fewer packs reach the milestone, but these two take the shortcut below as given.
+
+**Checked on every run**
+
+- The divisions that put a pack's odds over one denominator leave no remainder. The proofs of the
+  odds rely on this check.
+- In each state that the expected cost covers, a pack's odds in floating point total one, to within
+  a billionth.
+
+**Only tested**
+
+- **The shortcut:** if ten stickers or more are expected to be missing after the packs, the chance
+  of completing is under 0.005%, and is shown as <0.01%. With fewer expected, the proofs don't need
+  it. Its reason is that finding one sticker never makes another likelier, which is tested on drawn
+  albums. The chances are also tested on both sides of ten, in albums of 52 and 980 stickers.
+- **The expected costs.** They start from the proved counts, and it's proved that a pack's classes
+  can be drawn one at a time. Putting those together in floating point is only tested.
+- **Reading the file:** its numbers, prices, slots and settings, and what's said of a mistake.
+- **The report:** that each table is given the right numbers, and rounds and words them correctly.
+
+The tests compare the program with a model that follows every single sticker of small albums in
+exact fractions, with one that fills a pack slot by slot for up to four classes and five slots, and
+with textbook formulas on albums of up to 980 stickers.
