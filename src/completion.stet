@@ -311,7 +311,6 @@ fn Completion.larger_sets(self, smaller: [Sets]) -> List<Sets> {
       var avoided = copy sets.avoided
       avoided[class] += 1
       proof counts_with_one_more(@pack, @missing, sets, class)
-      prove avoided == one_more(sets.avoided, class)
       count = divide(sets.count.mul_int(others), Integer.from_int(avoided[class]), :floor)
       prove count.value() == count_sets(@missing, avoided)
       ways = @pack.count_ways_avoiding(avoided)

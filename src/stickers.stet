@@ -72,6 +72,7 @@ pub fn without(runs: [Run], removed: [Run]) -> List<Run> {
 
   var left = copy runs
   for done, other in removed {
+    // What's left is just the stickers that no run so far has removed.
     invariant every prefix: Text {
       every number: Int {
         times_listed(left, prefix, number)

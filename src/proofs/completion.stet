@@ -277,8 +277,6 @@ proof fn powers_multiply(
       y * unit.power(n),
       base.power(n) * unit,
     )
-    mul_monotonic(value * unit, x * y, scale)
-    cancel(value * scale, base.power(m + n) * unit, unit)
   } else {
     cancel(base.power(m + n) * unit, value * scale, unit)
   }
@@ -323,7 +321,6 @@ proof fn powers_enclose(
   power_of_product(ways, unit, packs)
   scale = total.power(packs)
   prove base.power(packs) * scale == ways.power(packs) * unit.power(packs)
-  cancel(low * scale, ways.power(packs) * unit, unit.power(packs))
   cancel(ways.power(packs) * unit, high * scale, unit.power(packs))
 }
 

@@ -27,8 +27,6 @@ proof fn grows_by_sorting(shorter: [Int], class: Int, sorted: [Int], mix: [Int])
   claim (mix == sorted) == grows_into(shorter, class, mix)
 
   if mix.is_sorted() and mix.find(class) is some(at) {
-    prove is_permutation(mix, mix.without(at) + [class])
-    prove mix.without(at).is_sorted()
     if mix == sorted { same_when_sorted(shorter, mix.without(at)) }
 
     if shorter == mix.without(at) { same_when_sorted(mix, sorted) }
