@@ -82,6 +82,13 @@ test "mistakes in settings" {
   expect mistake_in(sample.replace(": no", ": maybe")).message == "expected yes or no"
 }
 
+test "a point for thousands isn't taken for a decimal point" {
+  expect mistake_in(sample.replace("1.5", "1.500")) == Mistake {
+    line_number: 1,
+    message: "expected a price such as 1.25, with at most two decimal places",
+  }
+}
+
 test "mistakes in the file as a whole" {
   expect mistake_in("") == file_mistake(`there's no line such as "class common: 1-600"`)
   expect mistake_in(sample.replace("slots", "#"))
