@@ -89,6 +89,43 @@ test "a point for thousands isn't taken for a decimal point" {
   }
 }
 
+test "a price is read just when it's digits with up to two decimal places" {
+  var words: List<Text> = [""]
+  for _ in 0..5 {
+    words = words.flat_map(word => "015.,e+-".chars.map(next => "{word}{next}"))
+    for word in words {
+      found = cents_in(word)
+      expect (word, found) == (word, plain_cents(word))
+    }
+  }
+}
+
+fn cents_in(value: Str) -> Int? {
+  price = parse_price(Line { number: 1, heading: :setting(:pack_price), value }) catch _ {
+    return none
+  }
+
+  price.units
+}
+
+// Reads a price one character at a time.
+fn plain_cents(word: Str) -> Int? {
+  var cents = 0, place: Int? = none
+  for byte in word.bytes {
+    match (byte.to_digit(10), place) {
+      (some(digit), none) => cents = cents * 10 + Int(digit) * 100
+      (some(digit), some(worth)) if worth > 0 => {
+        cents += Int(digit) * worth
+        place = worth / 10
+      }
+      (none, none) if byte == '.' => place = 10
+      else => return none
+    }
+  }
+
+  if word == "." { none } else { cents }
+}
+
 test "mistakes in the file as a whole" {
   expect mistake_in("") == file_mistake(`there's no line such as "class common: 1-600"`)
   expect mistake_in(sample.replace("slots", "#"))
