@@ -45,7 +45,7 @@ for a wrong option or a file that can't be read, and 3 if the report can't be wr
 
 Lines come in any order, and `#` starts a comment. The first four are each needed once.
 
-- **Prices** have up to two decimal places and no currency sign.
+- **Prices** are digits with up to two decimal places, and no currency sign or mark for thousands.
 - **`order limit`** is the most stickers that the publisher will sell you singly, in all. It's 0 if
   you can't order any.
 - **`class`** has a one-word name and lists its stickers, which are all equally likely. A sticker is

@@ -125,8 +125,16 @@ fn line_for(setting: Setting, lines: [Line]) -> Line {
 }
 
 fn parse_price(line: Line) -> Price {
-  if Money.read(line.value) is some(amount) and Price.of(amount) is some(price) { return price }
-  fail line.mistake("expected a price such as 1.25, with at most two decimal places")
+  read_price(line.value)
+    else fail line.mistake("expected a price such as 1.25, with at most two decimal places")
+}
+
+// By itself, `Money.read` would also take 1e5, and 1.500, whose point may mark thousands.
+fn read_price(word: Str) -> Price? {
+  (whole, after_point) = word.cut('.')
+  places = after_point else ""
+  if places.size > 2 or not (whole + places).bytes.all(byte => byte.is_digit()) { return none }
+  Price.of(try Money.read(word))
 }
 
 fn parse_limit(line: Line) -> Limit {
