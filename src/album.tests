@@ -56,6 +56,13 @@ test "mistakes in stickers" {
   expect adding("class gold: G1-72057594037927935") == "too many stickers to count"
 }
 
+test "a comma for thousands isn't taken for a comma between stickers" {
+  advice = "has a comma that may mark thousands, so leave it out or put a space after it"
+  expect adding("class common: A1-1,200") == "\"A1-1,200\" {advice}"
+  expect mistake_in(sample.replace("1-20", "1-1200") + ", 1,001-1,100, 7")
+    == Mistake { line_number: 9, message: "\"1,001-1,100\" {advice}" }
+}
+
 test "mistakes in slots" {
   expect adding("slots 1: gold") == `unknown class "gold"`
   expect adding("slots 0: foil") == "the number of slots has to be 1 or more"
