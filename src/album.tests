@@ -10,6 +10,13 @@ const sample = """
   owned: 1-4, 9 F2
   """
 
+const settings = """
+  pack price: 1
+  single price: 1
+  order limit: 1
+  duplicates in a pack: yes
+  """
+
 fn mistake_in(text: Str) -> Mistake {
   _ = parse(text) catch mistake { return mistake }
   panic("the album has no mistake")
@@ -185,10 +192,7 @@ test "what's missing, and what's refused, match a list of every sticker" (drawn:
     owned = Set.of(stickers_in(tried, :owned))
     in_album = Set.of(plain + foil)
     text = """
-      pack price: 1
-      single price: 1
-      order limit: 1
-      duplicates in a pack: yes
+      {settings}
       class plain: 100
       class foil: F100
       slots 1: plain 1, foil 1
@@ -206,4 +210,48 @@ test "what's missing, and what's refused, match a list of every sticker" (drawn:
     expect album.missing == [plain, foil].map(class => class.count(each => not owned.has(each)))
     listings = tried
   }
+}
+
+type Numeral = Int where 1 <= it <= 999_999
+
+// A run whose ends are each written with or without a comma for thousands.
+data Written { a: Numeral, b: Numeral, first_has_comma: Bool, last_has_comma: Bool }
+
+fn Written.count(self) -> Int { (@a - @b).abs() + 1 }
+
+fn Written.text(self, prefix: Str) -> Text {
+  first = numeral(min(@a, @b), @first_has_comma)
+  if @a == @b { return "{prefix}{first}" }
+  "{prefix}{first}-{numeral(max(@a, @b), @last_has_comma)}"
+}
+
+fn numeral(number: Int, has_comma: Bool) -> Text {
+  if has_comma { number.with_commas() } else { "{number}" }
+}
+
+test "a run means what its writer meant, or is refused for a comma in it" (written: Written) {
+  prefix = each("", "G")
+  run = written.text(prefix)
+  list = "{each("", "H0 ", "H0, ")}{run}{each("", ",", ", H1")}"
+  listed = written.count() + list.count("H")
+  is_owned = each(false, true)
+  lines: Text = if is_owned {
+    "class c: H0-1 {prefix}1-999999\nowned: {list}"
+  } else {
+    "class c: {list}"
+  }
+
+  album = parse("{settings}\nslots 1: c\n{lines}") catch mistake {
+    expect run.has(',') and mistake.message.contains(run)
+    return
+  }
+
+  expect album.missing == [if is_owned { 1_000_001 - listed } else { listed }]
+}
+
+test "a comma needs no space after it where it can't mark thousands" {
+  class = "class c: 1-99,101-599 600,601,602 603,1000 1001,604"
+  album = parse("{settings}\nslots 1: c\n{class}\nowned: 1-60,164 101,102 7,70 98,99,103")
+  expect album.pack.stock.sizes == [605]
+  expect album.missing == [605 - 67]
 }
