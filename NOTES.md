@@ -28,6 +28,8 @@
   A class's name has to be spelled the same way each time.
 - A sticker that's listed twice as owned counts once. One that's in no class, or is listed twice in
   the classes, is refused.
+- A word such as `1-1,200` or `101,140`, which is a list but also one run or sticker under a million,
+  is refused. Among the owned stickers, it's only refused if the album has that run or sticker.
 - Several `class` lines with one name make one class. A class that no slot can hold is refused.
 - The completion table has a row for the first pack that reaches 1, 5, 10, 25, 50, 75, 90, 95 and 99
   percent.

@@ -51,6 +51,8 @@ Lines come in any order, and `#` starts a comment. The first four are each neede
 - **`class`** has a one-word name and lists its stickers, which are all equally likely. A sticker is
   a number, with or without letters before it. `ARG1-20` and `ARG1-ARG20` are the same run. If no
   sticker is rarer than another, use just one class.
+- **Lists of stickers** are separated by commas or spaces, so their numbers have no mark for
+  thousands. Write `1-1200`, and not `1-1,200`.
 - **`slots`** says what so many of a pack's places hold: one class, or one of several, at odds in
   proportion to the whole numbers after their names.
 - **`owned`** lists what you have. Leave it out for an empty album.

@@ -150,6 +150,18 @@ fn parse_yes_or_no(line: Line) -> Bool {
   }
 }
 
+// Fails if the line has a word such as "1-1,200", which is both a list and one run that it may
+// mean.
+fn check_commas(line: Line, may_mean: fn(Run) -> Bool) {
+  for word in line.value.words().map(word => word.trim_chars(",")) {
+    if Run.parse_with_commas(word) is some(run) and may_mean(run) {
+      fail line.mistake(
+        "\"{word}\" has a comma that may mark thousands, so leave it out or put a space after it"
+      )
+    }
+  }
+}
+
 fn parse_runs(line: Line) -> List<Run> {
   var runs = List<Run>()
   for part in line.value.split(',') {
@@ -178,6 +190,7 @@ fn parse_classes(lines: [Line]) -> Classes {
     }
 
     :class(name) = line.heading else continue
+    check_commas(line, _ => true)
     runs = parse_runs(line)
     if runs.is_empty() {
       fail line.mistake("expected the class's stickers, such as 1-20")
@@ -241,6 +254,7 @@ fn parse_owned(lines: [Line], classes: Classes) -> List<Run> {
     }
 
     if line.heading is not :owned { continue }
+    check_commas(line, run => stickers.without([run], in_album).is_empty())
     for run in parse_runs(line) {
       if stickers.without([run], in_album).min_by(stray => stray.first) is some(stray) {
         fail line.mistake("sticker {stray.first_sticker()} isn't in any class")

@@ -13,6 +13,16 @@ pub fn Run.parse(word: Str) -> Run? {
   Run { prefix, first, last }
 }
 
+// Reads a word such as "1-1,200" as if its commas marked thousands. A number with two of them, such
+// as 101,140,163, is far likelier to be a list, so that isn't read.
+pub fn Run.parse_with_commas(word: Str) -> Run? {
+  marks_thousands = word.has(',') and word.split('-').all(end => {
+    not end.has(',') or (end.count(",") == 1 and end == end.replace(",", "").with_commas())
+  })
+
+  if marks_thousands { Run.parse(word.replace(",", "")) } else { none }
+}
+
 fn parse_sticker(word: Str) -> (Text, Size)? {
   digits_at = try word.bytes.find_where(byte => not byte.is_letter())
   number = try word[digits_at..].parse_digits(10)
