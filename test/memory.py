@@ -1,0 +1,23 @@
+#!/usr/bin/env python3
+"""Runs the built program with little memory, on albums whose expected cost may need more."""
+import os
+import subprocess
+
+
+def run(sizes, slots):
+    """Returns the exit code, whether the expected cost was given, and standard error."""
+    text = "pack price: 1\nsingle price: 0.25\norder limit: 50\nduplicates in a pack: no\n"
+    text += "".join(f"class {name}: {name}1-{size}\n" for name, size in zip("abcde", sizes))
+    ended = subprocess.run([os.environ["PROGRAM"], "-"], input=text + slots, text=True, timeout=60,
+                           capture_output=True, env={**os.environ, "STET_MEMORY": "64M"})
+    assert "Advice: " in ended.stdout, ended.stderr
+    return ended.returncode, "Never order" in ended.stdout, ended.stderr
+
+
+def check_refused(sizes, slots):
+    found = run(sizes, slots)
+    refusal = "album: there isn't enough memory to work out the expected cost\n"
+    assert found == (1, False, refusal), (sizes, slots, found)
+
+
+check_refused([400] * 5, "slots 3: a\nslots 1: b 3, c 1\nslots 1: d 9, e 1")
