@@ -21,3 +21,19 @@ def check_refused(sizes, slots):
 
 
 check_refused([400] * 5, "slots 3: a\nslots 1: b 3, c 1\nslots 1: d 9, e 1")
+
+# However the stickers are spread over classes and slots, an album with nearly 2^48 states is refused,
+# and a small one of the same shape isn't.
+for count in range(1, 6):
+    names = "abcde"[:count]
+    even = [int(2 ** (47 / count))] * count
+    lopsided = [2 ** (47 - 3 * count)] + [7] * (count - 1)
+    own_slots = "".join(f"slots 1: {name}\n" for name in names)
+    shared_slots = "slots 2: " + ", ".join(f"{name} 1" for name in names)
+    for slots in own_slots, shared_slots:
+        check_refused(even, slots)
+        check_refused(lopsided, slots)
+        assert run([7] * count, slots) == (0, True, ""), slots
+
+# The memory that's needed is far less than a place for each of these 4 million states.
+assert run([2000, 2000], "slots 4: a\nslots 1: b") == (0, True, "")
