@@ -40,5 +40,6 @@
   "depends on their classes" only for totals at which some of those states order and some buy.
 - For a complete album, the report only says what's in it, and that it's complete.
 - The expected cost is printed last. Past 5 million states, standard error says that it may take a
-  while. Past 2^48, it's refused with exit code 1, after the rest of the report.
+  while. Past 2^48, or if it needs more than about five sixths of the computer's memory, it's
+  refused with exit code 1, after the rest of the report.
 - A pack of more than a million stickers is refused, as its odds could never be worked out.

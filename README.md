@@ -23,8 +23,9 @@ of packs, a table of when to stop buying, and then:
 | `--fractions` | Gives the next pack's chances as exact fractions. |
 | `--full-table` | Lists every case of when to stop. Otherwise more than 50 are summed up. |
 
-Give `-` as the file to read standard input. The exit code is 1 for a mistake in the album's file, 2
-for a wrong option or a file that can't be read, and 3 if the report can't be written.
+Give `-` as the file to read standard input. The exit code is 1 for a mistake in the album's file or
+an album that's too large to cost, 2 for a wrong option or a file that can't be read, and 3 if the
+report can't be written.
 
 ## The album's file
 

@@ -36,6 +36,26 @@ pub fn count_states(missing: [Int]) -> Int? {
   if states <= Size.max_items() { states } else { none }
 }
 
+// Returns about how much memory the forecast takes, or none if that's more than any computer has.
+pub fn count_bytes(pack: Pack, missing: [Int]) -> Size? {
+  require count_states(missing) is not none
+
+  var bytes = F64(Layout(pack, missing).ring_size) * outlook_bytes
+  for mix in pack.mixes {
+    for class, drawn in mix.classes.group_by(class => class) {
+      chances = min(drawn.size, missing[class]) + 1
+      bytes += F64(missing[class] + 1) * (gains_bytes + F64(chances) * chance_bytes)
+    }
+  }
+
+  Size.of(try bytes.to_int())
+}
+
+// What the solver's tables take for each item. Half of `gains_bytes` is for its list's spare room.
+const outlook_bytes = 24.0
+const gains_bytes = 64.0
+const chance_bytes = 8.0
+
 pub fn forecast(advisor: Advisor, missing: [Int]) -> Forecast {
   require advisor.pack.could_miss(missing), count_states(missing) is not none
 
@@ -74,18 +94,11 @@ data Share { class: Int, stride: Int, gains: List<Gains> }
 data Recipe { chance: F64, shares: List<Share> }
 
 // States are numbered like the readings of an odometer, whose `wheels` are the classes from the
-// fastest to the slowest. `solved` is a ring that holds only the states that a pack can still
-// reach, and its size is a power of two.
-type Solver {
-  missing: List<Int>,
-  wheels: List<Int>,
-  recipes: List<Recipe>,
-  solved: List<Outlook>,
-  state: List<Int>,
-  index: Int = 0,
-}
+// fastest to the slowest. One more missing in a class adds its stride to the number. A ring holds
+// only the states that a pack can still reach, and its size is a power of two.
+data Layout { wheels: List<Int>, strides: List<Int>, ring_size: Int }
 
-fn Solver.new(pack: Pack, missing: [Int]) -> Solver {
+fn Layout.new(pack: Pack, missing: [Int]) -> Layout {
   // The ring is smallest if the class with the most missing turns slowest.
   wheels = List.filled_by(missing.size, class => Int(class)).sorted_by(class => missing[class])
   var strides = List.filled(missing.size, 0), stride = 1, reach = 0
@@ -97,6 +110,21 @@ fn Solver.new(pack: Pack, missing: [Int]) -> Solver {
 
   var ring_size = 1
   while ring_size <= reach { ring_size *= 2 }
+  Layout { wheels, strides, ring_size }
+}
+
+// `solved` is the ring, and `index` is the number of the `state` that's being solved.
+type Solver {
+  missing: List<Int>,
+  wheels: List<Int>,
+  recipes: List<Recipe>,
+  solved: List<Outlook>,
+  state: List<Int>,
+  index: Int = 0,
+}
+
+fn Solver.new(pack: Pack, missing: [Int]) -> Solver {
+  Layout { wheels, strides, ring_size } = Layout(pack, missing)
   chances = pack.ways_by_mix().map(ways => to_float(ways, pack.total))
   Solver {
     missing,

@@ -76,5 +76,13 @@ test "packs of one sticker follow the coupon collector's formula" {
   expect is_close(found.singles, 50.0)
 }
 
+test "the memory that's counted covers the solver's tables" (sketch: LargerSketch) {
+  pack = sketch.game().pack()
+  solver = Solver(pack, sketch.missing())
+  gains = solver.recipes.flat_map(recipe => recipe.shares).flat_map(share => share.gains)
+  held = 24 * solver.solved.size + gains.sum(each => 32 + 8 * each.by_new.size)
+  expect count_bytes(pack, sketch.missing()) is some(bytes) and held <= bytes <= 2 * held
+}
+
 expect count_states([2, 0, 9]) == 30
 expect count_states(List.filled(each(8, 20), 99)) is none

@@ -1,6 +1,7 @@
 import big { Nat }
 import cli
 import io
+import runtime
 import system
 import ./album { Album }
 import ./forecast
@@ -37,6 +38,7 @@ fn main() -> u8 {
   print_report(described, extras) catch failure {
     return match failure {
       TooManyStates(_) => stop(1, "too many stickers are missing to work out the expected cost")
+      TooLittleMemory(_) => stop(1, "there isn't enough memory to work out the expected cost")
       io.Error(e) => stop(3, "the report is incomplete: {e}")
     }
   }
@@ -45,6 +47,7 @@ fn main() -> u8 {
 }
 
 type TooManyStates {}
+type TooLittleMemory {}
 
 // Prints the quick sections first, so that they can be read while the cost is worked out.
 fn print_report(described: Album, extras: Extras) {
@@ -52,6 +55,8 @@ fn print_report(described: Album, extras: Extras) {
   if described.missing.sum() == 0 { return }
 
   states = forecast.count_states(described.missing) else fail TooManyStates {}
+  bytes = forecast.count_bytes(described.pack, described.missing) else fail TooLittleMemory {}
+  _room = runtime.reserve(bytes) else fail TooLittleMemory {}
   if states > many_states {
     io.print_error(
       "album: the expected cost may take a while, as it covers {states.with_commas()} states of the album"

@@ -22,12 +22,12 @@ def check_refused(sizes, slots):
 
 check_refused([400] * 5, "slots 3: a\nslots 1: b 3, c 1\nslots 1: d 9, e 1")
 
-# However the stickers are spread over classes and slots, an album with nearly 2^48 states is refused,
-# and a small one of the same shape isn't.
-for count in range(1, 6):
+# However the stickers are spread over classes and slots, an album that's too large is refused, and
+# a small one of the same shape isn't.
+for count, size in enumerate([2**47, 10**6, 3000, 200, 50], start=1):
     names = "abcde"[:count]
-    even = [int(2 ** (47 / count))] * count
-    lopsided = [2 ** (47 - 3 * count)] + [7] * (count - 1)
+    even = [size] * count
+    lopsided = [10**6] + [2] * (count - 1)
     own_slots = "".join(f"slots 1: {name}\n" for name in names)
     shared_slots = "slots 2: " + ", ".join(f"{name} 1" for name in names)
     for slots in own_slots, shared_slots:
