@@ -85,3 +85,32 @@ test "the short stop table only says that it depends when it does" (drawn: Drawn
   // No row is for totals that the album can't reach.
   expect rows[1..].size == used.size
 }
+
+test "the stop table doesn't hold up an album of five classes with no limit on orders" {
+  described = album.parse("""
+    pack price: 1.00
+    single price: 0.60
+    order limit: 700
+    duplicates in a pack: no
+    class common: 1-350
+    class uncommon: U1-150
+    class foil: F1-100
+    class gold: G1-60
+    class legend: L1-40
+    slots 4: common
+    slots 1: uncommon
+    slots 1: foil 15, gold 4, legend 1
+    """)
+
+  // A pack pays if it adds over 5/3 stickers. A missing common one adds 4/350 to that, and 145 add
+  // 1.657. All 250 of the three rarest classes add 1.25, and 55 foil ones add another 0.4125.
+  expect when_to_stop(described, Advisor(described.pack, described.prices), false) == """
+    When to stop buying packs
+      Missing in all                    Advice
+      up to 145                 order the rest
+      146 to 305      depends on their classes
+      over 305                      buy a pack
+      Run this again as the album fills, or add --full-table for every case.
+
+    """
+}
