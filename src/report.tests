@@ -31,7 +31,9 @@ fn states_of(album: Album) -> List<List<Int>> {
   count_model.states_within(album.missing).filter(state => state.sum() > 0)
 }
 
-fn number(word: Str) -> Int { word.to_int() else panic("the cell has a number there") }
+fn number(word: Str) -> Int {
+  word.replace(",", "").to_int() else panic("the cell has a number there")
+}
 
 fn describes(cell: Str, count: Int) -> Bool {
   match cell.words().list() {
@@ -113,4 +115,44 @@ test "the stop table doesn't hold up an album of five classes with no limit on o
       Run this again as the album fills, or add --full-table for every case.
 
     """
+}
+
+type Hundreds = Int where 0 <= it <= 4
+type Percent = Int where 0 <= it <= 100
+
+// An empty album of five large classes, with a slot for each, of which several may be equally rare.
+// Each percentage is of the most that could matter.
+data Large { hundreds: [Hundreds; 5], pack: Percent, limit: Percent, left: [Percent; 5] }
+
+fn Large.album(self) -> Album {
+  sizes = List.filled_by(5, class => Size(100 * (@hundreds[class] + 1)))
+  places = List.filled_by(5, class => Slot { choices: [Choice { class, weight: 1 }] })
+  Album {
+    names: ["a", "b", "c", "d", "e"],
+    missing: sizes.map(size => Int(size)),
+    pack: Pack(Stock { sizes, no_duplicates: false }, places) catch _ { panic("it's valid") },
+    prices: Prices {
+      pack: advice.Money.units(5 * @pack),
+      single: 1.00,
+      limit: advice.Limit(sizes.sum() * @limit / 100),
+    },
+  }
+}
+
+// Splits a printed table into cells. Only those after a row's first can be blank.
+fn cells_of(printed: Str) -> List<List<Text>> {
+  lines = printed.lines()[1..].filter(line => not line.contains("--full-table"))
+  rows = lines.map(
+    line => line.split_text("  ").filter(cell => cell != "").map(cell => Text(cell.trim()))
+  )
+  rows.map(row => row[..1] + List.filled(rows[0].size - row.size, Text("")) + row[1..])
+}
+
+test "a large album's stop table is ready in good time, whatever the terms" (large: Large) {
+  set_time_limit(120s)
+  described = large.album()
+  advisor = Advisor(described.pack, described.prices)
+  state = List.filled_by(5, class => max(described.missing[class] * large.left[class] / 100, 1))
+  found = look_up(cells_of(when_to_stop(described, advisor, false)), described, state)
+  expect found == in_words(advisor, state) or found == "depends on their classes"
 }
