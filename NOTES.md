@@ -38,6 +38,8 @@
 - An expected cost that's exactly on a half cent may be rounded either way.
 - The stop table covers only the states that this album can still reach. Its short form says
   "depends on their classes" only for totals at which some of those states order and some buy.
+- Without `--full-table`, the stop table is also summed up if finding its rows means trying over
+  100,000 states, however few rows it has.
 - For a complete album, the report only says what's in it, and that it's complete.
 - The expected cost is printed last. Past 5 million states, standard error says that it may take a
   while. Past 2^48, or if it needs more than about five sixths of the computer's memory, it's

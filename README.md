@@ -21,7 +21,7 @@ of packs, a table of when to stop buying, and then:
 |-|-|
 | `--packs N` | Also gives the chance of completing with N more packs. It can be repeated. |
 | `--fractions` | Gives the next pack's chances as exact fractions. |
-| `--full-table` | Lists every case of when to stop. Otherwise more than 50 are summed up. |
+| `--full-table` | Lists every case of when to stop. Otherwise they're summed up if there are over 50, or they're slow to find. |
 
 Give `-` as the file to read standard input. The exit code is 1 for a mistake in the album's file or
 an album that's too large to cost, 2 for a wrong option or a file that can't be read, and 3 if the

@@ -6,14 +6,14 @@ import ./album { Album }
 import ./completion { Completion, Steps }
 import ./forecast { Outlook }
 import ./numbers
-import ./stop_table { Row, Summary }
+import ./stop_table { Budget, Row, Summary }
 
 // The completion table has a row for the pack that first reaches each of these percentages.
 const milestones = [1, 5, 10, 25, 50, 75, 90, 95, 99]
 
-// With three classes or more, the stop table can have thousands of rows. Past this many, it's
-// summed up.
-const readable_rows = 50
+// With three classes or more, the stop table can have thousands of rows, and take hours to find.
+// It's summed up if it has more than can be read, or takes more than a moment.
+const quick_read = Budget { rows: 50, states: 100_000 }
 
 // `extra_packs` are more rows for the completion table.
 pub data Extras { extra_packs: List<Nat>, shows_fractions: Bool, shows_full_table: Bool }
@@ -110,13 +110,13 @@ fn chances(album: Album, extra_packs: [Nat]) -> Text {
 }
 
 fn when_to_stop(album: Album, advisor: Advisor, shows_full_table: Bool) -> Text {
-  stops = stop_table.rows(advisor, album.missing)
   title = "When to stop buying packs"
-  if shows_full_table or stops.size <= readable_rows {
+  budget: Budget? = if shows_full_table { none } else { quick_read }
+  if stop_table.rows(advisor, album.missing, budget) is some(stops) {
     return section(title, full_stop_table(album, stops), :left)
   }
 
-  short = stop_table.sum_up(stops, advisor, album.missing)
+  short = stop_table.sum_up(advisor, album.missing)
   section(title, short_stop_table(short, album.missing.sum()), :left)
     + "  Run this again as the album fills, or add --full-table for every case.\n"
 }

@@ -65,7 +65,8 @@ fn in_words(advisor: Advisor, state: [Int]) -> Text {
 test "the full stop table gives the advice" (drawn: Drawn) {
   album = drawn.album()
   advisor = Advisor(album.pack, album.prices)
-  rows = full_stop_table(album, stop_table.rows(advisor, album.missing))
+  stops = stop_table.rows(advisor, album.missing) else panic("there's no budget")
+  rows = full_stop_table(album, stops)
   for state in states_of(album) {
     expect look_up(rows, album, state) == in_words(advisor, state)
   }
@@ -74,7 +75,7 @@ test "the full stop table gives the advice" (drawn: Drawn) {
 test "the short stop table only says that it depends when it does" (drawn: Drawn) {
   album = drawn.album()
   advisor = Advisor(album.pack, album.prices)
-  short = stop_table.sum_up(stop_table.rows(advisor, album.missing), advisor, album.missing)
+  short = stop_table.sum_up(advisor, album.missing)
   rows = short_stop_table(short, album.missing.sum())
   var used = Set<Text>()
   for _, states in states_of(album).group_by(state => state.sum()) {

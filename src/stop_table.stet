@@ -40,17 +40,24 @@ pub spec fn are_in_order(stops: [Row], missing: [Int]) -> Bool {
   }
 }
 
-pub fn rows(advisor: Advisor, missing: [Int]) -> List<Row> {
+// The most rows that a search may find, and the most states that it may try as rows. Both can grow
+// with the product of the rarer classes' numbers missing.
+pub data Budget { rows: Size, states: Size }
+
+// Returns none if the search goes over its budget.
+pub fn rows(advisor: Advisor, missing: [Int], budget: Budget? = none) -> List<Row>? {
   require advisor.pack.could_miss(missing)
-  claim every row in result { row.most_missing <= advisor.prices.limit }
-  claim are_in_order(result, missing)
+  claim if budget is none { result is not none }
+  claim if result is some(stops) {
+    are_in_order(stops, missing) and every row in stops { row.most_missing <= advisor.prices.limit }
+  }
 
   // From `missing` onward, the advice is to order just when one of these rows fits.
-  claim agree_with_advice(result, advisor, missing)
+  claim if result is some(stops) { agree_with_advice(stops, advisor, missing) }
 
-  commonest = commonest_missing_class(advisor, missing)
+  commonest = first_missing_class(advisor, missing, :commonest_first)
   spec search = Search { advisor, missing, commonest }
-  var found = List<Row>(), rarer = List.filled(missing.size, 0)
+  var found = List<Row>(), rarer = List.filled(missing.size, 0), tried = 0
   loop {
     invariant search.visits(rarer) and (rarer.sum() > 0 or found.is_empty())
     invariant every row in found { search.is_sound(row) }
@@ -65,6 +72,11 @@ pub fn rows(advisor: Advisor, missing: [Int]) -> List<Row> {
     spec earlier = found
     if found.find_last_where(row => row.fits(worst)) is none {
       found.push(Row { most_missing: most, at_least: rarer })
+    }
+
+    tried += 1
+    if budget is some(allowed) and (found.size > allowed.rows or tried > allowed.states) {
+      return none
     }
 
     prove every row in found { search.is_sound(row) }
@@ -96,9 +108,9 @@ pub fn rows(advisor: Advisor, missing: [Int]) -> List<Row> {
 // The table's short form. Order with up to `sure` missing in all, and buy with over `possible`.
 pub data Summary { sure: Int, possible: Int }
 
-pub fn sum_up(stops: [Row], advisor: Advisor, missing: [Int]) -> Summary {
+pub fn sum_up(advisor: Advisor, missing: [Int]) -> Summary {
   require advisor.pack.could_miss(missing)
-  proved require agree_with_advice(stops, advisor, missing) and are_in_order(stops, missing)
+  claim 0 <= result.sure <= result.possible <= min(advisor.prices.limit, missing.sum())
   claim every state: List<Int> {
     if can_reach(missing, state) {
       (state.sum() > result.sure or advisor.orders(state))
@@ -110,13 +122,13 @@ pub fn sum_up(stops: [Row], advisor: Advisor, missing: [Int]) -> Summary {
   claim every total in result.sure + 1..=result.possible {
     can_advise(advisor, missing, total, :order) and can_advise(advisor, missing, total, :buy)
   } by {
-    can_order_up_to_last_row(stops, advisor, missing, total)
+    can_order_with_fewer(advisor, missing, result.possible, total)
     can_buy_with_more(advisor, missing, result.sure + 1, total)
   }
 
   Summary {
-    sure: most_of_any_classes(advisor, missing),
-    possible: stops[stops.size - 1].most_missing,
+    sure: most_to_order(advisor, missing, :commonest_first),
+    possible: most_to_order(advisor, missing, :rarest_first),
   }
 }
 
@@ -129,57 +141,57 @@ pub spec fn can_advise(advisor: Advisor, missing: [Int], total: Int, advised: Ad
   }
 }
 
-// Returns the largest total at which the advice is to order, whichever stickers are left. The worst
-// case is that they're the commonest ones, so it adds the classes from the commonest down.
-fn most_of_any_classes(advisor: Advisor, missing: [Int]) -> Int {
-  proved require advisor.pack.stock.could_miss(missing, [])
-  claim 0 <= result <= missing.sum()
-  claim every state: List<Int> {
-    if can_reach(missing, state) and state.sum() <= result { advisor.orders(state) }
-  }
+// An order of the classes, by how often each of their stickers turns up.
+type Ranking = commonest_first | rarest_first
 
+// Returns the largest total at which the advice is to order, if the stickers that are left come
+// from the classes in this order. Packs pay for longest with the commonest, and shortest with the
+// rarest.
+fn most_to_order(advisor: Advisor, missing: [Int], ranking: Ranking) -> Int {
+  proved require advisor.pack.stock.could_miss(missing, [])
+  claim 0 <= result <= min(advisor.prices.limit, missing.sum())
+  claim is_the_bound(advisor, missing, ranking, result)
+  claim can_advise(advisor, missing, result, :order)
   claim result == missing.sum() or can_advise(advisor, missing, result + 1, :buy)
 
-  var worst = List.filled(missing.size, 0), rest = copy missing
-  proof advice.orders_when_complete(advisor, worst)
+  var left = List.filled(missing.size, 0), rest = copy missing
+  proof advice.orders_when_complete(advisor, left)
   while rest.any(count => count > 0) {
-    invariant has_the_commonest(advisor, missing, worst, rest) and advisor.orders(worst)
+    invariant has_the_first(advisor, missing, ranking, left, rest) and advisor.orders(left)
+    invariant left.sum() <= advisor.prices.limit
 
-    commonest = commonest_missing_class(advisor, rest)
-    cap = worst.sum() + rest[commonest]
-    most = most_missing(advisor, worst, commonest, cap)
+    class = first_missing_class(advisor, rest, ranking)
+    cap = left.sum() + rest[class]
+    most = most_missing(advisor, left, class, cap)
     if most < cap {
-      proof stops_within_class(advisor, missing, worst, rest, commonest, most)
+      proof stops_within_class(advisor, missing, ranking, left, rest, class, most)
       return most
     }
 
-    worst[commonest] = rest[commonest]
-    rest[commonest] = 0
+    left[class] = rest[class]
+    rest[class] = 0
   }
 
-  prove worst == missing
-  prove every state: List<Int> {
-    if can_reach(missing, state) { advisor.orders(state) }
-  } by {
-    advice.orders_with_fewer(advisor, state, missing)
-  }
-
+  prove left == missing
+  proof always_orders(advisor, missing, ranking)
   missing.sum()
 }
 
-// Of the classes with stickers missing, returns the one whose stickers each turn up most often.
-fn commonest_missing_class(advisor: Advisor, missing: [Int]) -> Int {
+// Of the classes with stickers missing, returns the one that's ranked first.
+fn first_missing_class(advisor: Advisor, missing: [Int], ranking: Ranking) -> Int {
   proved require missing.size == advisor.holding.size
   claim result >= 0 and (missing.is_empty() or result < missing.size)
   claim every class, count in missing {
     if count > 0 {
-      missing[result] > 0 and advisor.pack.ways_holding(class) <= advisor.pack.ways_holding(result)
+      missing[result] > 0 and is_no_later(advisor, ranking, result, class)
     }
   }
 
   var best = missing.find_where(count => count > 0) else 0
   for class, ways in advisor.holding {
-    if missing[class] > 0 and ways.compare(advisor.holding[best]) > 0 { best = class }
+    order = ways.compare(advisor.holding[best])
+    is_earlier = if ranking is :commonest_first { order > 0 } else { order < 0 }
+    if missing[class] > 0 and is_earlier { best = class }
   }
 
   best

@@ -195,19 +195,20 @@ proof fn advises_in(advisor: Advisor, missing: [Int], state: [Int], advised: Adv
   claim can_advise(advisor, missing, state.sum(), advised)
 }
 
-proof fn can_order_up_to_last_row(stops: [Row], advisor: Advisor, missing: [Int], total: Int) {
+proof fn can_order_with_fewer(advisor: Advisor, missing: [Int], more: Int, total: Int) {
   require advisor.pack.stock.could_miss(missing, [])
-  require agree_with_advice(stops, advisor, missing), are_in_order(stops, missing)
-  require 0 <= total <= stops[stops.size - 1].most_missing
+  require can_advise(advisor, missing, more, :order), 0 <= total <= more
   claim can_advise(advisor, missing, total, :order)
 
-  last = stops[stops.size - 1]
-  fullest = between(last.at_least, missing, last.most_missing)
-  prove can_reach(missing, fullest) and last.covers(fullest)
-  prove advisor.orders(fullest)
-  state = between(missing.map(_ => 0), fullest, total)
-  advice.orders_with_fewer(advisor, state, fullest)
-  advises_in(advisor, missing, state, :order)
+  prove every state: List<Int> {
+    if can_reach(missing, state) and state.sum() == more and advisor.orders(state) {
+      can_advise(advisor, missing, total, :order)
+    }
+  } by {
+    fewer = between(missing.map(_ => 0), state, total)
+    advice.orders_with_fewer(advisor, fewer, state)
+    advises_in(advisor, missing, fewer, :order)
+  }
 }
 
 proof fn can_buy_with_more(advisor: Advisor, missing: [Int], fewer: Int, total: Int) {
@@ -226,51 +227,99 @@ proof fn can_buy_with_more(advisor: Advisor, missing: [Int], fewer: Int, total: 
   }
 }
 
-// Whether `worst` has whole classes of what's missing, and `rest` has the others, none commoner.
-spec fn has_the_commonest(advisor: Advisor, missing: [Int], worst: [Int], rest: [Int]) -> Bool {
-  can_reach(missing, worst) and can_reach(missing, rest) and every class in 0..missing.size {
-    worst[class] + rest[class] == missing[class]
-      and (worst[class] == 0 or rest[class] == 0)
+spec fn is_no_later(advisor: Advisor, ranking: Ranking, class: Int, other: Int) -> Bool {
+  match ranking {
+    :commonest_first => advisor.pack.ways_holding(class) >= advisor.pack.ways_holding(other)
+    :rarest_first => advisor.pack.ways_holding(class) <= advisor.pack.ways_holding(other)
+  }
+}
+
+// Whether `left` has whole classes of what's missing, and `rest` has the others, none ranked
+// earlier.
+spec fn has_the_first(
+  advisor: Advisor,
+  missing: [Int],
+  ranking: Ranking,
+  left: [Int],
+  rest: [Int],
+) -> Bool {
+  can_reach(missing, left) and can_reach(missing, rest) and every class in 0..missing.size {
+    left[class] + rest[class] == missing[class]
+      and (left[class] == 0 or rest[class] == 0)
       and every other in 0..missing.size {
-        if worst[class] > 0 and rest[other] > 0 {
-          advisor.pack.ways_holding(other) <= advisor.pack.ways_holding(class)
-        }
+        if left[class] > 0 and rest[other] > 0 { is_no_later(advisor, ranking, class, other) }
       }
   }
+}
+
+// With the commonest first, every state up to `most` orders. With the rarest first, none past it
+// does.
+spec fn is_the_bound(advisor: Advisor, missing: [Int], ranking: Ranking, most: Int) -> Bool {
+  every state: List<Int> {
+    if can_reach(missing, state) {
+      match ranking {
+        :commonest_first => state.sum() > most or advisor.orders(state)
+        :rarest_first => state.sum() <= most or not advisor.orders(state)
+      }
+    }
+  }
+}
+
+proof fn always_orders(advisor: Advisor, missing: [Int], ranking: Ranking) {
+  require advisor.pack.stock.could_miss(missing, []), advisor.orders(missing)
+  claim is_the_bound(advisor, missing, ranking, missing.sum())
+  claim can_advise(advisor, missing, missing.sum(), :order)
+
+  prove every state: List<Int> {
+    if can_reach(missing, state) { state.sum() <= missing.sum() and advisor.orders(state) }
+  } by {
+    advice.orders_with_fewer(advisor, state, missing)
+  }
+
+  advises_in(advisor, missing, missing, :order)
 }
 
 proof fn stops_within_class(
   advisor: Advisor,
   missing: [Int],
-  worst: [Int],
+  ranking: Ranking,
+  left: [Int],
   rest: [Int],
   class: Int,
   most: Int,
 ) {
   require advisor.pack.stock.could_miss(missing, []),
-    has_the_commonest(advisor, missing, worst, rest)
-  require 0 <= class < rest.size, worst.sum() <= most < worst.sum() + rest[class]
+    has_the_first(advisor, missing, ranking, left, rest)
+  require 0 <= class < rest.size, left.sum() <= most < left.sum() + rest[class]
   require every other, count in rest {
-    if count > 0 {
-      advisor.pack.ways_holding(other) <= advisor.pack.ways_holding(class)
+    if count > 0 { is_no_later(advisor, ranking, class, other) }
+  }
+
+  require advisor.orders(topped_up(left, class, most)),
+    not advisor.orders(topped_up(left, class, most + 1))
+  claim 0 <= most < missing.sum() and is_the_bound(advisor, missing, ranking, most)
+  claim can_advise(advisor, missing, most, :order) and can_advise(advisor, missing, most + 1, :buy)
+
+  last_to_order = topped_up(left, class, most)
+  first_to_buy = topped_up(left, class, most + 1)
+  holding = advisor.pack.ways_holding(class)
+  advice.holding_is_not_negative(advisor.pack, class)
+  prove every state: List<Int> {
+    if ranking is :commonest_first and can_reach(missing, state) and state.sum() <= most {
+      advisor.orders(state)
     }
-  }
-
-  require advisor.orders(topped_up(worst, class, most)),
-    not advisor.orders(topped_up(worst, class, most + 1))
-  claim 0 <= most < missing.sum() and can_advise(advisor, missing, most + 1, :buy)
-  claim every state: List<Int> {
-    if can_reach(missing, state) and state.sum() <= most { advisor.orders(state) }
   } by {
-    advice.holding_is_not_negative(advisor.pack, class)
-    advice.orders_sooner_if_rarer(
-      advisor,
-      state,
-      topped_up(worst, class, most),
-      advisor.pack.ways_holding(class),
-    )
+    advice.orders_sooner_if_rarer(advisor, state, last_to_order, holding)
   }
 
-  // One more of this class makes a state whose advice is to buy.
-  advises_in(advisor, missing, topped_up(worst, class, most + 1), :buy)
+  prove every state: List<Int> {
+    if ranking is :rarest_first and can_reach(missing, state) and state.sum() > most {
+      not advisor.orders(state)
+    }
+  } by {
+    advice.orders_sooner_if_rarer(advisor, first_to_buy, state, holding)
+  }
+
+  advises_in(advisor, missing, last_to_order, :order)
+  advises_in(advisor, missing, first_to_buy, :buy)
 }
