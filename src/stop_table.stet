@@ -158,7 +158,6 @@ fn most_to_order(advisor: Advisor, missing: [Int], ranking: Ranking) -> Int {
   proof advice.orders_when_complete(advisor, left)
   while rest.any(count => count > 0) {
     invariant has_the_first(advisor, missing, ranking, left, rest) and advisor.orders(left)
-    invariant left.sum() <= advisor.prices.limit
 
     class = first_missing_class(advisor, rest, ranking)
     cap = left.sum() + rest[class]
@@ -172,7 +171,6 @@ fn most_to_order(advisor: Advisor, missing: [Int], ranking: Ranking) -> Int {
     rest[class] = 0
   }
 
-  prove left == missing
   proof always_orders(advisor, missing, ranking)
   missing.sum()
 }

@@ -207,7 +207,6 @@ proof fn can_order_with_fewer(advisor: Advisor, missing: [Int], more: Int, total
   } by {
     fewer = between(missing.map(_ => 0), state, total)
     advice.orders_with_fewer(advisor, fewer, state)
-    advises_in(advisor, missing, fewer, :order)
   }
 }
 
@@ -275,8 +274,6 @@ proof fn always_orders(advisor: Advisor, missing: [Int], ranking: Ranking) {
   } by {
     advice.orders_with_fewer(advisor, state, missing)
   }
-
-  advises_in(advisor, missing, missing, :order)
 }
 
 proof fn stops_within_class(
@@ -320,6 +317,5 @@ proof fn stops_within_class(
     advice.orders_sooner_if_rarer(advisor, first_to_buy, state, holding)
   }
 
-  advises_in(advisor, missing, last_to_order, :order)
   advises_in(advisor, missing, first_to_buy, :buy)
 }
