@@ -49,6 +49,11 @@ test "a sticker that's listed twice is owned once" {
   expect parse("{sample}\nowned: 3-5, 9, 09, f2\nowned:").missing == [14, 4]
 }
 
+test "hundreds of stickers can be listed one by one" {
+  evens = List.filled_by(400, at => "{2 * at + 2}").join(each(", ", " ", ",", "\nowned: "))
+  expect parse("{settings}\nclass c: 1-980\nslots 5: c\nowned: {evens}").missing == [580]
+}
+
 test "a class can go on over several lines" {
   expect parse("{sample}\nclass foil: G1 G2").pack.stock.sizes == [20, 7]
 }

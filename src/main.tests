@@ -63,6 +63,13 @@ test "each pack halves the chance that the last sticker is still missing" with s
     """
 }
 
+test "the completion table has the first pack to reach each milestone" with scenarios {
+  // A pack holds the last sticker one time in 1,000, so a chance p takes ln(1 - p) / ln 0.999
+  // packs.
+  rows = rows_under("Chance", run("-", pairs.replace("1-4", "1-2000") + "\nowned: 2-2000").stdout)
+  expect rows.map(row => row[0]).join(" ") == "11 52 106 288 693 1,386 2,302 2,995 4,603"
+}
+
 test "a complete album, from standard input" with scenarios {
   expect run("-", "{pairs}\nowned: 1-4").stdout.ends_with("0\n\nThe album is complete.\n")
 }
@@ -344,6 +351,43 @@ test "the report gives the model's numbers, from the file to the screen" (
   costs = game.costs(terms)[game.missing]
   expect report.contains("Advice: stop buying packs") == costs.says_order()
   expect report.contains("Advice: buy another pack") != costs.says_order()
-  cost = rows_under("Expected cost", report)[0].last()?.replace(",", "").to_float()
-  expect cost is some(shown) and (shown - costs.lowest().to_float()).abs() <= 0.005 + 1e-9
+  to_order = game.missing.size * terms.single
+  reason: Text = if costs.says_order() {
+    "That costs {to_order}.00,"
+  } else if game.missing.size > terms.limit {
+    "You're missing {game.missing.size}, and the limit on single orders is {terms.limit}."
+  } else {
+    "Ordering the rest would cost {to_order}.00,"
+  }
+
+  expect report.contains(reason)
+
+  plans = rows_under("Expected cost", report)
+  exact = costs_of_plans(game, terms)
+  expect plans.map(row => row[..row.size - 3].join(" ")) == exact.keys()
+  for at, cost in exact.values() {
+    found = plans[at].last()?.replace(",", "").to_float()
+    expect found is some(shown) and (shown - cost.to_float()).abs() <= 0.005 + 1e-9
+  }
+}
+
+// Returns the plans that the report should compare, in order.
+fn costs_of_plans(game: Game, terms: Terms) -> Map<Text, Fraction> {
+  costs = game.costs(terms)
+  now = costs[game.missing]
+  var plans = Map<Text, Fraction>()
+  plans["Follow the advice"] = now.lowest()
+  if now.says_order() {
+    var total = fraction(terms.pack)
+    for left, chance in model.after_pack(game.possible_packs(), game.missing) {
+      total = total.plus(chance.times(costs[left].lowest()))
+    }
+
+    plans["Buy one more pack first"] = total
+  } else if now.order is some(cost) {
+    plans["Order the rest now"] = cost
+  }
+
+  plans["Never order"] = game.costs(Terms { ..terms, limit: 0 })[game.missing].lowest()
+  plans
 }

@@ -118,6 +118,25 @@ test "the stop table doesn't hold up an album of five classes with no limit on o
     """
 }
 
+test "a stop table of 50 rows is listed, and a longer one only if it's asked for" {
+  // It's always right to order 1,000, and each total above that needs two more foil stickers.
+  (limit, is_asked_for, is_listed) =
+    each((1049, false, true), (1050, false, false), (2000, true, true))
+  described = album.parse("""
+    pack price: 0.50
+    single price: 1.00
+    order limit: {limit}
+    duplicates in a pack: no
+    class plain: 1-2000
+    class foil: F1-4000
+    slots 1: plain
+    slots 1: foil
+    """)
+
+  printed = when_to_stop(described, Advisor(described.pack, described.prices), is_asked_for)
+  expect printed.count("order the rest") == if is_listed { limit - 999 } else { 1 }
+}
+
 type Hundreds = Int where 0 <= it <= 4
 type Percent = Int where 0 <= it <= 100
 
