@@ -3,12 +3,23 @@
 ## Open questions
 - **Is the limit on single orders for each order, or for the album?** It's taken as the most that
   can ever be ordered for one album. So the advice is to order once, when that finishes the album.
+  If the publisher takes any number of orders, give the album's size as the limit.
 - **How does "no duplicates" fit with slots that may hold one of several classes?** A slot's class
   is chosen first, by its odds. Its sticker is then one of that class that the pack doesn't hold
-  yet. A pack that could need more stickers of a class than there are is refused.
+  yet. A pack that could need more stickers of a class than there are is refused. That refuses
+  `slots 5: common 99, legend 1` if there are four legends. The alternative is for a slot to choose
+  again when its class has run out, which makes the odds depend on the order of the slots.
 - **How exact is "exact"?** Chances and advice come from whole numbers, and are only rounded to be
   printed. As fractions, expected costs can run to millions of digits, so they're worked out in
   floating point. No advice depends on them.
+- **Should an impossible completion read 0%?** With too few packs to hold what's missing, the table
+  says <0.01%, which is true but not exact. Only `--packs` can ask for such a row.
+- **How many classes is "a few"?** The expected cost is worked out over every state, which takes
+  minutes with five classes and can be out of reach with six. The alternative is to estimate it.
+- **Can an album have stickers that are never in packs?** A class that no slot can hold is refused,
+  as a likely slip. The alternative is to count its stickers as ones that have to be ordered.
+- **Should `#12` be a sticker?** It starts a comment, so `owned: 7, #12, #15` owns only sticker 7.
+  The alternative is to read or refuse a `#` that's just before a digit.
 
 ## Rules that must always hold
 1. I'm never told to buy a pack when ordering is allowed and cheaper on average, or to order when
@@ -30,11 +41,10 @@
   the classes, is refused.
 - A word such as `1-1,200` or `101,140`, which is a list but also one run or sticker under a million,
   is refused. Among the owned stickers, it's only refused if the album has that run or sticker.
-- Several `class` lines with one name make one class. A class that no slot can hold is refused.
+- Several `class` lines with one name make one class.
 - The completion table has a row for the first pack that reaches 1, 5, 10, 25, 50, 75, 90, 95 and 99
   percent.
-- 0% and 100% are never the result of rounding, which gives <0.01% and >99.99%. The completion table
-  also shows <0.01% when there are too few packs to hold what's missing.
+- 0% and 100% are never the result of rounding, which gives <0.01% and >99.99%.
 - An expected cost that's exactly on a half cent may be rounded either way.
 - The stop table covers only the states that this album can still reach. Its short form says
   "depends on their classes" only for totals at which some of those states order and some buy.

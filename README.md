@@ -64,21 +64,35 @@ The advice is decided in whole numbers. Each chance is the exact one, rounded to
 percent, so a column of them may not add up to quite 100%. Expected costs are worked out in floating
 point and rounded to the cent, or from a hundred million up, to six digits.
 
-The expected cost covers every state of the album, which is a number missing for each class, so its
-time grows with the product of those numbers. An empty album of 980 stickers in two classes takes
-under a second, and one of 400 in four classes about six seconds. More than five classes can take
-minutes or far longer.
+The expected cost covers every state of the album, which is a number missing for each class. So its
+time grows with the product of those numbers, and with the mixes of classes that a pack can hold.
+
+| An empty album of | Time for the expected cost |
+|-|-|
+| 980 stickers in two classes | under a second |
+| 670 in three | a second |
+| 400 in four, if two slots can vary in class | under ten seconds |
+| 400 in four, if seven slots can each hold any class | two minutes |
+| 500 in five, if one slot can vary | five minutes |
+| 600 in six | refused, as it needs over a terabyte of memory |
+
+The rest of the report is printed first. With five classes, that takes from a second to about half a
+minute, and `--full-table` can take far longer. With more classes it too can take minutes, or run
+out of memory, which ends with exit code 102. So make a class for each rarity, and not for each team
+or page.
 
 ## What's proved, and what's tested
 
 The proofs are about every album, and the numbers that are worked out for it. They start from these
-definitions: each slot chooses its class by its weights, a class's stickers are equally likely, and
-packs are independent. None says that the program finishes, or that it accepts a valid file.
+definitions: each slot chooses its class by its weights, a class's stickers are equally likely, a
+pack with no duplicates draws from those that it doesn't hold yet, and packs are independent. None
+says that the program finishes, or that it accepts a valid file.
 
 **Proved**
 
 - **What's missing.** No sticker is in the album twice, and each owned one is in it. A class's
   number missing is the number of its stickers that aren't owned, however often one is listed.
+  Finding the stickers that the file lists is only tested.
 - **The next pack.** Each mix of classes has the chance that the slots give it, and each number of
   new stickers has just its own chance. These total one, and none is negative.
 - **No duplicates.** Such a pack always leaves you with at least as many different stickers of each
@@ -89,7 +103,7 @@ packs are independent. None says that the program finishes, or that it accepts a
 - **The stop table.** With any of what's missing still left, a row fits exactly when the advice is
   to order, and no row goes past the limit. The short form's two totals are right too: the advice is
   to order up to the first and to buy past the second, and at each total between, it does depend on
-  the classes.
+  the classes. Which of the two forms is printed is only tested.
 - **The chances of completing.** Before it's rounded to be printed, none is above the true chance,
   and the packs that are named for a milestone do reach it. Each is also within 0.005% of the true
   chance, and no fewer packs reach the milestone, but these two take the shortcut below as given.
@@ -108,8 +122,9 @@ packs are independent. None says that the program finishes, or that it accepts a
   it. Its reason is that finding one sticker never makes another likelier, which is tested on drawn
   albums. The chances are also tested on both sides of ten, in albums of 52 and 980 stickers.
 - **The expected costs.** They start from the proved counts, and it's proved that a pack's classes
-  can be drawn one at a time. Putting those together in floating point is only tested.
-- **Reading the file:** its numbers, prices, slots and settings, and what's said of a mistake.
+  can be drawn one at a time. Putting those together in floating point is only tested, and so is
+  counting the memory that it takes.
+- **Reading the file:** its stickers, prices, slots and settings, and what's said of a mistake.
 - **The report:** that each table is given the right numbers, and rounds and words them correctly.
 
 The tests compare the program with a model that follows every single sticker of small albums in
