@@ -79,6 +79,27 @@ test "a mistake names its line" with scenarios {
     == CommandResult { exit_code: 1, stderr: "album: line 7: sticker 5 isn't in any class\n" }
 }
 
+test "stickers that are written with a # aren't taken for a comment" with scenarios {
+  album = """
+    pack price: 0.90
+    single price: 0.36
+    order limit: 50
+    duplicates in a pack: no
+    class all: 1-670
+    slots 5: all
+    owned: 1-400
+    """
+  (line, word) = each(
+    ("owned: #401-640", "#401-640"),
+    ("owned: 1-7, #12, #15", "#12"),
+    ("class all: F1-3 #F4 #F5", "#F4"),
+  )
+
+  advice = "may be a sticker or a comment, so leave out the # or put a space after it"
+  expect run("album.txt", "{album}\n{line}")
+    == CommandResult { exit_code: 1, stderr: "album: line 8: \"{word}\" {advice}\n" }
+}
+
 test "a mistake in the file as a whole names no line" with scenarios {
   expect run("album.txt", pairs.replace("order", "#"))
     == CommandResult { exit_code: 1, stderr: "album: there's no \"order limit:\" line\n" }
