@@ -260,3 +260,79 @@ test "a comma needs no space after it where it can't mark thousands" {
   expect album.pack.stock.sizes == [605]
   expect album.missing == [605 - 67]
 }
+
+type Gap = space | comma | tab
+
+// A sticker or a run of two, as a collector may write it.
+data Mention { has_hash: Bool, letters: Letters, is_run: Bool, gap: Gap }
+type Letters = Int where 0 <= it <= 3
+
+// Each position in a list has stickers of its own.
+fn Mention.word(self, position: Int) -> Text {
+  start = "{if @has_hash { "#" } else { "" }}{"ArG"[..@letters]}{2 * position}"
+  if @is_run { "{start}-{2 * position + 1}" } else { start }
+}
+
+table separator(gap: Gap) -> Str {
+  :space => " "
+  :comma => ", "
+  :tab   => "\t"
+}
+
+test "every sticker that's written is counted, or the file is refused" (mentions: [Mention]) {
+  var list = "Z1 ", written = 1
+  for position, mention in mentions {
+    list.add(mention.word(position) + separator(mention.gap))
+    written += if mention.is_run { 2 } else { 1 }
+  }
+
+  is_owned = each(false, true)
+  class = if is_owned { "Z1 0-9999 A0-9999 AR0-9999 ARG0-9999" } else { "Z0" }
+  heading = if is_owned { "owned" } else { "class c" }
+  comment = each("", "# and #7 is on its way")
+  text = "{settings}\nslots 1: c\nclass c: {class}\n{heading}:{list}{comment}"
+  album = parse(text) catch mistake {
+    first = mentions.find_where(mention => mention.has_hash) else panic("{mistake.message}")
+    expect mistake.line_number == 7
+    expect mistake.message.starts_with("\"{mentions[first].word(first)}\" may be a sticker")
+    return
+  }
+
+  expect album.missing == [if is_owned { 40_001 - written } else { 1 + written }]
+}
+
+test "a comment is refused just when it starts like a sticker on a line of stickers" {
+  heading = each("class c", "owned", "slots 1", "order limit", "")
+  before: Text = if heading.is_empty() { "" } else { "{heading}: 1" }
+  lists_stickers = heading == "class c" or heading == "owned"
+  var comments: List<Text> = ["#"]
+  for _ in 0..5 {
+    for comment in comments {
+      expected = if lists_stickers { plain_sticker_in(comment) } else { none }
+      found = word_refused_in("{before}{comment}\r\n")
+      expect (comment, found) == (comment, expected)
+    }
+
+    comments = comments.flat_map(comment => "0aZ#-, é".chars.map(next => "{comment}{next}"))
+  }
+}
+
+// Returns the word that's quoted if the line is refused. Otherwise its comment has no effect.
+fn word_refused_in(line: Str) -> Text? {
+  lines = parse_lines(line) catch mistake { return mistake.message.split('"').get(1) }
+  expect lines == parse_lines(line.cut('#').0)
+  none
+}
+
+// Reads a comment one character at a time.
+fn plain_sticker_in(comment: Str) -> Text? {
+  var word = "#", has_digit = false
+  for next in comment[1..].chars {
+    if next is ' ' | ',' { break }
+    if next is '0'..='9' { has_digit = true }
+    if not has_digit and next is not 'a'..='z' | 'A'..='Z' { return none }
+    word.push_char(next)
+  }
+
+  if has_digit { word } else { none }
+}

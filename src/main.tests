@@ -100,6 +100,24 @@ test "stickers that are written with a # aren't taken for a comment" with scenar
     == CommandResult { exit_code: 1, stderr: "album: line 8: \"{word}\" {advice}\n" }
 }
 
+test "other comments don't change the report" with scenarios {
+  commented = """
+    #1 album in the house
+    pack price: 0.90 #2027 price
+    single price: 0.36
+    order limit: 50
+    duplicates in a pack: no
+    class all: 1-20 #
+    slots 5: all #5 to a pack
+    owned: 1-7 # 12 is on its way, and #15 too
+    owned: 8 #swapped
+    #owned: 9
+    """
+  bare = commented.lines().map(line => line.cut('#').0).join("\n")
+  expect run("album.txt", commented) == run("album.txt", bare)
+  expect section("Your album", commented).ends_with("all          20      8       12")
+}
+
 test "a mistake in the file as a whole names no line" with scenarios {
   expect run("album.txt", pairs.replace("order", "#"))
     == CommandResult { exit_code: 1, stderr: "album: there's no \"order limit:\" line\n" }
