@@ -18,8 +18,6 @@
   minutes with five classes and can be out of reach with six. The alternative is to estimate it.
 - **Can an album have stickers that are never in packs?** A class that no slot can hold is refused,
   as a likely slip. The alternative is to count its stickers as ones that have to be ordered.
-- **Should `#12` be a sticker?** It starts a comment, so `owned: 7, #12, #15` owns only sticker 7.
-  The alternative is to read or refuse a `#` that's just before a digit.
 
 ## Rules that must always hold
 1. I'm never told to buy a pack when ordering is allowed and cheaper on average, or to order when
@@ -29,6 +27,8 @@
 4. A pack that's promised to have no duplicates never holds a sticker twice.
 5. The chances and costs that I'm shown are the true ones for my album, rounded.
 6. Each sticker that I own counts once, and a mistake in my file is pointed out, not guessed at.
+7. A sticker that I write with # directly before it, on a class or owned line, is never silently
+   left out, unless a comment began earlier on that line.
 
 ## Other rules
 - Stickers of one class are equally likely, and packs are independent of each other.
@@ -41,6 +41,8 @@
   the classes, is refused.
 - A word such as `1-1,200` or `101,140`, which is a list but also one run or sticker under a million,
   is refused. Among the owned stickers, it's only refused if the album has that run or sticker.
+- The letters that make a `#` look like a sticker are a sticker's own, A to Z in either case, so
+  `#café2` is a comment. The mistake quotes from the `#` up to a space, a tab or a comma.
 - Several `class` lines with one name make one class.
 - The completion table has a row for the first pack that reaches 1, 5, 10, 25, 50, 75, 90, 95 and 99
   percent.

@@ -57,6 +57,9 @@ Lines come in any order, and `#` starts a comment. The first four are each neede
 - **`slots`** says what so many of a pack's places hold: one class, or one of several, at odds in
   proportion to the whole numbers after their names.
 - **`owned`** lists what you have. Leave it out for an empty album.
+- **Write sticker 12 as `12`, and not `#12`.** On a `class` or `owned` line, it's a mistake if the
+  first `#` is directly followed by a digit, or by letters and then a digit, since that may be a
+  sticker or a comment. `# 12` and `#swapped` are comments.
 
 ## How exact, and how fast
 

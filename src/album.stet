@@ -10,6 +10,8 @@ import ./stock { Stock }
 // The work grows with the square of a pack's size, so a larger one would never be finished.
 const most_slots = 1_000_000
 
+const word_ends = ascii_set_where(byte => byte.is_space() or byte == ',')
+
 // `names` and `missing` have an item for each class.
 pub data Album { names: List<Text>, missing: List<Int>, pack: Pack, prices: Prices }
 
@@ -95,17 +97,29 @@ fn explain(flaw: pack.Flaw, names: [Text]) -> Mistake {
 fn parse_lines(text: Str) -> List<Line> {
   var lines = List<Line>()
   for index, whole in text.trim_prefix("\u{feff}").lines() {
-    (content, _) = whole.cut('#')
+    (content, comment) = whole.cut('#')
     if content.is_blank() { continue }
     number = index + 1
     (before, some(value)) = content.cut(':')
       else fail Mistake { line_number: number, message: "expected a heading and a colon" }
     heading = parse_heading(before)
       else fail Mistake { line_number: number, message: "unknown heading \"{before.trim()}\"" }
-    lines.push(Line { number, heading, value: value.trim() })
+    line = Line { number, heading, value: value.trim() }
+    if heading is :class(_) | :owned and comment is some(words) { check_comment(line, words) }
+    lines.push(line)
   }
 
   lines
+}
+
+// Fails if what follows the line's `#` starts like a sticker, as in "#12" or "#F4".
+fn check_comment(line: Line, comment: Str) {
+  if comment.bytes.first_where(byte => not byte.is_letter()) is some(next) and next.is_digit() {
+    word = comment.split_in(word_ends)[0]
+    fail line.mistake(
+      "\"#{word}\" may be a sticker or a comment, so leave out the # or put a space after it"
+    )
+  }
 }
 
 fn parse_heading(text: Str) -> Heading? {
