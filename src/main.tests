@@ -118,6 +118,26 @@ test "other comments don't change the report" with scenarios {
   expect section("Your album", commented).ends_with("all          20      8       12")
 }
 
+// Returns an album with this many classes of two stickers, and a slot that can hold any of them.
+fn with_classes(count: Size) -> Text {
+  classes = List.filled_by(count, at => "class c{at}: {2 * at + 1}-{2 * at + 2}")
+  """
+    pack price: 0.90
+    single price: 0.36
+    order limit: 50
+    duplicates in a pack: no
+    {classes.join("\n")}
+    slots 1: {List.filled_by(count, at => "c{at} 1").join(", ")}
+    """
+}
+
+test "a ninth class is refused, even in a complete album" with scenarios {
+  expect run("album.txt", "{with_classes(9)}\nowned: 1-18") == CommandResult {
+    exit_code: 1,
+    stderr: "album: line 13: an album can have at most 8 classes, so make one for each rarity, and not for each team or page\n",
+  }
+}
+
 test "a mistake in the file as a whole names no line" with scenarios {
   expect run("album.txt", pairs.replace("order", "#"))
     == CommandResult { exit_code: 1, stderr: "album: there's no \"order limit:\" line\n" }

@@ -1,0 +1,34 @@
+#!/usr/bin/env python3
+"""Checks what the built program says in its first second, of albums that take far longer."""
+import os
+import resource
+import subprocess
+
+SETTINGS = "pack price: 0.90\nsingle price: 0.36\norder limit: 50\nduplicates in a pack: no\n"
+
+
+def run(lines):
+    """Returns the exit code, standard output and standard error.
+
+    The program is killed after a second of processor time, which a busy machine doesn't shorten.
+    """
+    ended = subprocess.run([os.environ["PROGRAM"], "-"], input=SETTINGS + lines, text=True,
+                           capture_output=True, timeout=60,
+                           preexec_fn=lambda: resource.setrlimit(resource.RLIMIT_CPU, (1, 1)))
+    return ended.returncode, ended.stdout, ended.stderr
+
+
+def any_class(slots, count):
+    return f"slots {slots}: " + ", ".join(f"t{team} 1" for team in range(count)) + "\n"
+
+
+def check_refused(lines, line_number):
+    found = run(lines)
+    refusal = (f"album: line {line_number}: an album can have at most 8 classes, "
+               "so make one for each rarity, and not for each team or page\n")
+    assert found == (1, "", refusal), (lines[-200:], found)
+
+
+teams = "".join(f"class t{team}: {20 * team + 1}-{20 * team + 20}\n"
+                f"owned: {20 * team + 1}-{20 * team + 19}\n" for team in range(32))
+check_refused(teams + any_class(5, 32), 21)
