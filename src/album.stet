@@ -52,6 +52,10 @@ pub fn parse(text: Str) -> Album {
   // No count of missing stickers is negative, or more than its class has.
   claim if succeeds { result.pack.stock.could_miss(result.missing, []) }
 
+  // An album of more than eight classes is refused, before any of its odds are worked out.
+  claim if succeeds { result.names.size <= 8 }
+  claim before Pack.new(drawn_from, _) { drawn_from.sizes.size <= 8 }
+
   lines = parse_lines(text)
   classes = parse_classes(lines)
   names = classes.keys()

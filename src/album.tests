@@ -336,3 +336,26 @@ fn plain_sticker_in(comment: Str) -> Text? {
 
   if has_digit { word } else { none }
 }
+
+type Team = Int where 0 <= it <= 11
+
+test "an album is refused just where it first names a ninth class" (drawn: [Team]) {
+  // Six classes come first, so that a short list can reach the limit.
+  teams = [0, 1, 2, 3, 4, 5] + drawn.map(team => Int(team))
+  var text = Text(settings), seen = Set<Int>(), ninth_at: Int? = none
+  for at, team in teams {
+    text.add("\nclass t{team}: {at}")
+    seen.add(team)
+    if seen.size == 9 and ninth_at is none { ninth_at = text.lines().size }
+  }
+
+  text.add("\nslots 1: {seen.map(team => "t{team} 1").join(", ")}")
+  text.add(each("", "\nowned: 0-{teams.size - 1}"))
+  if ninth_at is none {
+    expect parse(text).names.size == seen.size
+  } else {
+    mistake = mistake_in(text)
+    expect mistake.line_number == ninth_at
+    expect mistake.message.starts_with("an album can have at most 8 classes")
+  }
+}

@@ -18,6 +18,10 @@ def run(lines):
     return ended.returncode, ended.stdout, ended.stderr
 
 
+def classes(count):
+    return "".join(f"class t{team}: {20 * team + 1}-{20 * team + 20}\n" for team in range(count))
+
+
 def any_class(slots, count):
     return f"slots {slots}: " + ", ".join(f"t{team} 1" for team in range(count)) + "\n"
 
@@ -32,3 +36,10 @@ def check_refused(lines, line_number):
 teams = "".join(f"class t{team}: {20 * team + 1}-{20 * team + 20}\n"
                 f"owned: {20 * team + 1}-{20 * team + 19}\n" for team in range(32))
 check_refused(teams + any_class(5, 32), 21)
+
+# The refusal doesn't wait for the packs, or for the stickers, however many there are of either.
+ONE_BY_ONE = "class t0: " + " ".join(f"S{number}" for number in range(100_000)) + "\n"
+for count in 9, 100_000:
+    for slots in 1, 250, 1_000_000:
+        check_refused(classes(count) + any_class(slots, count), 13)
+        check_refused(any_class(slots, count) + ONE_BY_ONE + classes(count), 15)
