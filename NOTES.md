@@ -14,8 +14,6 @@
   floating point. No advice depends on them.
 - **Should an impossible completion read 0%?** With too few packs to hold what's missing, the table
   says <0.01%, which is true but not exact. Only `--packs` can ask for such a row.
-- **How many classes is "a few"?** The expected cost is worked out over every state, which takes
-  minutes with five classes and can be out of reach with six. The alternative is to estimate it.
 - **Can an album have stickers that are never in packs?** A class that no slot can hold is refused,
   as a likely slip. The alternative is to count its stickers as ones that have to be ordered.
 
@@ -29,6 +27,7 @@
 6. Each sticker that I own counts once, and a mistake in my file is pointed out, not guessed at.
 7. A sticker that I write with # directly before it, on a class or owned line, is never silently
    left out, unless a comment began earlier on that line.
+8. An album with more than eight classes is refused at once, whatever its packs hold.
 
 ## Other rules
 - Stickers of one class are equally likely, and packs are independent of each other.
@@ -44,6 +43,8 @@
 - The letters that make a `#` look like a sticker are a sticker's own, A to Z in either case, so
   `#café2` is a comment. The mistake quotes from the `#` up to a space, a tab or a comma.
 - Several `class` lines with one name make one class.
+- A ninth class is pointed out before any mistake in the lists of stickers, the slots or the
+  settings, but after one in a heading or a `#`.
 - The completion table has a row for the first pack that reaches 1, 5, 10, 25, 50, 75, 90, 95 and 99
   percent.
 - 0% and 100% are never the result of rounding, which gives <0.01% and >99.99%.

@@ -52,6 +52,8 @@ Lines come in any order, and `#` starts a comment. The first four are each neede
 - **`class`** has a one-word name and lists its stickers, which are all equally likely. A sticker is
   a number, with or without letters before it. `ARG1-20` and `ARG1-ARG20` are the same run. If no
   sticker is rarer than another, use just one class.
+- **An album has at most eight classes,** counted by name, so make one for each rarity, and not for
+  each team or page. More are refused at once, even if the album is complete.
 - **Lists of stickers** are separated by commas or spaces, so their numbers have no mark for
   thousands. Write `1-1200`, and not `1-1,200`.
 - **`slots`** says what so many of a pack's places hold: one class, or one of several, at odds in
@@ -80,9 +82,8 @@ time grows with the product of those numbers, and with the mixes of classes that
 | 600 in six | refused, as it needs over a terabyte of memory |
 
 The rest of the report is printed first. With five classes, that takes from a second to about half a
-minute, and `--full-table` can take far longer. With more classes it too can take minutes, or run
-out of memory, which ends with exit code 102. So make a class for each rarity, and not for each team
-or page.
+minute, and `--full-table` can take far longer. With six to eight classes it too can take minutes, or
+run out of memory, which ends with exit code 102.
 
 ## What's proved, and what's tested
 
@@ -93,6 +94,8 @@ says that the program finishes, or that it accepts a valid file.
 
 **Proved**
 
+- **The number of classes.** An album with more than eight is never accepted, and its packs' odds
+  are never started on. The line that's blamed, and how soon, are only tested.
 - **What's missing.** No sticker is in the album twice, and each owned one is in it. A class's
   number missing is the number of its stickers that aren't owned, however often one is listed.
   Finding the stickers that the file lists is only tested.

@@ -10,6 +10,8 @@ import ./stock { Stock }
 // The work grows with the square of a pack's size, so a larger one would never be finished.
 const most_slots = 1_000_000
 
+const most_classes = 8
+
 const word_ends = ascii_set_where(byte => byte.is_space() or byte == ',')
 
 // `names` and `missing` have an item for each class.
@@ -193,7 +195,25 @@ fn parse_runs(line: Line) -> List<Run> {
   runs
 }
 
+// Returns the classes with no stickers in them yet. This is quick however long their lists are.
+fn name_classes(lines: [Line]) -> Classes {
+  var classes = Classes()
+  for line in lines {
+    :class(name) = line.heading else continue
+    classes[name] = []
+    if classes.size > most_classes {
+      fail line.mistake(
+        "an album can have at most {most_classes} classes, so make one for each rarity, and not for each team or page"
+      )
+    }
+  }
+
+  classes
+}
+
 fn parse_classes(lines: [Line]) -> Classes {
+  claim if succeeds { result.size <= most_classes }
+
   // No sticker is in two classes, or twice in one.
   claim if succeeds {
     every prefix: Text {
@@ -201,7 +221,7 @@ fn parse_classes(lines: [Line]) -> Classes {
     }
   }
 
-  var classes = Classes(), total: Size = 0
+  var classes = name_classes(lines), total: Size = 0
   for line in lines {
     invariant every prefix: Text {
       every number: Int { times_in_album(classes, prefix, number) <= 1 }
@@ -232,7 +252,7 @@ fn parse_classes(lines: [Line]) -> Classes {
       total = Size.of(total + run.count()) else fail line.mistake("too many stickers to count")
       proof is_new_to_album(run, classes)
       spec before = classes
-      classes.get_or_insert(name, []).push(run)
+      classes[name].push(run)
       prove every prefix: Text {
         every number: Int {
           times_in_album(classes, prefix, number)
