@@ -33,6 +33,12 @@ def check_refused(lines, line_number):
     assert found == (1, "", refusal), (lines[-200:], found)
 
 
+def check_warned(lines):
+    _, _, said = run(lines)
+    warning = "album: this may take a long time, as the album has many classes or large packs\n"
+    assert said.startswith(warning) and said.count(warning) == 1, (lines[-200:], said)
+
+
 teams = "".join(f"class t{team}: {20 * team + 1}-{20 * team + 20}\n"
                 f"owned: {20 * team + 1}-{20 * team + 19}\n" for team in range(32))
 check_refused(teams + any_class(5, 32), 21)
@@ -43,3 +49,6 @@ for count in 9, 100_000:
     for slots in 1, 250, 1_000_000:
         check_refused(classes(count) + any_class(slots, count), 13)
         check_refused(any_class(slots, count) + ONE_BY_ONE + classes(count), 15)
+
+check_warned(classes(7) + any_class(5, 7))
+check_warned("class t0: 1-600\nclass t1: F1-300\n" + any_class(250, 2))
