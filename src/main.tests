@@ -244,6 +244,35 @@ test "a pack of 20 with a mixed slot gets a warning, and then its report" with s
   expect run("album.txt", album) == CommandResult { stdout, stderr: warning }
 }
 
+test "the warning is for just six classes or more, or a mixed pack of 20 or more" with scenarios {
+  set_time_limit(120s)
+  count = each(1..=8)
+  size = each(9, 19, 20, 21)
+  is_mixed = count > 1 and each(false, true)
+
+  // Each class has a slot of its own, and one of them has a weight, which alone mixes nothing.
+  var slots = List.filled_by(count, class => "slots 1: c{class}")
+  slots.push("slots {size - count}: c0 3{if is_mixed { ", c1 1" } else { "" }}")
+  if each(false, true) { slots.reverse() }
+  album = with_classes(count).cut_text("slots").0 + slots.join("\n") + "\nowned: 2-{2 * count}"
+  outcome = run("-", album.replace(": no", ": yes"))
+  expect outcome.exit_code == 0 and outcome.stdout.contains("Never order")
+  expect outcome.stderr == if count >= 6 or (size >= 20 and is_mixed) { warning } else { "" }
+}
+
+test "a mistake is still pointed out in an album that may take long" with scenarios {
+  (line, message) = each(
+    ("owned: 13", "line 12: sticker 13 isn't in any class"),
+    ("slots 1: gold", `line 12: unknown class "gold"`),
+    ("class c0: 3\nslots 1: gold", "line 12: sticker 3 is already in class c1"),
+    ("class gold: 13\nowned: 14", "no slot can hold class gold"),
+  )
+
+  outcome = run("-", "{with_classes(6)}\n{line}")
+  expect outcome.exit_code == 1 and outcome.stdout == ""
+  expect outcome.stderr.trim_prefix(warning) == "album: {message}\n"
+}
+
 test "a mistake in the file as a whole names no line" with scenarios {
   expect run("album.txt", pairs.replace("order", "#"))
     == CommandResult { exit_code: 1, stderr: "album: there's no \"order limit:\" line\n" }

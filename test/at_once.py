@@ -44,11 +44,17 @@ teams = "".join(f"class t{team}: {20 * team + 1}-{20 * team + 20}\n"
 check_refused(teams + any_class(5, 32), 21)
 
 # The refusal doesn't wait for the packs, or for the stickers, however many there are of either.
-ONE_BY_ONE = "class t0: " + " ".join(f"S{number}" for number in range(100_000)) + "\n"
+one_by_one = "class t0: " + " ".join(f"S{number}" for number in range(100_000)) + "\n"
 for count in 9, 100_000:
     for slots in 1, 250, 1_000_000:
         check_refused(classes(count) + any_class(slots, count), 13)
-        check_refused(any_class(slots, count) + ONE_BY_ONE + classes(count), 15)
+        check_refused(any_class(slots, count) + one_by_one + classes(count), 15)
 
 check_warned(classes(7) + any_class(5, 7))
 check_warned("class t0: 1-600\nclass t1: F1-300\n" + any_class(250, 2))
+
+# Nor does the warning wait for the packs or the stickers.
+for count, slots in (2, 1_000_000), (5, 20), (6, 1), (8, 19), (8, 1_000_000):
+    album = "".join(f"class t{team}: T{team}000000-{team}999999\n" for team in range(count))
+    check_warned(album + any_class(slots, count))
+    check_warned(one_by_one + album + any_class(slots, count))
