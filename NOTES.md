@@ -54,6 +54,9 @@
 - Without `--full-table`, the stop table is also summed up if finding its rows means trying over
   100,000 states, however few rows it has.
 - For a complete album, the report only says what's in it, and that it's complete.
+- The warning of a long wait comes before the stickers and settings are read. So a complete album
+  gets it too, and so may a file with a mistake, but not one that's refused for a `#` or a ninth
+  class.
 - The expected cost is printed last. Past 5 million states, standard error says that it may take a
   while. Past 2^48, or if it needs more than about five sixths of the computer's memory, it's
   refused with exit code 1, after the rest of the report.

@@ -83,7 +83,12 @@ time grows with the product of those numbers, and with the mixes of classes that
 
 The rest of the report is printed first. With five classes, that takes from a second to about half a
 minute, and `--full-table` can take far longer. With six to eight classes it too can take minutes, or
-run out of memory, which ends with exit code 102.
+run out of memory, which ends with exit code 102. So can large packs that mix classes.
+
+If the album has six classes or more, or a pack has 20 stickers or more and some slot can hold more
+than one class, the command says so at once, on standard error, and then goes on:
+
+    album: this may take a long time, as the album has many classes or large packs
 
 ## What's proved, and what's tested
 
@@ -130,7 +135,9 @@ says that the program finishes, or that it accepts a valid file.
 - **The expected costs.** They start from the proved counts, and it's proved that a pack's classes
   can be drawn one at a time. Putting those together in floating point is only tested, and so is
   counting the memory that it takes.
-- **Reading the file:** its stickers, prices, slots and settings, and what's said of a mistake.
+- **Reading the file:** its stickers, comments, prices, slots and settings, and what's said of a
+  mistake, such as a `#` before a sticker.
+- **The warning of a long wait:** which albums get it, and that it comes within a second.
 - **The report:** that each table is given the right numbers, and rounds and words them correctly.
 
 The tests compare the program with a model that follows every single sticker of small albums in

@@ -12,6 +12,10 @@ const most_slots = 1_000_000
 
 const most_classes = 8
 
+// From these on, the report may take long enough to look like a hang.
+const many_classes = 6
+const many_slots = 20
+
 const word_ends = ascii_set_where(byte => byte.is_space() or byte == ',')
 
 // `names` and `missing` have an item for each class.
@@ -66,7 +70,7 @@ pub fn parse(text: Str) -> Album {
     no_duplicates: not parse_yes_or_no(line_for(:duplicates, lines)),
   }
 
-  slots = parse_slots(lines, names, stock)
+  slots = parse_slots(lines, names, if stock.no_duplicates { stock.sizes.sum() } else { none })
   pack = Pack(stock, slots) catch flaw { fail explain(flaw, names) }
   owned = parse_owned(lines, classes)
   missing = classes.map((_, runs) => count(stickers.without(runs, owned)))
@@ -77,6 +81,16 @@ pub fn parse(text: Str) -> Album {
   }
 
   Album { names, missing, pack, prices }
+}
+
+// Whether the album has many classes, or large packs that mix them. `parse` can itself take long,
+// so this reads just the classes' names and the slots, and leaves any mistake for it to point out.
+pub fn may_take_long(text: Str) -> Bool {
+  lines = parse_lines(text) catch _ { return false }
+  names = name_classes(lines).keys() catch _ { return false }
+  slots = parse_slots(lines, names, none) catch _ { return false }
+  is_mixed = slots.any(slot => slot.choices.size > 1)
+  names.size >= many_classes or (slots.size >= many_slots and is_mixed)
 }
 
 fn count(runs: [Run]) -> Int {
@@ -305,7 +319,8 @@ fn parse_owned(lines: [Line], classes: Classes) -> List<Run> {
   owned
 }
 
-fn parse_slots(lines: [Line], names: [Text], stock: Stock) -> List<Slot> {
+// Give `album_size` if a pack has no duplicates, and so can't be larger than that.
+fn parse_slots(lines: [Line], names: [Text], album_size: Int?) -> List<Slot> {
   var slots = List<Slot>()
   for line in lines {
     :slots(digits) = line.heading else continue
@@ -313,7 +328,7 @@ fn parse_slots(lines: [Line], names: [Text], stock: Stock) -> List<Slot> {
       digits.to_int() else fail line.mistake("expected a number of slots, as in \"slots 4:\"")
     if how_many < 1 { fail line.mistake("the number of slots has to be 1 or more") }
     if how_many > most_slots - slots.size { fail line.mistake("too many slots to work out") }
-    if stock.no_duplicates and slots.size + how_many > stock.sizes.sum() {
+    if album_size is some(most) and slots.size + how_many > most {
       fail line.mistake("a pack with no duplicates can't have more stickers than the album")
     }
 

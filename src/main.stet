@@ -24,6 +24,10 @@ fn main() -> u8 {
   options = cli.read<Options>("album") catch e { return cli.report(e) }
   bytes = io.reader_or_stdin(options.file.path()).read_all() catch e { return stop(2, "{e}") }
   text = bytes.utf8() else return stop(1, "the file isn't UTF-8 text")
+  if album.may_take_long(text) {
+    io.print_error("album: this may take a long time, as the album has many classes or large packs")
+  }
+
   described = album.parse(text) catch mistake {
     place = if mistake.line_number is some(number) { "line {number}: " } else { "" }
     return stop(1, "{place}{mistake.message}")
