@@ -1,21 +1,8 @@
 # Notes
 
 ## Open questions
-- **Is the limit on single orders for each order, or for the album?** It's taken as the most that
-  can ever be ordered for one album. So the advice is to order once, when that finishes the album.
-  If the publisher takes any number of orders, give the album's size as the limit.
-- **How does "no duplicates" fit with slots that may hold one of several classes?** A slot's class
-  is chosen first, by its odds. Its sticker is then one of that class that the pack doesn't hold
-  yet. A pack that could need more stickers of a class than there are is refused. That refuses
-  `slots 5: common 99, legend 1` if there are four legends. The alternative is for a slot to choose
-  again when its class has run out, which makes the odds depend on the order of the slots.
-- **How exact is "exact"?** Chances and advice come from whole numbers, and are only rounded to be
-  printed. As fractions, expected costs can run to millions of digits, so they're worked out in
-  floating point. No advice depends on them.
-- **Should an impossible completion read 0%?** With too few packs to hold what's missing, the table
-  says <0.01%, which is true but not exact. Only `--packs` can ask for such a row.
-- **Can an album have stickers that are never in packs?** A class that no slot can hold is refused,
-  as a likely slip. The alternative is to count its stickers as ones that have to be ordered.
+- **Do letters outside A to Z make a `#` look like a sticker?** They can't be part of a sticker, so
+  `#café2` and `#Ö4` are comments. The alternative is to refuse those too.
 
 ## Rules that must always hold
 1. I'm never told to buy a pack when ordering is allowed and cheaper on average, or to order when
@@ -30,6 +17,13 @@
 8. An album with more than eight classes is refused at once, whatever its packs hold.
 
 ## Other rules
+- The order limit is a total for the album. So the advice is to order once, when that finishes it.
+- With no duplicates, a slot picks its class first, by its odds, and then a sticker of that class
+  that the pack doesn't hold yet. A pack that could need more of a class than there are is refused,
+  as `slots 5: common 99, legend 1` is if there are four legends.
+- A class that no slot can hold is refused.
+- Expected costs may be floating point, but are never estimated by sampling. No advice depends on
+  them.
 - Stickers of one class are equally likely, and packs are independent of each other.
 - If ordering and buying on cost the same on average, the advice is to order, whose cost is certain.
 - A single sticker has the same price in every class. There's no postage, and no swapping.
@@ -40,14 +34,14 @@
   the classes, is refused.
 - A word such as `1-1,200` or `101,140`, which is a list but also one run or sticker under a million,
   is refused. Among the owned stickers, it's only refused if the album has that run or sticker.
-- The letters that make a `#` look like a sticker are a sticker's own, A to Z in either case, so
-  `#café2` is a comment. The mistake quotes from the `#` up to a space, a tab or a comma.
+- A `#` that may be a sticker is quoted up to the next space, tab, comma or end of line.
 - Several `class` lines with one name make one class.
 - A ninth class is pointed out before any mistake in the lists of stickers, the slots or the
   settings, but after one in a heading or a `#`.
 - The completion table has a row for the first pack that reaches 1, 5, 10, 25, 50, 75, 90, 95 and 99
   percent.
 - 0% and 100% are never the result of rounding, which gives <0.01% and >99.99%.
+- An impossible completion, with too few packs to hold what's missing, may read <0.01%.
 - An expected cost that's exactly on a half cent may be rounded either way.
 - The stop table covers only the states that this album can still reach. Its short form says
   "depends on their classes" only for totals at which some of those states order and some buy.
