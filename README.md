@@ -82,8 +82,8 @@ time grows with the product of those numbers, and with the mixes of classes that
 | 600 in six | refused, as it needs over a terabyte of memory |
 
 The rest of the report is printed first. With five classes, that takes from a second to about half a
-minute, and `--full-table` can take far longer. With six to eight classes it too can take minutes, or
-run out of memory, which ends with exit code 102. So can large packs that mix classes.
+minute, and `--full-table` can take far longer. With six to eight classes it too can take minutes,
+or run out of memory, which ends with exit code 102. So can large packs that mix classes.
 
 If the album has six classes or more, or a pack has 20 stickers or more and some slot can hold more
 than one class, the command says so at once, on standard error, and then goes on:
