@@ -1,8 +1,7 @@
 # Notes
 
 ## Open questions
-- **Do letters outside A to Z make a `#` look like a sticker?** They can't be part of a sticker, so
-  `#café2` and `#Ö4` are comments. The alternative is to refuse those too.
+None.
 
 ## Rules that must always hold
 1. I'm never told to buy a pack when ordering is allowed and cheaper on average, or to order when
@@ -10,11 +9,18 @@
 2. I'm never told to order more stickers than the publisher allows.
 3. The chances of all that one pack could add total exactly one.
 4. A pack that's promised to have no duplicates never holds a sticker twice.
-5. The chances and costs that I'm shown are the true ones for my album, rounded.
+5. The chances and costs that I'm shown are the true ones for my album, rounded. A budget's chance
+   that's within a billionth of a milestone, or of where its rounding changes, may fall on either
+   side.
 6. Each sticker that I own counts once, and a mistake in my file is pointed out, not guessed at.
 7. A sticker that I write with # directly before it, on a class or owned line, is never silently
    left out, unless a comment began earlier on that line.
 8. An album with more than eight classes is refused at once, whatever its packs hold.
+9. No chance of finishing within a budget counts a way of finishing that spends more than the row's
+   amount, or orders more than the limit.
+10. The best chance is never shown below either of the others, and no column falls as the amount
+    grows.
+11. A budget never changes the advice or the stop table.
 
 ## Other rules
 - The order limit is a total for the album. So the advice is to order once, when that finishes it.
@@ -22,8 +28,8 @@
   that the pack doesn't hold yet. A pack that could need more of a class than there are is refused,
   as `slots 5: common 99, legend 1` is if there are four legends.
 - A class that no slot can hold is refused.
-- Expected costs may be floating point, but are never estimated by sampling. No advice depends on
-  them.
+- Expected costs and a budget's chances may be floating point, but are never estimated by sampling.
+  No advice depends on them.
 - Stickers of one class are equally likely, and packs are independent of each other.
 - If ordering and buying on cost the same on average, the advice is to order, whose cost is certain.
 - A single sticker has the same price in every class. There's no postage, and no swapping.
@@ -34,6 +40,7 @@
   the classes, is refused.
 - A word such as `1-1,200` or `101,140`, which is a list but also one run or sticker under a million,
   is refused. Among the owned stickers, it's only refused if the album has that run or sticker.
+- Letters after a `#` mean A to Z, as in a sticker, so `#café2` and `#Ö4` are comments.
 - A `#` that may be a sticker is quoted up to the next space, tab, comma or end of line.
 - Several `class` lines with one name make one class.
 - A ninth class is pointed out before any mistake in the lists of stickers, the slots or the
@@ -51,7 +58,13 @@
 - The warning of a long wait comes before the stickers and settings are read. So a complete album
   gets it too, and so may a file with a mistake, but not one that's refused for a `#` or a ninth
   class.
-- The expected cost is printed last. Past 5 million states, standard error says that it may take a
-  while. Past 2^48, or if it needs more than about five sixths of the computer's memory, it's
-  refused with exit code 1, after the rest of the report.
+- The expected cost is printed last, but for a budget's section. Past 5 million states, standard
+  error says that it may take a while. Past 2^48, or if it needs more than about five sixths of the
+  computer's memory, it's refused with exit code 1, after the rest of the report.
+- A budget is written as a price is, but may have any number of digits. Anything else, or nothing,
+  after `--budget` is refused with exit code 2, before the album is read.
+- The budget's section is worked out after the rest is printed. If it won't fit in memory, it's
+  refused with exit code 1. A complete album has none, nor does one whose expected cost is refused.
+- In the budget's section, only a certainty reads 100%, and an impossibility reads <0.01%. With free
+  packs, every column reads 100%, from 0.00 up.
 - A pack of more than a million stickers is refused, as its odds could never be worked out.
