@@ -3,11 +3,11 @@
 // A state is the number missing in each class. A pack leads to the same state or to one with fewer
 // missing, so the states are solved in turn, from the complete album up to this one.
 //
-// This is the only floating point in the program. Every number here is positive, and none is
-// subtracted from another, so rounding errors stay small next to the answer.
-import big { Integer }
+// This is in floating point. Every number here is positive, and none is subtracted from another, so
+// rounding errors stay small next to the answer.
 import ./advice { Advisor, Prices }
-import ./pack { Mix, Pack }
+import ./pack { Pack }
+import ./recipes { Layout, Recipe, Share }
 
 // What's left to buy, on average: `packs` and `singles` by following the advice, or `packs_alone`
 // by never ordering.
@@ -40,21 +40,17 @@ pub fn count_states(missing: [Int]) -> Int? {
 pub fn count_bytes(pack: Pack, missing: [Int]) -> Size? {
   require count_states(missing) is not none
 
-  var bytes = F64(Layout(pack, missing).ring_size) * outlook_bytes
-  for mix in pack.mixes {
-    for class, drawn in mix.classes.group_by(class => class) {
-      chances = min(drawn.size, missing[class]) + 1
-      bytes += F64(missing[class] + 1) * (gains_bytes + F64(chances) * chance_bytes)
-    }
-  }
-
-  Size.of(try bytes.to_int())
+  ring_bytes = F64(layout(pack, missing).ring_size) * outlook_bytes
+  Size.of(try (ring_bytes + recipes.count_bytes(pack, missing)).to_int())
 }
 
-// What the solver's tables take for each item. Half of `gains_bytes` is for its list's spare room.
 const outlook_bytes = 24.0
-const gains_bytes = 64.0
-const chance_bytes = 8.0
+
+// The ring is smallest if the class with the most missing turns slowest.
+fn layout(pack: Pack, missing: [Int]) -> Layout {
+  wheels = List.filled_by(missing.size, class => Int(class)).sorted_by(class => missing[class])
+  Layout(pack, missing, wheels)
+}
 
 pub fn forecast(advisor: Advisor, missing: [Int]) -> Forecast {
   require advisor.pack.could_miss(missing), count_states(missing) is not none
@@ -85,34 +81,6 @@ pub fn forecast(advisor: Advisor, missing: [Int]) -> Forecast {
 // to, each times its chance.
 data NextPack { adds_none: F64 = 0.0, adds_some: F64 = 0.0, gained: Outlook = Outlook {} }
 
-// The chances that a pack adds no sticker of one class, one, two and so on, and that it adds any.
-data Gains { by_new: List<F64>, any_new: F64 }
-
-// One class of a mix, with its gains for each number that may be missing.
-data Share { class: Int, stride: Int, gains: List<Gains> }
-
-data Recipe { chance: F64, shares: List<Share> }
-
-// States are numbered like the readings of an odometer, whose `wheels` are the classes from the
-// fastest to the slowest. One more missing in a class adds its stride to the number. A ring holds
-// only the states that a pack can still reach, and its size is a power of two.
-data Layout { wheels: List<Int>, strides: List<Int>, ring_size: Int }
-
-fn Layout.new(pack: Pack, missing: [Int]) -> Layout {
-  // The ring is smallest if the class with the most missing turns slowest.
-  wheels = List.filled_by(missing.size, class => Int(class)).sorted_by(class => missing[class])
-  var strides = List.filled(missing.size, 0), stride = 1, reach = 0
-  for class in wheels {
-    strides[class] = stride
-    reach += stride * min(pack.size, missing[class])
-    stride *= missing[class] + 1
-  }
-
-  var ring_size = 1
-  while ring_size <= reach { ring_size *= 2 }
-  Layout { wheels, strides, ring_size }
-}
-
 // `solved` is the ring, and `index` is the number of the `state` that's being solved.
 type Solver {
   missing: List<Int>,
@@ -124,48 +92,14 @@ type Solver {
 }
 
 fn Solver.new(pack: Pack, missing: [Int]) -> Solver {
-  Layout { wheels, strides, ring_size } = Layout(pack, missing)
-  chances = pack.ways_by_mix().map(ways => to_float(ways, pack.total))
+  Layout { wheels, strides, ring_size } = layout(pack, missing)
   Solver {
     missing,
     wheels,
-    recipes: List.filled_by(chances.size, at => Recipe {
-      chance: chances[at],
-      shares: shares_of(pack, pack.mixes[at], missing, strides),
-    }),
+    recipes: recipes.for_pack(pack, missing, strides),
     solved: List.filled(ring_size, Outlook {}),
     state: List.filled(missing.size, 0),
   }
-}
-
-fn shares_of(pack: Pack, mix: Mix, missing: [Int], strides: [Int]) -> List<Share> {
-  var shares = List<Share>()
-
-  // The last share is the innermost loop, so it should be the longest.
-  for drawn in mix.classes.group_by(class => class).values().sorted_by(drawn => drawn.size) {
-    class = drawn[0]
-    gains = List.filled_by(missing[class] + 1, count => class_gains(pack, drawn, count))
-    shares.push(Share { class, stride: strides[class], gains })
-  }
-
-  shares
-}
-
-// `drawn` has the same class once for each sticker of it in the pack.
-fn class_gains(pack: Pack, drawn: [Int], count: Int) -> Gains {
-  class = drawn[0]
-  var state = List.filled(pack.stock.sizes.size, 0)
-  state[class] = count
-  if not pack.could_miss(state) { panic("no more are missing than the class has") }
-
-  total = pack.stock.count_ways(drawn)
-  exact = pack.stock.ways_to_add(drawn, state)
-  by_new = exact.first_items(count + 1).map(ways => to_float(ways, total))
-  Gains { any_new: by_new[1..].sum(), by_new }
-}
-
-fn to_float(ways: Integer, total: Integer) -> F64 {
-  ways.divide_to_float(total) else panic("a chance is from 0 to 1")
 }
 
 fn Solver.next_pack(self) -> NextPack {
