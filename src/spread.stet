@@ -1,0 +1,147 @@
+// Follows an album through any number of packs.
+//
+// A rare sticker can take more packs than could be opened one by one. But if no state has a higher
+// chance than `rate` of a new sticker, it's as if each pack were set aside unopened, except with
+// that chance, and those that are opened were richer to make up for it. The number that are opened
+// is binomial. So the work depends on the stickers that are found, and not on the packs that it
+// takes.
+import big { Integer, Nat }
+import ./opener { Case, Opener, negligible }
+
+// About how many packs are opened before the rate is worked out again.
+const opened_per_leg = 64.0
+
+// Where an album may be after so many `packs`. `ordered` is the chance that the rest has been
+// ordered, and `cases` are the states in which it hasn't.
+pub type Spread { pub readonly packs: Nat, pub readonly ordered: F64, cases: List<Case> }
+
+// A run of `packs`, after some `earlier` ones, that are opened at one rate. For each number of
+// singles, `orders` has the chance of ordering them after opening none of these packs, one, two and
+// so on.
+pub type Leg { earlier: Nat, packs: Nat, rate: F64, orders: Map<Int, List<F64>> }
+
+pub fn Spread.new(opener: Opener) -> Spread {
+  Spread { packs: Nat.zero(), ordered: 0.0, cases: [opener.start()] }
+}
+
+// Whether there's no chance worth counting that the rest hasn't been ordered.
+pub fn Spread.is_settled(self) -> Bool { @cases.is_empty() }
+
+// Buys packs until there are `until` in all, or if that's none, until it's settled. The rest is
+// ordered as soon as `orders` is true, which it has to be of a complete album, and of no state that
+// this one may be in now.
+pub fn Spread.buy(
+  edit self,
+  edit opener: Opener,
+  until: Nat?,
+  orders: fn([Int]) -> Bool,
+) -> List<Leg> {
+  var legs = List<Leg>()
+  while not @is_settled() and until != @packs {
+    highest = opener.highest_rate(@cases)
+
+    // At a high rate, it's quicker just to open every pack.
+    rate = if highest > 0.5 { 1.0 } else { highest }
+    var packs = (Integer.from_float(opened_per_leg / rate) else panic("the rate isn't 0")).magnitude
+    if until is some(last) {
+      left = last.checked_sub(@packs) else panic("no pack is taken back")
+      if left.compare(packs) < 0 { packs = left }
+    }
+
+    legs.push(@run_leg(edit opener, packs, rate, orders))
+  }
+
+  legs
+}
+
+fn Spread.run_leg(
+  edit self,
+  edit opener: Opener,
+  packs: Nat,
+  rate: F64,
+  orders: fn([Int]) -> Bool,
+) -> Leg {
+  var leg = Leg { earlier: @packs, packs, rate, orders: Map() }
+  weights = chances_of_opening(packs, rate)
+  var cases = replace(edit @cases, [])
+  for count, weight in weights {
+    if count > 0 {
+      opened = opener.open(cases, rate, orders)
+      for singles, chance in opened.ordered {
+        leg.orders.get_or_insert_by(singles, () => List.filled(weights.size, 0.0))[count] = chance
+      }
+
+      cases = take opened.cases
+    }
+
+    if weight >= negligible { @cases = merge(@cases, cases, weight) }
+  }
+
+  @packs = @packs.add(packs)
+  @ordered += leg.chance_of_ordering(_ => @packs)
+
+  // This catches too much being left out as negligible, or lost in rounding.
+  if not ((@ordered + @cases.map(case => case.chance).sum() - 1.0).abs() <= 1e-9) {
+    panic("an album's chances total one")
+  }
+
+  leg
+}
+
+// Returns the chance of ordering in this leg, after no more packs in all than `most_packs` allows
+// for the number of singles. That's none if they can't be ordered at all.
+pub fn Leg.chance_of_ordering(self, most_packs: fn(Int) -> Nat?) -> F64 {
+  var sum = 0.0
+  for singles, by_count in @orders {
+    allowed = most_packs(singles)?.checked_sub(@earlier) else continue
+    weights = chances_of_opening(if allowed.compare(@packs) < 0 { allowed } else { @packs }, @rate)
+    var so_far = 0.0
+    for count, weight in weights.first_items(by_count.size) {
+      so_far += by_count[count]
+      sum += weight * so_far
+    }
+  }
+
+  sum
+}
+
+// Returns the chances that none of the packs is opened, one, two and so on, until they're
+// negligible.
+fn chances_of_opening(packs: Nat, rate: F64) -> List<F64> {
+  if rate == 1.0 {
+    all = packs.to_u64() else panic("a leg is short if every pack is opened")
+    return List.filled(Int(all), 0.0) + [1.0]
+  }
+
+  count = packs.to_integer().to_float() else panic("a leg's length came from a float")
+  var chances = List<F64>(), chance = (count * (-rate).log1p()).exp(), opened = 0.0
+  while chance >= negligible or opened < count * rate {
+    chances.push(chance)
+    chance *= (count - opened) / (opened + 1.0) * rate / (1.0 - rate)
+    opened += 1.0
+  }
+
+  chances
+}
+
+// Returns the sum of `cases` and `weight` times `others`.
+fn merge(cases: [Case], others: [Case], weight: F64) -> List<Case> {
+  var merged = List<Case>(), at = 0
+  for other in others {
+    while at < cases.size and cases[at].number > other.number {
+      merged.push(cases[at])
+      at += 1
+    }
+
+    var chance = other.chance * weight
+    if at < cases.size and cases[at].number == other.number {
+      chance += cases[at].chance
+      at += 1
+    }
+
+    if chance >= negligible { merged.push(Case { number: other.number, chance }) }
+  }
+
+  merged.extend(cases[at..])
+  merged
+}
