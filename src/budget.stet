@@ -4,11 +4,85 @@
 // Other chances are in floating point.
 import big { Nat }
 import ./advice { Advisor, Prices }
-import ./completion { Steps, certain }
+import ./completion { Completion, Steps, certain }
 import ./opener { Opener }
 import ./pack { Pack }
 import ./spending
 import ./spread { Leg, Spread }
+
+// The chance with this amount by following the advice, by the best way of buying, and by never
+// ordering.
+pub data Row { amount: Nat, advised: Steps, best: Steps, packs_alone: Steps }
+
+// Returns a row for each budget, and for the least amount at which following the advice reaches
+// each milestone.
+pub fn rows(advisor: Advisor, missing: [Int], budgets: [Nat], milestones: [Steps]) -> List<Row> {
+  require advisor.pack.could_miss(missing)
+  claim if succeeds { are_consistent(result) }
+
+  prices = advisor.prices
+  if prices.pack == 0 {
+    return in_order(budgets + [Nat.zero()])
+      .map(amount => Row { amount, advised: certain, best: certain, packs_alone: certain })
+  }
+
+  var opener = Opener(advisor.pack, missing), completion = Completion(advisor.pack, missing)
+  advised = Advised(advisor, missing, edit opener)
+  var shared = Spread(opener), found = List<Row>()
+  for amount in in_order(budgets + milestones.map(target => advised.amount_for(target))) {
+    packs = spending.most_packs(prices, amount, 0) else panic("ordering nothing costs nothing")
+    found.push(Row {
+      amount,
+      advised: advised.chance(amount),
+      best: best_chance(advisor, missing, amount, edit shared, edit opener),
+      packs_alone: completion.chance(packs),
+    })
+  }
+
+  reconciled(found)
+}
+
+fn in_order(take amounts: List<Nat>) -> List<Nat> {
+  amounts.sort_with((a, b) => a.compare(b) < 0)
+  amounts.dedup()
+  amounts
+}
+
+// Whether the best chance is never below either of the others, and no column falls.
+pub spec fn are_consistent(found: [Row]) -> Bool {
+  every at, row in found {
+    row.best >= row.advised
+      and row.best >= row.packs_alone
+      and (at == 0
+        or (row.advised >= found[at - 1].advised
+          and row.best >= found[at - 1].best
+          and row.packs_alone >= found[at - 1].packs_alone))
+  }
+}
+
+// Two chances that are equal, or very nearly, may have been rounded to opposite sides of a step.
+// This raises the one that can't really be the lower.
+fn reconciled(found: [Row]) -> List<Row> {
+  claim are_consistent(result)
+
+  var raised = List<Row>(), last = Row { amount: Nat.zero(), advised: 0, best: 0, packs_alone: 0 }
+  for row in found {
+    invariant are_consistent(raised) and (raised.is_empty() or raised.last() == last)
+
+    advised = at_least(row.advised, last.advised)
+    packs_alone = at_least(row.packs_alone, last.packs_alone)
+    best = at_least(row.best, max(last.best, max(advised, packs_alone)))
+    last = Row { amount: row.amount, advised, best, packs_alone }
+    raised.push(last)
+  }
+
+  raised
+}
+
+fn at_least(chance: Steps, floor: Steps) -> Steps {
+  if chance < floor - 1 { panic("rounding errors are far less than a step") }
+  max(chance, floor)
+}
 
 // All that's bought to finish the album.
 data Purchase { packs: u64, singles: Int }
@@ -85,4 +159,34 @@ fn Advised.amount_for(self, target: Steps) -> Nat {
   }
 
   enough
+}
+
+// Returns the chance by ordering as soon as the limit and the money allow.
+//
+// That's the same for every amount, for as long as it would pay for a full order. `shared` has
+// those packs, so it has to be given the amounts from the smallest up.
+fn best_chance(
+  advisor: Advisor,
+  missing: [Int],
+  amount: Nat,
+  edit shared: Spread,
+  edit opener: Opener,
+) -> Steps {
+  prices = advisor.prices
+  sure_ways = [
+    Purchase { packs: 0, singles: missing.sum() },
+    one_unlucky_pack(advisor.pack, missing),
+  ]
+  if sure_ways.any(purchase => purchase.is_within(prices, amount)) { return certain }
+
+  if spending.most_packs(prices, amount, prices.limit) is some(packs) {
+    _ = shared.buy(edit opener, packs, state => state.sum() <= prices.limit)
+  }
+
+  var own = copy shared
+  while not own.is_settled() and spending.next_stretch(prices, amount, own.packs) is some(stretch) {
+    _ = own.buy(edit opener, stretch.until, state => state.sum() <= stretch.singles)
+  }
+
+  to_steps(own.ordered)
 }
