@@ -1,6 +1,7 @@
 // Reads the file that describes an album. README.md has its format.
 part proofs/album
 
+import big { Nat }
 import ./advice { Limit, Money, Price, Prices }
 import ./pack { Pack }
 import ./slots { Choice, Slot, Weight }
@@ -169,6 +170,15 @@ fn read_price(word: Str) -> Price? {
   places = after_point else ""
   if places.size > 2 or not (whole + places).bytes.all(byte => byte.is_digit()) { return none }
   Price.of(try Money.read(word))
+}
+
+// Returns the cents in an amount that's written as a price is, but may be of any size.
+pub fn read_amount(word: Str) -> Nat? {
+  (whole, after_point) = word.cut('.')
+  places = after_point else ""
+  if places.size > 2 or (whole.is_empty() and places.is_empty()) { return none }
+  digits = whole + places.pad_end(2, '0')
+  Nat.parse_decimal(digits, max_digits: digits.size)
 }
 
 fn parse_limit(line: Line) -> Limit {

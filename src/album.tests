@@ -115,6 +115,7 @@ test "a price is read just when it's digits with up to two decimal places" {
     for word in words {
       found = cents_in(word)
       expect (word, found) == (word, plain_cents(word))
+      expect (word, read_amount(word)?.to_integer().to_int()) == (word, found)
     }
   }
 }

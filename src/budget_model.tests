@@ -1,4 +1,5 @@
-// Slow and obvious models of finishing within a budget. Amounts are in cents, and packs aren't free.
+// Slow and obvious models of finishing within a budget. Amounts are in cents, and packs aren't
+// free.
 import ./count_model
 import ./fraction { Fraction, fraction }
 import ./model { Game, Terms }
@@ -18,7 +19,12 @@ pub fn can_order(terms: Terms, missing: Int, money: Int) -> Bool {
 
 // Follows every single sticker, in exact fractions. `orders` is given the missing stickers and the
 // money that's left.
-pub fn exact_chance(game: Game, terms: Terms, amount: Int, orders: fn([Int], Int) -> Bool) -> Fraction {
+pub fn exact_chance(
+  game: Game,
+  terms: Terms,
+  amount: Int,
+  orders: fn([Int], Int) -> Bool,
+) -> Fraction {
   packs = game.possible_packs()
   var albums = Map.of_pairs([(game.missing, fraction(1))]), money = amount, finished = fraction(0)
   while not albums.is_empty() {
@@ -41,8 +47,8 @@ pub fn exact_chance(game: Game, terms: Terms, amount: Int, orders: fn([Int], Int
   finished
 }
 
-// Returns the chance with each amount from 0 to `most`, by working back from the last cent. `orders`
-// is given the number missing in each class, and the money that's left.
+// Returns the chance with each amount from 0 to `most`, by working back from the last cent.
+// `orders` is given the number missing in each class, and the money that's left.
 pub fn chances_by_amount(
   game: Game,
   missing: [Int],

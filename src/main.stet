@@ -14,14 +14,25 @@ const many_states = 5_000_000
 data Options {
   file: cli.FileOrDash,  // the album's description, or - for standard input
   packs: List<Nat>,      // also give the chance of completing with N packs
+  budget: List<Text>,    // also give the chance of finishing for AMOUNT or less
   fractions: Bool,       // give the next pack's chances as exact fractions
   full_table: Bool,      // list every case of when to stop, however many there are
 }
 
-Options is cli.Cli { file as "FILE", packs as "--packs N" }
+Options is cli.Cli {
+  file as "FILE", packs as "--packs N", budget as "--budget AMOUNT"
+}
 
 fn main() -> u8 {
-  options = cli.read<Options>("album") catch e { return cli.report(e) }
+  options = cli.read<Options>("album") catch e {
+    return if e.name == "--budget" { refuse_budget() } else { cli.report(e) }
+  }
+
+  var budgets = List<Nat>()
+  for word in options.budget {
+    budgets.push(album.read_amount(word) else return refuse_budget())
+  }
+
   bytes = io.reader_or_stdin(options.file.path()).read_all() catch e { return stop(2, "{e}") }
   text = bytes.utf8() else return stop(1, "the file isn't UTF-8 text")
   if album.may_take_long(text) {
@@ -39,7 +50,7 @@ fn main() -> u8 {
     shows_full_table: options.full_table,
   }
 
-  print_report(described, extras) catch failure {
+  print_report(described, extras, budgets) catch failure {
     return match failure {
       TooManyStates(_) => stop(1, "too many stickers are missing to work out the expected cost")
       TooLittleMemory(_) => stop(1, "there isn't enough memory to work out the expected cost")
@@ -54,10 +65,17 @@ type TooManyStates {}
 type TooLittleMemory {}
 
 // Prints the quick sections first, so that they can be read while the cost is worked out.
-fn print_report(described: Album, extras: Extras) {
+fn print_report(described: Album, extras: Extras, budgets: [Nat]) {
   io.write_stdout(report.odds_and_advice(described, extras))
   if described.missing.sum() == 0 { return }
 
+  print_expected_cost(described)
+  if not budgets.is_empty() {
+    io.write_stdout("\n" + report.within_budgets(described, budgets))
+  }
+}
+
+fn print_expected_cost(described: Album) {
   states = forecast.count_states(described.missing) else fail TooManyStates {}
   bytes = forecast.count_bytes(described.pack, described.missing) else fail TooLittleMemory {}
   _room = runtime.reserve(bytes) else fail TooLittleMemory {}
@@ -68,6 +86,10 @@ fn print_report(described: Album, extras: Extras) {
   }
 
   io.write_stdout("\n" + report.expected_cost(described))
+}
+
+fn refuse_budget() -> u8 {
+  cli.report(cli.invalid("album", "--budget must be an amount such as 120 or 99.50"))
 }
 
 // Prints the message on standard error, and returns the exit code.

@@ -3,12 +3,14 @@ import big { Integer, Nat }
 import unicode { Align }
 import ./advice { Advisor, Prices }
 import ./album { Album }
+import ./budget
 import ./completion { Completion, Steps }
 import ./forecast { Outlook }
 import ./numbers
 import ./stop_table { Budget, Row, Summary }
 
-// The completion table has a row for the pack that first reaches each of these percentages.
+// The tables of chances have a row for the first pack, or cent, that reaches each of these
+// percentages.
 const milestones = [1, 5, 10, 25, 50, 75, 90, 95, 99]
 
 // With three classes or more, the stop table can have thousands of rows, and take hours to find.
@@ -18,7 +20,7 @@ const quick_read = Budget { rows: 50, states: 100_000 }
 // `extra_packs` are more rows for the completion table.
 pub data Extras { extra_packs: List<Nat>, shows_fractions: Bool, shows_full_table: Bool }
 
-// Returns all of the report but the expected cost, which can take much longer.
+// Returns all of the report but the expected cost and the budgets, which can take much longer.
 pub fn odds_and_advice(album: Album, extras: Extras) -> Text {
   if album.missing.sum() == 0 { return "{summary(album)}\nThe album is complete.\n" }
   advisor = Advisor(album.pack, album.prices)
@@ -86,13 +88,14 @@ fn next_pack(album: Album, shows_fractions: Bool) -> Text {
   section("What the next pack could add", rows)
 }
 
+fn milestone_steps() -> List<Steps> {
+  milestones.map(percent => Steps(percent * completion.certain / 100))
+}
+
 fn chances(album: Album, extra_packs: [Nat]) -> Text {
   var odds = Completion(album.pack, album.missing)
   var counts = copy extra_packs
-  for percent in milestones {
-    counts.push(odds.packs_for(Steps(percent * completion.certain / 100)))
-  }
-
+  for target in milestone_steps() { counts.push(odds.packs_for(target)) }
   counts.sort_with((a, b) => a.compare(b) < 0)
   counts.dedup()
 
@@ -111,8 +114,8 @@ fn chances(album: Album, extra_packs: [Nat]) -> Text {
 
 fn when_to_stop(album: Album, advisor: Advisor, shows_full_table: Bool) -> Text {
   title = "When to stop buying packs"
-  budget: Budget? = if shows_full_table { none } else { quick_read }
-  if stop_table.rows(advisor, album.missing, budget) is some(stops) {
+  effort: Budget? = if shows_full_table { none } else { quick_read }
+  if stop_table.rows(advisor, album.missing, effort) is some(stops) {
     return section(title, full_stop_table(album, stops), :left)
   }
 
@@ -208,4 +211,21 @@ fn plan_row(plan: Str, outlook: Outlook, prices: Prices) -> List<Text> {
     numbers.average(outlook.singles * 100.0),
     numbers.average(outlook.cost(prices)),
   ]
+}
+
+// The budgets are in cents.
+pub fn within_budgets(album: Album, budgets: [Nat]) -> Text {
+  advisor = Advisor(album.pack, album.prices)
+  var rows: List<List<Text>> = [["Budget", "Follow the advice", "Best chance", "Never order"]]
+  for row in budget.rows(advisor, album.missing, budgets, milestone_steps()) {
+    rows.push([
+      numbers.hundredths(row.amount.to_integer()),
+      numbers.percent(row.advised),
+      numbers.percent(row.best),
+      numbers.percent(row.packs_alone),
+    ])
+  }
+
+  section("Chance of finishing within a budget", rows)
+    + "  For the best chance, order the rest as soon as the limit and your money allow.\n"
 }
