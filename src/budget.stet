@@ -26,15 +26,15 @@ pub fn rows(advisor: Advisor, missing: [Int], budgets: [Nat], milestones: [Steps
       .map(amount => Row { amount, advised: certain, best: certain, packs_alone: certain })
   }
 
-  var opener = Opener(advisor.pack, missing), completion = Completion(advisor.pack, missing)
-  advised = Advised(advisor, missing, edit opener)
-  var shared = Spread(opener), found = List<Row>()
+  opener = Opener(advisor.pack, missing)
+  advised = Advised(advisor, missing, opener)
+  var completion = Completion(advisor.pack, missing), shared = Spread(opener), found = List<Row>()
   for amount in in_order(budgets + milestones.map(target => advised.amount_for(target))) {
     packs = spending.most_packs(prices, amount, 0) else panic("ordering nothing costs nothing")
     found.push(Row {
       amount,
       advised: advised.chance(amount),
-      best: best_chance(advisor, missing, amount, edit shared, edit opener),
+      best: best_chance(advisor, missing, amount, edit shared, opener),
       packs_alone: completion.chance(packs),
     })
   }
@@ -119,7 +119,7 @@ fn to_steps(chance: F64) -> Steps {
 // How following the advice turns out. `at_worst` is none if there's no end to what it may cost.
 type Advised { prices: Prices, at_worst: Purchase?, legs: List<Leg> }
 
-fn Advised.new(advisor: Advisor, missing: [Int], edit opener: Opener) -> Advised {
+fn Advised.new(advisor: Advisor, missing: [Int], opener: Opener) -> Advised {
   prices = advisor.prices
   if advisor.advise(missing) is :order {
     return Advised { prices, at_worst: Purchase { packs: 0, singles: missing.sum() }, legs: [] }
@@ -131,7 +131,7 @@ fn Advised.new(advisor: Advisor, missing: [Int], edit opener: Opener) -> Advised
   Advised {
     prices,
     at_worst: if always_ends { one_unlucky_pack(advisor.pack, missing) } else { none },
-    legs: spread.buy(edit opener, none, state => advisor.advise(state) is :order),
+    legs: spread.buy(opener, none, state => advisor.advise(state) is :order),
   }
 }
 
@@ -170,7 +170,7 @@ fn best_chance(
   missing: [Int],
   amount: Nat,
   edit shared: Spread,
-  edit opener: Opener,
+  opener: Opener,
 ) -> Steps {
   prices = advisor.prices
   sure_ways = [
@@ -180,12 +180,12 @@ fn best_chance(
   if sure_ways.any(purchase => purchase.is_within(prices, amount)) { return certain }
 
   if spending.most_packs(prices, amount, prices.limit) is some(packs) {
-    _ = shared.buy(edit opener, packs, state => state.sum() <= prices.limit)
+    _ = shared.buy(opener, packs, state => state.sum() <= prices.limit)
   }
 
   var own = copy shared
   while not own.is_settled() and spending.next_stretch(prices, amount, own.packs) is some(stretch) {
-    _ = own.buy(edit opener, stretch.until, state => state.sum() <= stretch.singles)
+    _ = own.buy(opener, stretch.until, state => state.sum() <= stretch.singles)
   }
 
   to_steps(own.ordered)

@@ -23,8 +23,7 @@ fn is_rounded_down(steps: Steps, chance: F64) -> Bool {
 }
 
 fn advised_for(advisor: Advisor, missing: [Int]) -> Advised {
-  var opener = Opener(advisor.pack, missing)
-  Advised(advisor, missing, edit opener)
+  Advised(advisor, missing, Opener(advisor.pack, missing))
 }
 
 test "the advice's chance is the exact one, and only a certainty is certain" (

@@ -1,145 +1,190 @@
 // Opens a pack in every state that the album may be in, and gives the states that it may be in
 // then.
+import ./cases { Cases, add_products, add_times, negligible }
 import ./pack { Pack }
 import ./recipes { Layout, Recipe, Share }
 
-// A state that's less likely than this is left out. It would take a hundred billion of them to
-// change a chance by a billionth.
-pub const negligible = 1e-20
-
-// A state that the album may be in, by its number. A list of cases goes from the highest number
-// down.
-pub data Case { number: Int, chance: F64 }
-
-// `ordered` has the chance that the rest was ordered, for each number of singles. `cases` are the
+// `ordered` has the chance that the rest was ordered, for each number of singles. `left` has the
 // states in which it wasn't.
-pub data Opened { cases: List<Case> = [], ordered: Map<Int, F64> = Map() }
+pub data Opened { left: Cases, ordered: Map<Int, F64> }
 
-// `ring` adds up the chances of the states that are still to be listed, and is otherwise all zero.
-// `state` is the one that's being looked at.
+// A recipe whose gains in the long class are laid out as strips are. So `by_new[new][count]` is the
+// chance of `new` stickers of that class, when it lacks `count`.
+data StripRecipe { chance: F64, by_new: List<List<F64>>, any_new: List<F64>, others: List<Share> }
+
+fn StripRecipe.new(recipe: Recipe, long: Int, missing: Int) -> StripRecipe {
+  others = recipe.shares.filter(share => share.class != long)
+  share = recipe.shares.first_where(each => each.class == long) else return StripRecipe {
+    chance: recipe.chance,
+    by_new: [List.filled(missing + 1, 1.0)],
+    any_new: List.filled(missing + 1, 0.0),
+    others,
+  }
+
+  by_new = List.filled_by(
+    share.gains[missing].by_new.size,
+    new => share.gains.map(gains => gains.by_new.get(new) else 0.0),
+  )
+
+  any_new = share.gains.map(gains => gains.any_new)
+  StripRecipe { chance: recipe.chance, by_new, any_new, others }
+}
+
 pub type Opener {
+  pub readonly pack_size: Int,
   missing: List<Int>,
+  long: Int,
   layout: Layout,
-  recipes: List<Recipe>,
-  ring: List<F64>,
-  state: List<Int>,
+  recipes: List<StripRecipe>,
 }
 
 pub fn Opener.new(pack: Pack, missing: [Int]) -> Opener {
   require pack.could_miss(missing)
 
-  // The commonest class fills first. If it turns slowest, the states that are left after that have
-  // no gaps between their numbers.
-  var wheels = List.filled_by(missing.size, class => Int(class))
-  holding = wheels.map(class => pack.count_ways_holding(class))
-  wheels.sort_with((a, b) => holding[a].compare(holding[b]) < 0)
-
+  wheels = List.filled_by(missing.size, class => Int(class)).sorted_by(class => -missing[class])
+  long = wheels[0]
   layout = Layout(pack, missing, wheels)
   Opener {
+    pack_size: pack.size,
     missing,
+    long,
     layout,
-    recipes: recipes.for_pack(pack, missing, layout.strides),
-    ring: List.filled(layout.ring_size, 0.0),
-    state: missing,
+    recipes: recipes.for_pack(pack, missing, layout.strides)
+      .map(recipe => StripRecipe(recipe, long, missing[long])),
   }
 }
 
 // Returns the state that the album is in now, which is certain.
-pub fn Opener.start(self) -> Case {
-  Case {
-    number: @layout.wheels.sum(class => @missing[class] * @layout.strides[class]),
-    chance: 1.0,
-  }
+pub fn Opener.start(self) -> Cases {
+  var start = Cases { fewest: @missing[@long], width: 1 }
+  number = @layout.wheels[1..].sum(class => @missing[class] * @layout.strides[class])
+  start.add(number, start.fewest, [1.0], 1.0)
+  start
 }
 
-// Opens a pack, and orders the rest in each state for which `orders` is true. It has to be false
-// for those in `before`.
+// Opens a pack, and orders the rest in each state for which `orders` is true. If it's true of one,
+// it has to be true with fewer missing.
 //
 // With a `rate` below one, the pack stands for 1 / rate packs, of which all the others add nothing.
 // No state in `before` may have a higher chance than that of a new sticker.
-pub fn Opener.open(edit self, before: [Case], rate: F64, orders: fn([Int]) -> Bool) -> Opened {
-  var opened = Opened {}
-  for at, case in before {
-    // A pack only leads to lower numbers, so all that can reach this state has reached it.
-    arrived = @take_chance(case.number)
-    @look_at(case.number)
+pub fn Opener.open(self, before: Cases, rate: F64, orders: fn([Int]) -> Bool) -> Opened {
+  var after = before.room_for(@pack_size)
+  var state = copy @missing, stays = List.filled(before.width, 0.0)
+  var drawn = Drawn { with_new: List.filled(after.width, 0.0), all: List.filled(after.width, 0.0) }
+  for number, strip in before.strips {
+    @look_up(number, edit state)
     for recipe in @recipes {
-      chance = case.chance * recipe.chance / rate
-      share_out(edit @ring, recipe.shares, @state, case.number, chance)
+      drawn.fill(recipe, strip, before.fewest)
+      drawn.share_out(edit after, recipe.others, state, number, number, recipe.chance / rate)
     }
 
-    // What stays here depends on the rate, and not on the packs that were seen to add nothing.
-    _ = @take_chance(case.number)
-    opened.keep(case.number, arrived + case.chance * (1.0 - @chance_of_new() / rate))
-
-    next = before.get(at + 1)?.number else -1
-    for number in reverse max(next, case.number - @ring.size) + 1..case.number {
-      chance = @take_chance(number)
-      if chance < negligible { continue }
-      @look_at(number)
-      if orders(@state) {
-        opened.ordered.get_or_insert(@state.sum(), 0.0) += chance
-      } else {
-        opened.keep(number, chance)
-      }
-    }
+    @chances_of_new(state, before.fewest, edit stays)
+    for at, chance in strip { stays[at] = chance * (1.0 - stays[at] / rate) }
+    after.add(number, before.fewest, stays, 1.0)
   }
 
-  opened
+  ordered = @take_orders(edit after, orders)
+  after.trim()
+  Opened { left: after, ordered }
 }
 
 // Returns the highest chance that a pack adds a new sticker, in any of these states. It's no higher
 // in those that they lead to.
-pub fn Opener.highest_rate(edit self, cases: [Case]) -> F64 {
-  var highest = 0.0
-  for case in cases {
-    @look_at(case.number)
-    highest = max(highest, @chance_of_new())
+pub fn Opener.highest_rate(self, states: Cases) -> F64 {
+  var highest = 0.0, state = copy @missing, rate = [0.0]
+  for number, strip in states.strips {
+    most = strip.find_last_where(chance => chance > 0.0) else continue
+    @look_up(number, edit state)
+    @chances_of_new(state, states.fewest + most, edit rate)
+    highest = max(highest, rate[0])
   }
 
   highest
 }
 
-fn Opened.keep(edit self, number: Int, chance: F64) {
-  if chance >= negligible { @cases.push(Case { number, chance }) }
-}
-
-fn Opener.look_at(edit self, number: Int) {
+fn Opener.look_up(self, number: Int, edit state: [Int]) {
   var rest = number
   for class in reverse @layout.wheels {
-    @state[class] = rest / @layout.strides[class]
+    state[class] = rest / @layout.strides[class]
     rest %= @layout.strides[class]
   }
 }
 
-fn Opener.take_chance(edit self, number: Int) -> F64 {
-  replace(edit @ring[number & (@ring.size - 1)], 0.0)
+// Gives the chance of a new sticker in each state of a strip, from the one with `fewest` missing.
+// It adds up the ways to one, as subtracting from a certainty would lose a very small chance.
+fn Opener.chances_of_new(self, state: [Int], fewest: Int, edit chances: [F64]) {
+  chances.fill(0.0)
+  var in_others = 0.0
+  for recipe in @recipes {
+    var none_in_others = recipe.chance
+    for share in recipe.others {
+      gains = share.gains[state[share.class]]
+      in_others += none_in_others * gains.any_new
+      none_in_others *= gains.by_new[0]
+    }
+
+    add_times(edit chances, recipe.any_new[fewest..fewest + chances.size], none_in_others)
+  }
+
+  for edit chance in chances { chance += in_others }
 }
 
-// This adds up the ways to a new sticker, as subtracting from one would lose a very small chance.
-fn Opener.chance_of_new(self) -> F64 {
-  var adds_some = 0.0
-  for recipe in @recipes {
-    var adds_none = recipe.chance
-    for share in recipe.shares {
-      gains = share.gains[@state[share.class]]
-      adds_some += adds_none * gains.any_new
-      adds_none *= gains.by_new[0]
+// Removes the states that order, and returns their chance for each number of singles.
+fn Opener.take_orders(self, edit states: Cases, orders: fn([Int]) -> Bool) -> Map<Int, F64> {
+  var ordered = Map<Int, F64>(), state = copy @missing
+  fewest = states.fewest
+  for number, edit strip in states.strips {
+    @look_up(number, edit state)
+    for at, edit chance in strip {
+      if chance < negligible { continue }
+      state[@long] = fewest + at
+      if not orders(state) { break }
+      ordered.get_or_insert(state.sum(), 0.0) += replace(edit chance, 0.0)
     }
   }
 
-  adds_some
+  ordered
 }
 
-// Splits the chance among the states that these shares lead to, from the one with this number.
-fn share_out(edit ring: [F64], shares: [Share], state: [Int], number: Int, chance: F64) {
-  share = shares[0]
-  for new, part in share.gains[state[share.class]].by_new {
-    reached = number - new * share.stride
-    if shares.size == 1 {
-      ring[reached & (ring.size - 1)] += chance * part
-    } else {
-      share_out(edit ring, shares[1..], state, reached, chance * part)
-    }
+// A strip's chances once a recipe's stickers of the long class are drawn: for `all` the ways to
+// draw them, and for just those `with_new` ones. They end at the same state as the strip does.
+data Drawn { with_new: List<F64>, all: List<F64> }
+
+fn Drawn.fill(edit self, recipe: StripRecipe, strip: [F64], fewest: Int) {
+  start = @all.size - strip.size
+  @with_new.fill(0.0)
+  for new in 1..min(recipe.by_new.size, @all.size) {
+    too_few = max(new - fewest, 0)  // These states don't lack so many.
+    add_products(
+      edit @with_new[start + too_few - new..@all.size - new],
+      strip[too_few..],
+      recipe.by_new[new][fewest + too_few..fewest + strip.size],
+    )
+  }
+
+  @all.copy_from(@with_new)
+  add_products(edit @all[start..], strip, recipe.by_new[0][fewest..fewest + strip.size])
+}
+
+// Adds these chances to each strip that the other classes' shares lead to from the one that's been
+// `reached`. It leaves out the packs that add nothing, which would stay in the strip `from`.
+fn Drawn.share_out(
+  self,
+  edit after: Cases,
+  shares: [Share],
+  state: [Int],
+  from: Int,
+  reached: Int,
+  weight: F64,
+) {
+  share = shares.first() else return after.add(
+    reached,
+    after.fewest,
+    if reached == from { @with_new[..] } else { @all[..] },
+    weight,
+  )
+
+  for new, chance in share.gains[state[share.class]].by_new {
+    @share_out(edit after, shares[1..], state, from, reached - new * share.stride, weight * chance)
   }
 }

@@ -1,11 +1,14 @@
 import ./count_model { LargerSketch, Many }
 import ./model
 
-fn Opener.by_state(edit self, cases: [Case]) -> Map<List<Int>, F64> {
-  var chances = Map<List<Int>, F64>()
-  for case in cases {
-    @look_at(case.number)
-    chances[@state] = case.chance
+fn Opener.by_state(self, states: Cases) -> Map<List<Int>, F64> {
+  var chances = Map<List<Int>, F64>(), state = copy @missing
+  for number, strip in states.strips {
+    @look_up(number, edit state)
+    for at, chance in strip {
+      state[@long] = states.fewest + at
+      if chance > 0.0 { chances[state] = chance }
+    }
   }
 
   chances
@@ -22,12 +25,12 @@ test "each pack leads where it does in a plain model" (sketch: LargerSketch, lim
   missing = sketch.missing()
   if missing.sum() <= limit { return }
 
-  var opener = Opener(game.pack(), missing)
-  var cases: List<Case> = [opener.start()]
-  expect opener.by_state(cases) == Map.of_pairs([(missing, 1.0)])
+  opener = Opener(game.pack(), missing)
+  var states = opener.start()
+  expect opener.by_state(states) == Map.of_pairs([(missing, 1.0)])
   for _ in 0..3 {
     var kept = Map<List<Int>, F64>(), ordered = Map<Int, F64>()
-    for state, chance in opener.by_state(cases) {
+    for state, chance in opener.by_state(states) {
       for left, step in count_model.after_pack(game, state) {
         if left.sum() <= limit {
           ordered.get_or_insert(left.sum(), 0.0) += chance * step
@@ -37,17 +40,17 @@ test "each pack leads where it does in a plain model" (sketch: LargerSketch, lim
       }
     }
 
-    opened = opener.open(cases, 1.0, state => state.sum() <= limit)
-    expect are_close(opener.by_state(opened.cases), kept) and are_close(opened.ordered, ordered)
-    cases = opened.cases
+    opened = opener.open(states, 1.0, state => state.sum() <= limit)
+    expect are_close(opener.by_state(opened.left), kept) and are_close(opened.ordered, ordered)
+    states = opened.left
   }
 }
 
 test "at the highest rate, the one state that has it is always left" {
   // One pack in 1,000 has the sticker.
-  var opener = Opener(model.plain_pack(1000, 1, no_duplicates: false), [1])
-  rate = opener.highest_rate([opener.start()])
+  opener = Opener(model.plain_pack(1000, 1, no_duplicates: false), [1])
+  rate = opener.highest_rate(opener.start())
   expect rate == 0.001
-  expect opener.open([opener.start()], rate, state => state.sum() == 0)
-    == Opened { ordered: Map.of_pairs([(0, 1.0)]) }
+  opened = opener.open(opener.start(), rate, state => state.sum() == 0)
+  expect opened.left.strips.is_empty() and opened.ordered == Map.of_pairs([(0, 1.0)])
 }

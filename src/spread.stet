@@ -6,14 +6,15 @@
 // is binomial. So the work depends on the stickers that are found, and not on the packs that it
 // takes.
 import big { Integer, Nat }
-import ./opener { Case, Opener, negligible }
+import ./cases { Cases, negligible }
+import ./opener { Opener }
 
 // About how many packs are opened before the rate is worked out again.
 const opened_per_leg = 64.0
 
 // Where an album may be after so many `packs`. `ordered` is the chance that the rest has been
-// ordered, and `cases` are the states in which it hasn't.
-pub type Spread { pub readonly packs: Nat, pub readonly ordered: F64, cases: List<Case> }
+// ordered, and `left` has the states in which it hasn't.
+pub type Spread { pub readonly packs: Nat, pub readonly ordered: F64, left: Cases }
 
 // A run of `packs`, after some `earlier` ones, that are opened at one rate. For each number of
 // singles, `orders` has the chance of ordering them after opening none of these packs, one, two and
@@ -21,34 +22,29 @@ pub type Spread { pub readonly packs: Nat, pub readonly ordered: F64, cases: Lis
 pub type Leg { earlier: Nat, packs: Nat, rate: F64, orders: Map<Int, List<F64>> }
 
 pub fn Spread.new(opener: Opener) -> Spread {
-  Spread { packs: Nat.zero(), ordered: 0.0, cases: [opener.start()] }
+  Spread { packs: Nat.zero(), ordered: 0.0, left: opener.start() }
 }
 
 // Whether there's no chance worth counting that the rest hasn't been ordered.
-pub fn Spread.is_settled(self) -> Bool { @cases.is_empty() }
+pub fn Spread.is_settled(self) -> Bool { @left.strips.is_empty() }
 
 // Buys packs until there are `until` in all, or if that's none, until it's settled. The rest is
 // ordered as soon as `orders` is true, which it has to be of a complete album, and of no state that
 // this one may be in now.
-pub fn Spread.buy(
-  edit self,
-  edit opener: Opener,
-  until: Nat?,
-  orders: fn([Int]) -> Bool,
-) -> List<Leg> {
+pub fn Spread.buy(edit self, opener: Opener, until: Nat?, orders: fn([Int]) -> Bool) -> List<Leg> {
   var legs = List<Leg>()
   while not @is_settled() and until != @packs {
-    highest = opener.highest_rate(@cases)
+    highest = opener.highest_rate(@left)
 
     // At a high rate, it's quicker just to open every pack.
     rate = if highest > 0.5 { 1.0 } else { highest }
     var packs = (Integer.from_float(opened_per_leg / rate) else panic("the rate isn't 0")).magnitude
     if until is some(last) {
-      left = last.checked_sub(@packs) else panic("no pack is taken back")
-      if left.compare(packs) < 0 { packs = left }
+      to_go = last.checked_sub(@packs) else panic("no pack is taken back")
+      if to_go.compare(packs) < 0 { packs = to_go }
     }
 
-    legs.push(@run_leg(edit opener, packs, rate, orders))
+    legs.push(@run_leg(opener, packs, rate, orders))
   }
 
   legs
@@ -56,34 +52,35 @@ pub fn Spread.buy(
 
 fn Spread.run_leg(
   edit self,
-  edit opener: Opener,
+  opener: Opener,
   packs: Nat,
   rate: F64,
   orders: fn([Int]) -> Bool,
 ) -> Leg {
   var leg = Leg { earlier: @packs, packs, rate, orders: Map() }
   weights = chances_of_opening(packs, rate)
-  var cases = replace(edit @cases, [])
+  room = @left.room_for((weights.size - 1) * opener.pack_size)
+  var latest = replace(edit @left, room)
   for count, weight in weights {
     if count > 0 {
-      opened = opener.open(cases, rate, orders)
+      opened = opener.open(latest, rate, orders)
       for singles, chance in opened.ordered {
         leg.orders.get_or_insert_by(singles, () => List.filled(weights.size, 0.0))[count] = chance
       }
 
-      cases = take opened.cases
+      latest = take opened.left
     }
 
-    if weight >= negligible { @cases = merge(@cases, cases, weight) }
+    if weight < negligible { continue }
+    for number, strip in latest.strips { @left.add(number, latest.fewest, strip, weight) }
   }
 
+  @left.trim()
   @packs = @packs.add(packs)
   @ordered += leg.chance_of_ordering(_ => @packs)
 
   // This catches too much being left out as negligible, or lost in rounding.
-  if not ((@ordered + @cases.map(case => case.chance).sum() - 1.0).abs() <= 1e-9) {
-    panic("an album's chances total one")
-  }
+  if not ((@ordered + @left.total() - 1.0).abs() <= 1e-9) { panic("an album's chances total one") }
 
   leg
 }
@@ -122,26 +119,4 @@ fn chances_of_opening(packs: Nat, rate: F64) -> List<F64> {
   }
 
   chances
-}
-
-// Returns the sum of `cases` and `weight` times `others`.
-fn merge(cases: [Case], others: [Case], weight: F64) -> List<Case> {
-  var merged = List<Case>(), at = 0
-  for other in others {
-    while at < cases.size and cases[at].number > other.number {
-      merged.push(cases[at])
-      at += 1
-    }
-
-    var chance = other.chance * weight
-    if at < cases.size and cases[at].number == other.number {
-      chance += cases[at].chance
-      at += 1
-    }
-
-    if chance >= negligible { merged.push(Case { number: other.number, chance }) }
-  }
-
-  merged.extend(cases[at..])
-  merged
 }
