@@ -183,7 +183,7 @@ fn best_chance(
     _ = shared.buy(opener, packs, state => state.sum() <= prices.limit)
   }
 
-  var own = copy shared
+  var own = shared.fork()
   while not own.is_settled() and spending.next_stretch(prices, amount, own.packs) is some(stretch) {
     _ = own.buy(opener, stretch.until, state => state.sum() <= stretch.singles)
   }

@@ -2,6 +2,7 @@
 //
 // The album's *long* class is the one that lacks the most. A *strip* is a list of the chances of
 // states that differ only in that class, so that they can all be worked on at once.
+import runtime
 
 // A state that's less likely than this is left out. It would take a hundred billion of them to
 // change a chance by a billionth.
@@ -22,9 +23,39 @@ pub fn Cases.total(self) -> F64 { @strips.map((_, strip) => strip.sum()).sum() }
 
 // Adds `weight` times the chances to a strip, from its state with `fewest` missing upward.
 pub fn Cases.add(edit self, number: Int, fewest: Int, chances: [F64], weight: F64) {
-  edit strip = @strips.get_or_insert_by(number, () => List.filled(@width, 0.0))
+  edit strip = @strips.get(number) else {
+    @add_strip(number)
+    return @add(number, fewest, chances, weight)
+  }
+
   from = fewest - @fewest
   add_times(edit strip[from..from + chances.size], chances, weight)
+}
+
+// How many states are worth following isn't known ahead, so memory is asked for as the strips grow.
+fn Cases.add_strip(edit self, number: Int) {
+  batch = batch_bytes.ceil_div(@strip_bytes())
+  if @strips.size % batch == 0 {
+    // The Map may be about to move to one of twice the size.
+    check_room(F64(batch * @strip_bytes() + 2 * @strips.size * entry_bytes))
+  }
+
+  @strips[number] = List.filled(@width, 0.0)
+}
+
+const batch_bytes = 256 * 1024
+const entry_bytes = 64
+
+fn Cases.strip_bytes(self) -> Int { entry_bytes + 8 * @width }
+
+pub fn Cases.count_bytes(self) -> F64 { F64(@strips.size) * F64(@strip_bytes()) }
+
+pub data OutOfMemory {}
+
+// Fails unless so many more bytes would fit in memory.
+pub fn check_room(bytes: F64) {
+  size = bytes.to_int(0, Size.max_items()) else fail OutOfMemory {}
+  if runtime.reserve(size) is none { fail OutOfMemory {} }
 }
 
 // Leaves out the states that are negligible, and narrows the strips to the rest.

@@ -4,6 +4,7 @@ import io
 import runtime
 import system
 import ./album { Album }
+import ./cases { OutOfMemory }
 import ./forecast
 import ./report { Extras }
 
@@ -54,6 +55,7 @@ fn main() -> u8 {
     return match failure {
       TooManyStates(_) => stop(1, "too many stickers are missing to work out the expected cost")
       TooLittleMemory(_) => stop(1, "there isn't enough memory to work out the expected cost")
+      OutOfMemory(_) => stop(1, "there isn't enough memory to work out the chances within a budget")
       io.Error(e) => stop(3, "the report is incomplete: {e}")
     }
   }

@@ -41,6 +41,11 @@ pub type Opener {
 pub fn Opener.new(pack: Pack, missing: [Int]) -> Opener {
   require pack.could_miss(missing)
 
+  // The recipes are held twice for a moment, and a mix may be given gains that it didn't have.
+  longest = missing.max() else panic("an album has a class")
+  padding = 16.0 * F64(pack.mixes.size) * F64(longest + 1)
+  cases.check_room(2.0 * recipes.count_bytes(pack, missing) + padding)
+
   wheels = List.filled_by(missing.size, class => Int(class)).sorted_by(class => -missing[class])
   long = wheels[0]
   layout = Layout(pack, missing, wheels)

@@ -25,6 +25,12 @@ pub fn Spread.new(opener: Opener) -> Spread {
   Spread { packs: Nat.zero(), ordered: 0.0, left: opener.start() }
 }
 
+// Returns a copy, if there's memory for one.
+pub fn Spread.fork(self) -> Spread {
+  cases.check_room(@left.count_bytes())
+  self
+}
+
 // Whether there's no chance worth counting that the rest hasn't been ordered.
 pub fn Spread.is_settled(self) -> Bool { @left.strips.is_empty() }
 
