@@ -18,7 +18,7 @@ class Album:
         self.total = 5 * comb(common, size) * comb(common, size - 1) * foil
 
     def report(self, *options):
-        """Returns the words of each table's rows, by the first word of its title."""
+        """Returns the words of each table's rows, by the first word of its title, or by "Budget"."""
         text = f"""
             pack price: 1
             single price: {Decimal(self.single_cents) / 100}
@@ -32,7 +32,8 @@ class Album:
         command = [os.environ["PROGRAM"], "-", *options]
         output = subprocess.run(command, input=text, text=True, capture_output=True, check=True)
         sections = [part.replace(",", "").splitlines() for part in output.stdout.split("\n\n")]
-        return {lines[0].split()[0]: [line.split() for line in lines[2:]] for lines in sections}
+        names = ["Budget" if "budget" in lines[0] else lines[0].split()[0] for lines in sections]
+        return {name: [line.split() for line in lines[2:]] for name, lines in zip(names, sections)}
 
     @cache
     def hypergeometric(self, missing, drawn):
@@ -127,6 +128,49 @@ def check_costs(album):
     assert costs == [f"{best[start]:.2f}", f"{never_order[start]:.2f}"], costs
 
 
+def check_budgets(album, budget):
+    """Follows every state one pack at a time, in floating point, with nothing left out."""
+    report = album.report("--budget", str(budget))
+    rows = {int(100 * Decimal(row[0])): row[1:] for row in report["Budget"][:-1]}
+
+    @cache
+    def steps(state):
+        return [(reached, ways / album.total) for reached, ways in album.outcomes(*state).items()]
+
+    def orders_made(orders, most_cents):
+        """Returns the cost in cents and the chance of each way to finish."""
+        states, made = {(album.common, album.foil): 1.0}, []
+        for spent in range(0, most_cents + 1, 100):
+            after = defaultdict(float)
+            for state, chance in states.items():
+                cost = spent + sum(state) * album.single_cents
+                if orders(state, cost):
+                    made.append((cost, chance))
+                    continue
+                for reached, step in steps(state):
+                    after[reached] += chance * step
+            states = after
+        return made
+
+    def within(made, cents):
+        return sum(chance for cost, chance in made if cost <= cents)
+
+    advised = orders_made(lambda state, _: table_orders(report["When"], *state), max(rows))
+    alone = orders_made(lambda state, _: state == (0, 0), max(rows))
+    for cents, row in rows.items():
+        best = orders_made(lambda state, cost: sum(state) <= 50 and cost <= cents, cents)
+        chances = [within(made, cents) for made in (advised, best, alone)]
+        assert row == [percent(*chance.as_integer_ratio()) for chance in chances], (cents, row)
+
+    least = {100 * budget}
+    for milestone in 1, 5, 10, 25, 50, 75, 90, 95, 99:
+        cents = next(cents for cents in rows if within(advised, cents) >= milestone / 100)
+        assert within(advised, cents - 1) < milestone / 100, (milestone, cents)
+        least.add(cents)
+    assert list(rows) == sorted(least), rows
+
+
 check_chances(Album(common=40, foil=6, size=4, single_cents=25), most_packs=160)
 check_first_chances(Album(common=912, foil=68, size=7, single_cents=25))
 check_costs(Album(common=912, foil=68, size=7, single_cents=401))
+check_budgets(Album(common=100, foil=20, size=4, single_cents=401), budget=150)
