@@ -20,12 +20,50 @@ of packs, a table of when to stop buying, and then:
 | Option | What it does |
 |-|-|
 | `--packs N` | Also gives the chance of completing with N more packs. It can be repeated. |
+| `--budget AMOUNT` | Also gives the chances of finishing for that amount or less. It can be repeated. |
 | `--fractions` | Gives the next pack's chances as exact fractions. |
 | `--full-table` | Lists every case of when to stop. Otherwise they're summed up if there are over 50, or they're slow to find. |
 
 Give `-` as the file to read standard input. The exit code is 1 for a mistake in the album's file or
-an album that's too large to cost, 2 for a wrong option or a file that can't be read, and 3 if the
-report can't be written.
+an album that's too large to cost or to budget for, 2 for a wrong option or a file that can't be
+read, and 3 if the report can't be written.
+
+## Will my budget finish it?
+
+A budget is the money to spend from now on. It's written as a price is, and may be 0. With
+`--budget 100`, the report above ends with:
+
+    Chance of finishing within a budget
+      Budget  Follow the advice  Best chance  Never order
+       86.50              1.08%        4.21%       <0.01%
+       89.50              5.61%       13.78%       <0.01%
+       90.75             10.12%       20.41%       <0.01%
+       93.75             26.64%       42.12%       <0.01%
+       97.00             51.17%       67.94%       <0.01%
+      100.00             72.83%       85.59%       <0.01%
+      100.50             75.11%       87.89%       <0.01%
+      103.75             90.21%       96.26%       <0.01%
+      106.00             95.32%       98.57%       <0.01%
+      110.00             99.02%       99.81%       <0.01%
+      For the best chance, order the rest as soon as the limit and your money allow.
+
+There's a row for each budget, and for the least amount at which following the advice reaches 1, 5,
+10, 25, 50, 75, 90, 95 and 99 percent. Each column is the chance of completing the album for that
+amount or less, packs and singles together.
+
+- **Follow the advice:** you buy packs until the advice is to order, and then order the rest,
+  without regard to your budget.
+- **Best chance:** the highest that any way of buying gives. You buy packs until what's missing is
+  within the order limit and the money that's left covers it.
+- **Never order:** you buy only the whole packs that the amount pays for, as with `--packs`.
+
+The best chance can beat the advice because the advice aims at the lowest cost on average, and
+doesn't know your budget. It may buy on when you could already pay for the rest, and bad luck then
+takes you over. Or it may order when you can't pay for that, though a lucky pack could still save
+you. A budget never changes the advice.
+
+Only a certainty reads 100%, and an impossibility reads <0.01%. Free packs finish any album in the
+end, so then every column reads 100%.
 
 ## The album's file
 
@@ -61,13 +99,15 @@ Lines come in any order, and `#` starts a comment. The first four are each neede
 - **`owned`** lists what you have. Leave it out for an empty album.
 - **Write sticker 12 as `12`, and not `#12`.** On a `class` or `owned` line, it's a mistake if the
   first `#` is directly followed by a digit, or by letters and then a digit, since that may be a
-  sticker or a comment. `# 12` and `#swapped` are comments.
+  sticker or a comment. Letters are A to Z, so `# 12`, `#swapped` and `#café2` are comments.
 
 ## How exact, and how fast
 
 The advice is decided in whole numbers. Each chance is the exact one, rounded to a hundredth of a
 percent, so a column of them may not add up to quite 100%. Expected costs are worked out in floating
-point and rounded to the cent, or from a hundred million up, to six digits.
+point and rounded to the cent, or from a hundred million up, to six digits. A budget's first two
+chances are in floating point too, so one that's within a billionth of a milestone, or of where its
+rounding changes, may fall on either side. Nothing is estimated by sampling.
 
 The expected cost covers every state of the album, which is a number missing for each class. So its
 time grows with the product of those numbers, and with the mixes of classes that a pack can hold.
@@ -84,6 +124,17 @@ time grows with the product of those numbers, and with the mixes of classes that
 The rest of the report is printed first. With five classes, that takes from a second to about half a
 minute, and `--full-table` can take far longer. With six to eight classes it too can take minutes,
 or run out of memory, which ends with exit code 102. So can large packs that mix classes.
+
+A budget's section is worked out last, once the rest is printed. It follows the states that the
+album is at all likely to pass through, so neither the budget's size nor very rare stickers make it
+much slower. It takes longest with dear singles and a high limit, and then each further budget adds
+about a tenth. If it won't fit in memory, the command says so and exits with code 1.
+
+| An empty album of | With a budget, and a limit of 50 | With dear singles and no limit to speak of |
+|-|-|-|
+| 980 stickers in two classes | under a second | up to three seconds |
+| 670 in three | three seconds | up to 20 seconds |
+| 400 in four, if two slots can vary in class | half a minute | about a minute |
 
 If the album has six classes or more, or a pack has 20 stickers or more and some slot can hold more
 than one class, the command says so at once, on standard error, and then goes on:
@@ -118,6 +169,9 @@ says that the program finishes, or that it accepts a valid file.
 - **The chances of completing.** Before it's rounded to be printed, none is above the true chance,
   and the packs that are named for a milestone do reach it. Each is also within 0.005% of the true
   chance, and no fewer packs reach the milestone, but these two take the shortcut below as given.
+- **What a budget pays for.** The most packs that are allowed before an order, and the most singles
+  that are allowed after each pack, are just what the amount and the limit permit. That the chances
+  count those ways of finishing, and no others, is only tested.
 
 **Checked on every run**
 
@@ -125,6 +179,10 @@ says that the program finishes, or that it accepts a valid file.
   odds rely on this check.
 - In each state that the expected cost covers, a pack's odds in floating point total one, to within
   a billionth.
+- As an album is followed for a budget, the chances of all that may have happened total one, to
+  within a billionth. States that are less likely than 1 in 10^20 are left out.
+- A budget's best chance is never below either of the others, and no column falls as the amount
+  grows. A chance that rounding left 0.005% too low for that is raised, and any more stops the run.
 
 **Only tested**
 
@@ -135,6 +193,9 @@ says that the program finishes, or that it accepts a valid file.
 - **The expected costs.** They start from the proved counts, and it's proved that a pack's classes
   can be drawn one at a time. Putting those together in floating point is only tested, and so is
   counting the memory that it takes.
+- **A budget's chances,** which of them are certain, the amounts for the milestones, and the time
+  and memory that they take. "Never order" is the proved chance of completing, for the packs that
+  the amount pays for. Reading the amount is only tested too.
 - **Reading the file:** its stickers, comments, prices, slots and settings, and what's said of a
   mistake, such as a `#` before a sticker.
 - **The warning of a long wait:** which albums get it, and that it comes within a second.
