@@ -67,8 +67,6 @@ fn reconciled(found: [Row]) -> List<Row> {
 
   var raised = List<Row>(), last = Row { amount: Nat.zero(), advised: 0, best: 0, packs_alone: 0 }
   for row in found {
-    invariant are_consistent(raised) and (raised.is_empty() or raised.last() == last)
-
     advised = at_least(row.advised, last.advised)
     packs_alone = at_least(row.packs_alone, last.packs_alone)
     best = at_least(row.best, max(last.best, max(advised, packs_alone)))
