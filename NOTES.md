@@ -1,29 +1,38 @@
 # Notes
 
 ## Open questions
-None.
+- **Do the stickers on `ordered` lines use up the order limit?** The limit is a total for the album,
+  so by rule 2 they do, even once they're owned. If the publisher's limit is for each order instead,
+  the advice may be to buy packs when a second order would be allowed and cheaper.
+- **Is it a mistake to have ordered more than the limit?** The publisher may have lowered it since,
+  so the file is accepted, and no more can be ordered. The alternative is to refuse it.
 
 ## Rules that must always hold
 1. I'm never told to buy a pack when ordering is allowed and cheaper on average, or to order when
    buying on is cheaper.
-2. I'm never told to order more stickers than the publisher allows.
+2. I'm never told to order more stickers than the publisher allows, counting those that I've already
+   ordered.
 3. The chances of all that one pack could add total exactly one.
 4. A pack that's promised to have no duplicates never holds a sticker twice.
 5. The chances and costs that I'm shown are the true ones for my album, rounded. A budget's chance
    that's within a billionth of a milestone, or of where its rounding changes, may fall on either
    side.
 6. Each sticker that I own counts once, and a mistake in my file is pointed out, not guessed at.
-7. A sticker that I write with # directly before it, on a class or owned line, is never silently
-   left out, unless a comment began earlier on that line.
+7. A sticker that I write with # directly before it, on a class, owned or ordered line, is never
+   silently left out, unless a comment began earlier on that line.
 8. An album with more than eight classes is refused at once, whatever its packs hold.
 9. No chance of finishing within a budget counts a way of finishing that spends more than the row's
    amount, or orders more than the limit.
 10. The best chance is never shown below either of the others, and no column falls as the amount
     grows.
 11. A budget never changes the advice or the stop table.
+12. Each of the album's stickers is counted as just one of owned, on the way and missing.
+13. No cost has me paying again for a sticker that I've ordered.
 
 ## Other rules
 - The order limit is a total for the album. So the advice is to order once, when that finishes it.
+- If anything has been ordered, and more is missing than can still be, the advice's reason gives
+  "what's left of the limit on single orders".
 - With no duplicates, a slot picks its class first, by its odds, and then a sticker of that class
   that the pack doesn't hold yet. A pack that could need more of a class than there are is refused,
   as `slots 5: common 99, legend 1` is if there are four legends.
@@ -36,10 +45,12 @@ None.
 - Packs and costs are counted from now on, leaving out what's already been spent.
 - A sticker's letters may be in either case, and its leading zeros are ignored, so 00 is sticker 0.
   A class's name has to be spelled the same way each time.
-- A sticker that's listed twice as owned counts once. One that's in no class, or is listed twice in
-  the classes, is refused.
+- A sticker that's listed twice as owned, or twice as ordered, counts once. One that's in no class,
+  or is listed twice in the classes, is refused.
+- A mistake in an `owned` list is pointed out before one in an `ordered` list, unless that's a `#`.
 - A word such as `1-1,200` or `101,140`, which is a list but also one run or sticker under a million,
-  is refused. Among the owned stickers, it's only refused if the album has that run or sticker.
+  is refused. Among the owned or ordered stickers, it's only refused if the album has that run or
+  sticker.
 - Letters after a `#` mean A to Z, as in a sticker, so `#café2` and `#Ö4` are comments.
 - A `#` that may be a sticker is quoted up to the next space, tab, comma or end of line.
 - Several `class` lines with one name make one class.
@@ -54,7 +65,8 @@ None.
   "depends on their classes" only for totals at which some of those states order and some buy.
 - Without `--full-table`, the stop table is also summed up if finding its rows means trying over
   100,000 states, however few rows it has.
-- For a complete album, the report only says what's in it, and that it's complete.
+- For a complete album, the report only says what's in it, and that it's complete. An album that
+  only waits for its order is treated in the same way, but for the last line.
 - The warning of a long wait comes before the stickers and settings are read. So a complete album
   gets it too, and so may a file with a mistake, but not one that's refused for a `#` or a ninth
   class.
