@@ -19,8 +19,15 @@ const many_slots = 20
 
 const word_ends = ascii_set_where(byte => byte.is_space() or byte == ',')
 
-// `names` and `missing` have an item for each class.
-pub data Album { names: List<Text>, missing: List<Int>, pack: Pack, prices: Prices }
+// Each list has an item for each class. A sticker is on the way if it's ordered and not yet owned.
+pub data Album {
+  names: List<Text>,
+  owned: List<Int>,
+  on_the_way: List<Int>,
+  missing: List<Int>,
+  pack: Pack,
+  prices: Prices,
+}
 
 // A mistake in the file as a whole has no line number.
 pub data Mistake { line_number: Int?, message: Text }
@@ -33,7 +40,7 @@ table Setting  | label: Str {
 }
 
 // What comes before a line's colon.
-type Heading = setting(Setting) | class(Text) | slots(Text) | owned
+type Heading = setting(Setting) | class(Text) | slots(Text) | owned | ordered
 
 data Line { number: Int, heading: Heading, value: Text }
 
@@ -41,19 +48,32 @@ data Line { number: Int, heading: Heading, value: Text }
 type Classes = Map<Text, List<Run>>
 
 pub fn parse(text: Str) -> Album {
-  // A class's size is the number of its stickers, and those that aren't owned are the missing ones.
+  // A class's size is the number of its stickers, and the missing ones are those that are neither
+  // owned nor ordered.
   // - Reading the runs of stickers from the text is only tested.
   claim if succeeds
       and parse_lines(text) returns lines
       and parse_classes(lines) returns classes
-      and parse_owned(lines, classes) returns owned {
+      and parse_listed(:owned, lines, classes) returns owned
+      and parse_listed(:ordered, lines, classes) returns ordered {
     result.names == classes.keys()
       and result.pack.stock.sizes.size == classes.size
+      and result.owned.size == classes.size
+      and result.on_the_way.size == classes.size
       and result.missing.size == classes.size
       and every class, entry in classes.entry_list() {
         result.pack.stock.sizes[class] == entry.value.sum(run => run.last - run.first + 1)
-          and result.missing[class] == entry.value.sum(run => run.count_outside(owned))
+          and result.owned[class] == entry.value.sum(run => run.count_inside(owned, []))
+          and result.on_the_way[class] == entry.value.sum(run => run.count_inside(ordered, owned))
+          and result.missing[class] == entry.value.sum(run => run.count_outside(owned + ordered))
       }
+  }
+
+  // No sticker is counted twice, or left out.
+  claim if succeeds {
+    every class, size in result.pack.stock.sizes {
+      result.owned[class] + result.on_the_way[class] + result.missing[class] == size
+    }
   }
 
   // No count of missing stickers is negative, or more than its class has.
@@ -73,15 +93,23 @@ pub fn parse(text: Str) -> Album {
 
   slots = parse_slots(lines, names, if stock.no_duplicates { stock.sizes.sum() } else { none })
   pack = Pack(stock, slots) catch flaw { fail explain(flaw, names) }
-  owned = parse_owned(lines, classes)
-  missing = classes.map((_, runs) => count(stickers.without(runs, owned)))
+  owned = parse_listed(:owned, lines, classes)
+  ordered = parse_listed(:ordered, lines, classes)
+  counts = classes.map((_, runs) => count_class(runs, owned, ordered))
   prices = Prices {
     pack: parse_price(line_for(:pack_price, lines)),
     single: parse_price(line_for(:single_price, lines)),
     limit: parse_limit(line_for(:order_limit, lines)),
   }
 
-  Album { names, missing, pack, prices }
+  Album {
+    names,
+    owned: counts.map(class => class.owned),
+    on_the_way: counts.map(class => class.on_the_way),
+    missing: counts.map(class => class.missing),
+    pack,
+    prices,
+  }
 }
 
 // Whether the album has many classes, or large packs that mix them. `parse` can itself take long,
@@ -98,6 +126,14 @@ fn count(runs: [Run]) -> Int {
   claim result == runs.sum(run => run.last - run.first + 1)
 
   runs.sum(run => run.count())
+}
+
+data Counts { owned: Int, on_the_way: Int, missing: Int }
+
+fn count_class(runs: [Run], owned: [Run], ordered: [Run]) -> Counts {
+  not_owned = stickers.without(runs, owned)
+  missing = count(stickers.without(not_owned, ordered))
+  Counts { owned: count(runs) - count(not_owned), on_the_way: count(not_owned) - missing, missing }
 }
 
 spec fn times_in_album(classes: Classes, prefix: Str, number: Int) -> Int {
@@ -126,7 +162,10 @@ fn parse_lines(text: Str) -> List<Line> {
     heading = parse_heading(before)
       else fail Mistake { line_number: number, message: "unknown heading \"{before.trim()}\"" }
     line = Line { number, heading, value: value.trim() }
-    if heading is :class(_) | :owned and comment is some(words) { check_comment(line, words) }
+    if heading is :class(_) | :owned | :ordered and comment is some(words) {
+      check_comment(line, words)
+    }
+
     lines.push(line)
   }
 
@@ -149,6 +188,7 @@ fn parse_heading(text: Str) -> Heading? {
     ["class", name] if not name.has(',') => :class(name)
     ["slots", count] => :slots(count)
     ["owned"] => :owned
+    ["ordered"] => :ordered
     else => :setting(try Setting.all.first_where(setting => setting.label == words.join(" ")))
   }
 }
@@ -293,8 +333,9 @@ fn parse_classes(lines: [Line]) -> Classes {
   classes
 }
 
-fn parse_owned(lines: [Line], classes: Classes) -> List<Run> {
-  // Every sticker that's owned is in the album.
+// Returns the stickers on the lines with this heading, which may list one more than once.
+fn parse_listed(heading: Heading, lines: [Line], classes: Classes) -> List<Run> {
+  // Every sticker that's listed is in the album.
   claim if succeeds {
     every prefix: Text {
       every number: Int {
@@ -306,27 +347,27 @@ fn parse_owned(lines: [Line], classes: Classes) -> List<Run> {
 
   in_album = classes.values().flat_map(runs => runs)
   proof listed_in_all_classes(classes)
-  var owned = List<Run>()
+  var listed = List<Run>()
   for line in lines {
     invariant every prefix: Text {
       every number: Int {
-        stickers.times_listed(owned, prefix, number) == 0
+        stickers.times_listed(listed, prefix, number) == 0
           or stickers.times_listed(in_album, prefix, number) > 0
       }
     }
 
-    if line.heading is not :owned { continue }
+    if line.heading != heading { continue }
     check_commas(line, run => stickers.without([run], in_album).is_empty())
     for run in parse_runs(line) {
       if stickers.without([run], in_album).min_by(stray => stray.first) is some(stray) {
         fail line.mistake("sticker {stray.first_sticker()} isn't in any class")
       }
 
-      owned.push(run)
+      listed.push(run)
     }
   }
 
-  owned
+  listed
 }
 
 // Give `album_size` if a pack has no duplicates, and so can't be larger than that.

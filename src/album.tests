@@ -68,6 +68,12 @@ test "mistakes in stickers" {
   expect adding("class gold: G1-72057594037927935") == "too many stickers to count"
 }
 
+test "an ordered line has the same mistakes as an owned line" {
+  list = each("18-25", "G1", "5-2", "7 x", "7, #12", "#F4", "A1-1,200", "A1,201")
+  album = "{sample}\nclass common: A1-1200"
+  expect mistake_in("{album}\nordered: {list}") == mistake_in("{album}\nowned: {list}")
+}
+
 test "a comma for thousands isn't taken for a comma between stickers" {
   advice = "has a comma that may mark thousands, so leave it out or put a space after it"
   expect adding("class common: A1-1,200") == "\"A1-1,200\" {advice}"
@@ -166,13 +172,13 @@ test "a damaged file is read or refused, without a panic" (position: u16, byte: 
 }
 
 type Number = Int where 0 <= it <= 7
-type Place = plain | foil | owned
+type Place = plain | foil | owned | ordered
 
 // A run of stickers on a line of its own. It may be spelled in either case, or with a leading zero.
 data Listing { place: Place, has_prefix: Bool, a: Number, b: Number, is_spelled_oddly: Bool }
 
 fn Listing.line(self) -> Text {
-  heading = if @place is :owned { Text("owned") } else { "class {@place.name}" }
+  heading = if @place is :owned | :ordered { Text(@place.name) } else { "class {@place.name}" }
   prefix = if not @has_prefix { "" } else if @is_spelled_oddly { "f" } else { "F" }
   zero = if @is_spelled_oddly { "0" } else { "" }
   "{heading}: {prefix}{zero}{min(@a, @b)}-{max(@a, @b)}"
@@ -196,6 +202,7 @@ test "what's missing, and what's refused, match a list of every sticker" (drawn:
     plain = [(false, 100)] + stickers_in(tried, :plain)
     foil = [(true, 100)] + stickers_in(tried, :foil)
     owned = Set.of(stickers_in(tried, :owned))
+    ordered = Set.of(stickers_in(tried, :ordered))
     in_album = Set.of(plain + foil)
     text = """
       {settings}
@@ -206,14 +213,19 @@ test "what's missing, and what's refused, match a list of every sticker" (drawn:
       """
 
     // A line that's refused is left out, so that the later ones are still tried.
-    if in_album.size < plain.size + foil.size or not in_album.has_all(owned) {
+    if in_album.size < plain.size + foil.size or not in_album.has_all(owned.union(ordered)) {
       expect mistake_in(text).line_number == 7 + tried.size
       continue
     }
 
     album = parse(text)
     expect album.pack.stock.sizes == [plain.size, foil.size]
-    expect album.missing == [plain, foil].map(class => class.count(each => not owned.has(each)))
+    for at, class in [plain, foil] {
+      expect album.owned[at] == class.count(each => owned.has(each))
+      expect album.on_the_way[at] == class.count(each => ordered.has(each) and not owned.has(each))
+      expect album.missing[at] == class.count(each => not owned.has(each) and not ordered.has(each))
+    }
+
     listings = tried
   }
 }
@@ -240,9 +252,10 @@ test "a run means what its writer meant, or is refused for a comma in it" (writt
   run = written.text(prefix)
   list = "{each("", "H0 ", "H0, ")}{run}{each("", ",", ", H1")}"
   listed = written.count() + list.count("H")
-  is_owned = each(false, true)
-  lines: Text = if is_owned {
-    "class c: H0-1 {prefix}1-999999\nowned: {list}"
+  heading = each("class c", "owned", "ordered")
+  is_taken = heading != "class c"
+  lines: Text = if is_taken {
+    "class c: H0-1 {prefix}1-999999\n{heading}: {list}"
   } else {
     "class c: {list}"
   }
@@ -252,7 +265,7 @@ test "a run means what its writer meant, or is refused for a comma in it" (writt
     return
   }
 
-  expect album.missing == [if is_owned { 1_000_001 - listed } else { listed }]
+  expect album.missing == [if is_taken { 1_000_001 - listed } else { listed }]
 }
 
 test "a comma needs no space after it where it can't mark thousands" {
@@ -287,9 +300,9 @@ test "every sticker that's written is counted, or the file is refused" (mentions
     written += if mention.is_run { 2 } else { 1 }
   }
 
-  is_owned = each(false, true)
-  class = if is_owned { "Z1 0-9999 A0-9999 AR0-9999 ARG0-9999" } else { "Z0" }
-  heading = if is_owned { "owned" } else { "class c" }
+  heading = each("class c", "owned", "ordered")
+  is_taken = heading != "class c"
+  class = if is_taken { "Z1 0-9999 A0-9999 AR0-9999 ARG0-9999" } else { "Z0" }
   comment = each("", "# and #7 is on its way")
   text = "{settings}\nslots 1: c\nclass c: {class}\n{heading}:{list}{comment}"
   album = parse(text) catch mistake {
@@ -299,13 +312,13 @@ test "every sticker that's written is counted, or the file is refused" (mentions
     return
   }
 
-  expect album.missing == [if is_owned { 40_001 - written } else { 1 + written }]
+  expect album.missing == [if is_taken { 40_001 - written } else { 1 + written }]
 }
 
 test "a comment is refused just when it starts like a sticker on a line of stickers" {
-  heading = each("class c", "owned", "slots 1", "order limit", "")
+  heading = each("class c", "owned", "ordered", "slots 1", "order limit", "")
   before: Text = if heading.is_empty() { "" } else { "{heading}: 1" }
-  lists_stickers = heading == "class c" or heading == "owned"
+  lists_stickers = heading == "class c" or heading == "owned" or heading == "ordered"
   var comments: List<Text> = ["#"]
   for _ in 0..5 {
     for comment in comments {

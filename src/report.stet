@@ -22,7 +22,11 @@ pub data Extras { extra_packs: List<Nat>, shows_fractions: Bool, shows_full_tabl
 
 // Returns all of the report but the expected cost and the budgets, which can take much longer.
 pub fn odds_and_advice(album: Album, extras: Extras) -> Text {
-  if album.missing.sum() == 0 { return "{summary(album)}\nThe album is complete.\n" }
+  if album.missing.sum() == 0 {
+    state = if is_waiting(album) { "will be complete when your order comes" } else { "is complete" }
+    return "{summary(album)}\nThe album {state}.\n"
+  }
+
   advisor = Advisor(album.pack, album.prices)
   [
     summary(album),
@@ -41,22 +45,25 @@ fn section(title: Str, rows: [List<Text>], first_column: Align = :right) -> Text
   "{title}\n{lines.join("")}"
 }
 
+fn is_waiting(album: Album) -> Bool { album.on_the_way.sum() > 0 }
+
 fn summary(album: Album) -> Text {
-  sizes = album.pack.stock.sizes
-  var rows: List<List<Text>> = [["Class", "Stickers", "Owned", "Missing"]]
+  var columns = Map<Text, List<Int>>()
+  columns["Stickers"] = album.pack.stock.sizes.map(size => Int(size))
+  columns["Owned"] = album.owned
+  if is_waiting(album) { columns["On the way"] = album.on_the_way }
+  columns["Missing"] = album.missing
+
+  var rows: List<List<Text>> = [["Class"] + columns.keys()]
   for class, name in album.names {
-    rows.push(summary_row(name, sizes[class], album.missing[class]))
+    rows.push([name] + columns.map((_, counts) => counts[class].with_commas()))
   }
 
-  if sizes.size > 1 {
-    rows.push(summary_row("In all", sizes.sum(), album.missing.sum()))
+  if album.names.size > 1 {
+    rows.push(["In all"] + columns.map((_, counts) => counts.sum().with_commas()))
   }
 
   section("Your album", rows, :left)
-}
-
-fn summary_row(name: Str, stickers: Int, missing: Int) -> List<Text> {
-  [name, stickers.with_commas(), (stickers - missing).with_commas(), missing.with_commas()]
 }
 
 fn next_pack(album: Album, shows_fractions: Bool) -> Text {

@@ -16,6 +16,8 @@ fn Drawn.album(self) -> Album {
   places = List.filled_by(4, class => Slot { choices: [Choice { class, weight: 1 }] })
   Album {
     names: ["a", "b", "c", "d"],
+    owned: List.filled_by(4, class => sizes[class] - @missing[class]),
+    on_the_way: List.filled(4, 0),
     missing: List.filled_by(4, class => Int(@missing[class])),
     pack: Pack(Stock { sizes, no_duplicates: false }, places) catch _ { panic("it's valid") },
     prices: Prices {
@@ -149,6 +151,8 @@ fn Large.album(self) -> Album {
   places = List.filled_by(5, class => Slot { choices: [Choice { class, weight: 1 }] })
   Album {
     names: ["a", "b", "c", "d", "e"],
+    owned: List.filled(5, 0),
+    on_the_way: List.filled(5, 0),
     missing: sizes.map(size => Int(size)),
     pack: Pack(Stock { sizes, no_duplicates: false }, places) catch _ { panic("it's valid") },
     prices: Prices {

@@ -46,6 +46,13 @@ pub spec fn Run.count_outside(self, others: [Run]) -> Int {
   range_list(@first, @last + 1).count(number => times_listed(others, @prefix, number) == 0)
 }
 
+// Counts in the same way those that are in one of `listed`, but in none of `except`.
+pub spec fn Run.count_inside(self, listed: [Run], except: [Run]) -> Int {
+  range_list(@first, @last + 1).count(number => {
+    times_listed(listed, @prefix, number) > 0 and times_listed(except, @prefix, number) == 0
+  })
+}
+
 // Returns the stickers that are in both runs.
 pub fn Run.overlap(self, other: Run) -> Run? {
   claim every prefix: Text {

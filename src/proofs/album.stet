@@ -1,4 +1,4 @@
-// Why no sticker is in the album twice, and none that's owned is outside it.
+// Why no sticker is in the album twice, and none that's owned or ordered is outside it.
 part of album
 
 proof fn is_new_to_album(run: Run, classes: Classes) {
