@@ -12,7 +12,7 @@ pub type Money = Decimal(2)
 pub type Price = Money where it >= 0
 pub type Limit = Int where it >= 0
 
-// `limit` is the most stickers that can be ordered singly.
+// `limit` is the most stickers that can still be ordered singly.
 pub data Prices { pack: Price, single: Price, limit: Limit }
 
 pub type Advice = order | buy

@@ -25,8 +25,9 @@ pub data Album {
   owned: List<Int>,
   on_the_way: List<Int>,
   missing: List<Int>,
+  has_ordered: Bool,
   pack: Pack,
-  prices: Prices,
+  prices: Prices,  // Its limit is what's left of the publisher's.
 }
 
 // A mistake in the file as a whole has no line number.
@@ -69,6 +70,20 @@ pub fn parse(text: Str) -> Album {
       }
   }
 
+  // Every sticker that's been ordered uses up one of the publisher's limit, even once it's owned.
+  claim if succeeds
+      and parse_lines(text) returns lines
+      and parse_classes(lines) returns classes
+      and parse_listed(:ordered, lines, classes) returns ordered
+      and line_for(:order_limit, lines) returns line
+      and parse_limit(line) returns limit {
+    every more: Int {
+      if more > 0 {
+        (more <= result.prices.limit) == (count_listed(classes, ordered) + more <= limit)
+      }
+    }
+  }
+
   // No sticker is counted twice, or left out.
   claim if succeeds {
     every class, size in result.pack.stock.sizes {
@@ -99,7 +114,10 @@ pub fn parse(text: Str) -> Album {
   prices = Prices {
     pack: parse_price(line_for(:pack_price, lines)),
     single: parse_price(line_for(:single_price, lines)),
-    limit: parse_limit(line_for(:order_limit, lines)),
+    limit: limit_left(
+      parse_limit(line_for(:order_limit, lines)),
+      counts.sum(class => class.ordered),
+    ),
   }
 
   Album {
@@ -107,6 +125,7 @@ pub fn parse(text: Str) -> Album {
     owned: counts.map(class => class.owned),
     on_the_way: counts.map(class => class.on_the_way),
     missing: counts.map(class => class.missing),
+    has_ordered: not ordered.is_empty(),
     pack,
     prices,
   }
@@ -128,12 +147,27 @@ fn count(runs: [Run]) -> Int {
   runs.sum(run => run.count())
 }
 
-data Counts { owned: Int, on_the_way: Int, missing: Int }
+// `ordered` includes the stickers that have since come.
+data Counts { owned: Int, on_the_way: Int, missing: Int, ordered: Int }
 
 fn count_class(runs: [Run], owned: [Run], ordered: [Run]) -> Counts {
   not_owned = stickers.without(runs, owned)
   missing = count(stickers.without(not_owned, ordered))
-  Counts { owned: count(runs) - count(not_owned), on_the_way: count(not_owned) - missing, missing }
+  Counts {
+    owned: count(runs) - count(not_owned),
+    on_the_way: count(not_owned) - missing,
+    missing,
+    ordered: count(runs) - count(stickers.without(runs, ordered)),
+  }
+}
+
+// More than the limit may have been ordered, if the publisher has lowered it since.
+fn limit_left(limit: Limit, ordered: Int) -> Limit {
+  if ordered < limit { limit - ordered } else { 0 }
+}
+
+spec fn count_listed(classes: Classes, listed: [Run]) -> Int {
+  classes.entry_list().sum(entry => entry.value.sum(run => run.count_inside(listed, [])))
 }
 
 spec fn times_in_album(classes: Classes, prefix: Str, number: Int) -> Int {

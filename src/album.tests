@@ -49,6 +49,16 @@ test "a sticker that's listed twice is owned once" {
   expect parse("{sample}\nowned: 3-5, 9, 09, f2\nowned:").missing == [14, 4]
 }
 
+test "each ordered sticker uses up one of the limit, whether or not it has come" {
+  (list, left) = each(("", 50), ("5 F1", 48), ("1-4", 46), ("3-6, 05 F2\nordered: 6 f2", 45))
+  expect parse("{sample}\nordered: {list}").prices.limit == left
+}
+
+test "none of the limit is left once that many or more are ordered" {
+  (limit, left) = each((0, 0), (4, 0), (5, 0), (6, 1), (Int.max_value(), Int.max_value() - 5))
+  expect parse(sample.replace("50", "{limit}") + "\nordered: 3-7").prices.limit == left
+}
+
 test "hundreds of stickers can be listed one by one" {
   evens = List.filled_by(400, at => "{2 * at + 2}").join(each(", ", " ", ",", "\nowned: "))
   expect parse("{settings}\nclass c: 1-980\nslots 5: c\nowned: {evens}").missing == [580]

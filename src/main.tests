@@ -883,6 +883,23 @@ test "an ordered line with no stickers changes nothing" with scenarios {
   expect run("album.txt", "{pairs}\nordered: # none yet") == run("album.txt", pairs)
 }
 
+test "the advice is to order only if that and what's been ordered fit the limit" with scenarios {
+  album = "{twelve.replace("40", "6")}\nowned: {each("1-6", "1-7", "1-9")}"
+  expect section("Advice", "{album}\nordered: 7-9").contains("order the rest")
+  expect section("Advice", "{album}\nordered: 6-9") == """
+    Advice: buy another pack.
+      You're missing 3, and what's left of the limit on single orders is 2.
+    """
+}
+
+test "no table counts on singles once the limit is used up" with scenarios {
+  album = "{twelve.replace("40", each("3", "4"))}\nowned: 1-7\nordered: 6-9"
+  expect section("When to stop", album).ends_with("any number      buy a pack")
+  expect section("Expected cost", album).count(" 0.00 ") == 2
+  rows = budget_section(album, "0.75 5").lines().map(row => row.words().list())
+  for row in rows[2..rows.size - 1] { expect row[1] == row[3] and row[2] == row[3] }
+}
+
 // Writes the game as a parent would. Each sticker's number is its position in the game.
 fn file_for(game: Game, terms: Terms) -> Text {
   var text = """

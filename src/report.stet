@@ -185,7 +185,8 @@ fn advice_now(album: Album, advisor: Advisor) -> Text {
   }
 
   reason = if missing > limit {
-    "You're missing {missing.with_commas()}, and the limit on single orders is {limit.with_commas()}."
+    what = if album.has_ordered { "what's left of the limit" } else { "the limit" }
+    "You're missing {missing.with_commas()}, and {what} on single orders is {limit.with_commas()}."
   } else {
     "Ordering the rest would cost {cost}, and buying on is cheaper on average."
   }

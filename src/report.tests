@@ -19,6 +19,7 @@ fn Drawn.album(self) -> Album {
     owned: List.filled_by(4, class => sizes[class] - @missing[class]),
     on_the_way: List.filled(4, 0),
     missing: List.filled_by(4, class => Int(@missing[class])),
+    has_ordered: false,
     pack: Pack(Stock { sizes, no_duplicates: false }, places) catch _ { panic("it's valid") },
     prices: Prices {
       pack: advice.Money.units(@pack),
@@ -154,6 +155,7 @@ fn Large.album(self) -> Album {
     owned: List.filled(5, 0),
     on_the_way: List.filled(5, 0),
     missing: sizes.map(size => Int(size)),
+    has_ordered: false,
     pack: Pack(Stock { sizes, no_duplicates: false }, places) catch _ { panic("it's valid") },
     prices: Prices {
       pack: advice.Money.units(5 * @pack),
