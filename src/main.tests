@@ -900,18 +900,33 @@ test "no table counts on singles once the limit is used up" with scenarios {
   for row in rows[2..rows.size - 1] { expect row[1] == row[3] and row[2] == row[3] }
 }
 
-// Writes the game as a parent would. Each sticker's number is its position in the game.
-fn file_for(game: Game, terms: Terms) -> Text {
+// Why a sticker isn't missing. One that has come is both owned and ordered.
+type Source = found | on_the_way | has_come
+
+// Returns the game's stickers that aren't missing for this reason.
+fn stickers_from(source: Source, game: Game, sources: [Source]) -> List<Int> {
+  List
+    .filled_by(game.classes.size, sticker => Int(sticker))
+    .filter(sticker => not game.missing.has(sticker) and sources[sticker] == source)
+}
+
+// Writes the game as a parent would. Each sticker's number is its position in the game. The terms'
+// limit is how many more the publisher will sell.
+fn file_for(game: Game, terms: Terms, sources: [Source]) -> Text {
+  have_come = stickers_from(:has_come, game, sources)
+  owned = stickers_from(:found, game, sources) + have_come
+  ordered = stickers_from(:on_the_way, game, sources) + have_come
   var text = """
     pack price: {terms.pack}
     single price: {terms.single}
-    order limit: {terms.limit}
+    order limit: {ordered.size + terms.limit}
     duplicates in a pack: {if game.no_duplicates { "no" } else { "yes" }}
 
     """
   for sticker, class in game.classes {
     text.add("class c{class}: {sticker}\n")
-    if not game.missing.has(sticker) { text.add("owned: {sticker}\n") }
+    if owned.has(sticker) { text.add("owned: {sticker}\n") }
+    if ordered.has(sticker) { text.add("ordered: {sticker}\n") }
   }
 
   for weights in game.slots {
@@ -934,11 +949,18 @@ fn as_fraction(chance: Fraction) -> Text { "{chance.top}/{chance.bottom}".trim_s
 test "the report gives the model's numbers, from the file to the screen" (
   sketch: Sketch,
   terms: Terms,
+  sources: [Source; 9],
 ) with scenarios {
   set_time_limit(120s)
   game = sketch.game()
-  report = run("album.txt --fractions --packs 1 --packs 2 --packs 3", file_for(game, terms)).stdout
-  expect report.ends_with("The album is complete.\n") == game.missing.is_empty()
+  file = file_for(game, terms, sources)
+  report = run("album.txt --fractions --packs 1 --packs 2 --packs 3", file).stdout
+  expect rows_under("Your album", report) == rows_of_summary(game, sources)
+  is_waiting = not stickers_from(:on_the_way, game, sources).is_empty()
+  expect report.contains("On the way") == is_waiting
+  expect report.ends_with("The album is complete.\n")
+    == (game.missing.is_empty() and not is_waiting)
+  expect report.ends_with("when your order comes.\n") == (game.missing.is_empty() and is_waiting)
   if game.missing.is_empty() { return }
 
   outcomes = model.after_pack(game.possible_packs(), game.missing)
@@ -973,7 +995,8 @@ test "the report gives the model's numbers, from the file to the screen" (
   reason: Text = if costs.says_order() {
     "That costs {to_order}.00,"
   } else if game.missing.size > terms.limit {
-    "You're missing {game.missing.size}, and the limit on single orders is {terms.limit}."
+    what = if file.contains("ordered:") { "what's left of the limit" } else { "the limit" }
+    "You're missing {game.missing.size}, and {what} on single orders is {terms.limit}."
   } else {
     "Ordering the rest would cost {to_order}.00,"
   }
@@ -987,6 +1010,24 @@ test "the report gives the model's numbers, from the file to the screen" (
     found = plans[at].last()?.replace(",", "").to_float()
     expect found is some(shown) and (shown - cost.to_float()).abs() <= 0.005 + 1e-9
   }
+}
+
+// Returns the words that the first table's rows should have.
+fn rows_of_summary(game: Game, sources: [Source]) -> List<List<Text>> {
+  owned = stickers_from(:found, game, sources) + stickers_from(:has_come, game, sources)
+  on_the_way = stickers_from(:on_the_way, game, sources)
+  var columns: List<List<Int>> = [owned + on_the_way + game.missing, owned, game.missing]
+  if not on_the_way.is_empty() { columns.insert(2, on_the_way) }
+  var rows = List<List<Text>>()
+  for class in 0..game.class_count {
+    rows.push(["c{class}"] + columns.map(column => "{game.count_by_class(column)[class]}"))
+  }
+
+  if game.class_count > 1 {
+    rows.push(["In", "all"] + columns.map(column => "{column.size}"))
+  }
+
+  rows
 }
 
 // Returns the plans that the report should compare, in order.
@@ -1008,4 +1049,20 @@ fn costs_of_plans(game: Game, terms: Terms) -> Map<Text, Fraction> {
 
   plans["Never order"] = game.costs(Terms { ..terms, limit: 0 })[game.missing].lowest()
   plans
+}
+
+test "every later table is as if the ordered stickers were owned, and the limit that much lower" (
+  sketch: Sketch,
+  terms: Terms,
+  sources: [Source; 9],
+) with scenarios {
+  set_time_limit(120s)
+  game = sketch.game()
+  if game.missing.is_empty() { return }
+  command = "album.txt --full-table --budget 0 --budget 9"
+  ordered = run(command, file_for(game, terms, sources))
+  owned = run(command, file_for(game, terms, [Source.found; 9]))
+  expect ordered.exit_code == 0 and ordered.stdout.contains("Best chance")
+  expect ordered.stdout.replace("what's left of ", "").split_text("\n\n")[1..]
+    == owned.stdout.split_text("\n\n")[1..]
 }
