@@ -151,6 +151,14 @@ fn count(runs: [Run]) -> Int {
 data Counts { owned: Int, on_the_way: Int, missing: Int, ordered: Int }
 
 fn count_class(runs: [Run], owned: [Run], ordered: [Run]) -> Counts {
+  claim result.owned == runs.sum(run => run.count_inside(owned, []))
+  claim result.on_the_way == runs.sum(run => run.count_inside(ordered, owned))
+  claim result.missing == runs.sum(run => run.count_outside(owned + ordered))
+  claim result.ordered == runs.sum(run => run.count_inside(ordered, []))
+
+  proof stickers.listed_or_not(runs, owned)
+  proof stickers.listed_or_not(runs, ordered)
+  proof stickers.inside_or_outside(runs, ordered, owned)
   not_owned = stickers.without(runs, owned)
   missing = count(stickers.without(not_owned, ordered))
   Counts {

@@ -87,6 +87,13 @@ pub fn without(runs: [Run], removed: [Run]) -> List<Run> {
 
   claim result.sum(run => run.last - run.first + 1) == runs.sum(run => run.count_outside(removed))
 
+  // Taking more away from what's left is the same as taking it all away at once.
+  claim every more: List<Run> {
+    result.sum(run => run.count_outside(more)) == runs.sum(run => run.count_outside(removed + more))
+  } by {
+    all_are_apart(result, removed, more)
+  }
+
   var left = copy runs
   for done, other in removed {
     // What's left is just the stickers that no run so far has removed.
@@ -119,9 +126,22 @@ pub fn without(runs: [Run], removed: [Run]) -> List<Run> {
       invariant left.sum(run => run.count_outside(removed))
         == runs.sum(run => run.count_outside(removed))
 
+      invariant every more: List<Run> {
+        left.sum(run => run.count_outside(removed + more))
+          == runs.sum(run => run.count_outside(removed + more))
+      }
+
       gap = left[at].overlap(other) else continue
       run = left.swap_remove(at)
       proof gap_counts_for_nothing(run, gap, removed, done)
+      prove every more: List<Run> {
+        run.count_outside(removed + more)
+          == outside_between(run.prefix, run.first, gap.first, removed + more)
+            + outside_between(run.prefix, gap.last + 1, run.last + 1, removed + more)
+      } by {
+        gap_counts_for_nothing(run, gap, removed + more, done)
+      }
+
       if run.first < gap.first { left.push(Run { ..run, last: gap.first - 1 }) }
       if gap.last < run.last { left.push(Run { ..run, first: gap.last + 1 }) }
     }

@@ -26,3 +26,37 @@ proof fn all_are_outside(run: Run, removed: [Run]) {
 
   prove every number in run.first..=run.last { times_listed(removed, run.prefix, number) == 0 }
 }
+
+proof fn all_are_apart(runs: [Run], removed: [Run], more: [Run]) {
+  require every run in runs {
+    every other in removed { run.is_apart_from(other) }
+  }
+
+  claim runs.sum(run => run.count_outside(more))
+    == runs.sum(run => run.count_outside(removed + more))
+
+  prove every run in runs { run.count_outside(more) == run.count_outside(removed + more) } by {
+    prove every number in run.first..=run.last { times_listed(removed, run.prefix, number) == 0 }
+  }
+}
+
+// The stickers outside `except` are those inside `listed`, and those outside both.
+pub proof fn inside_or_outside(runs: [Run], listed: [Run], except: [Run]) {
+  claim runs.sum(run => run.count_outside(except))
+    == runs.sum(run => run.count_inside(listed, except))
+      + runs.sum(run => run.count_outside(except + listed))
+
+  prove every run in runs {
+    run.count_outside(except)
+      == run.count_inside(listed, except) + run.count_outside(except + listed)
+  }
+}
+
+pub proof fn listed_or_not(runs: [Run], listed: [Run]) {
+  claim runs.sum(run => run.last - run.first + 1)
+    == runs.sum(run => run.count_inside(listed, [])) + runs.sum(run => run.count_outside(listed))
+
+  prove every run in runs {
+    run.last - run.first + 1 == run.count_inside(listed, []) + run.count_outside(listed)
+  }
+}
