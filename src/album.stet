@@ -156,6 +156,7 @@ fn count_class(runs: [Run], owned: [Run], ordered: [Run]) -> Counts {
   claim result.missing == runs.sum(run => run.count_outside(owned + ordered))
   claim result.ordered == runs.sum(run => run.count_inside(ordered, []))
 
+  // Each count but the missing one is the difference between two counts of what's left.
   proof stickers.listed_or_not(runs, owned)
   proof stickers.listed_or_not(runs, ordered)
   proof stickers.inside_or_outside(runs, ordered, owned)

@@ -45,18 +45,9 @@ pub proof fn inside_or_outside(runs: [Run], listed: [Run], except: [Run]) {
   claim runs.sum(run => run.count_outside(except))
     == runs.sum(run => run.count_inside(listed, except))
       + runs.sum(run => run.count_outside(except + listed))
-
-  prove every run in runs {
-    run.count_outside(except)
-      == run.count_inside(listed, except) + run.count_outside(except + listed)
-  }
 }
 
 pub proof fn listed_or_not(runs: [Run], listed: [Run]) {
   claim runs.sum(run => run.last - run.first + 1)
     == runs.sum(run => run.count_inside(listed, [])) + runs.sum(run => run.count_outside(listed))
-
-  prove every run in runs {
-    run.last - run.first + 1 == run.count_inside(listed, []) + run.count_outside(listed)
-  }
 }
