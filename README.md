@@ -86,7 +86,7 @@ Lines come in any order, and `#` starts a comment. The first four are each neede
 
 - **Prices** are digits with up to two decimal places, and no currency sign or mark for thousands.
 - **`order limit`** is the most stickers that the publisher will sell you singly, in all. It's 0 if
-  you can't order any.
+  you can't order any. It includes those that you've already ordered.
 - **`class`** has a one-word name and lists its stickers, which are all equally likely. A sticker is
   a number, with or without letters before it. `ARG1-20` and `ARG1-ARG20` are the same run. If no
   sticker is rarer than another, use just one class.
@@ -97,9 +97,37 @@ Lines come in any order, and `#` starts a comment. The first four are each neede
 - **`slots`** says what so many of a pack's places hold: one class, or one of several, at odds in
   proportion to the whole numbers after their names.
 - **`owned`** lists what you have. Leave it out for an empty album.
-- **Write sticker 12 as `12`, and not `#12`.** On a `class` or `owned` line, it's a mistake if the
-  first `#` is directly followed by a digit, or by letters and then a digit, since that may be a
-  sticker or a comment. Letters are A to Z, so `# 12`, `#swapped` and `#café2` are comments.
+- **`ordered`** is optional, and lists what you've already ordered singly, as described below.
+- **Write sticker 12 as `12`, and not `#12`.** On a `class`, `owned` or `ordered` line, it's a
+  mistake if the first `#` is directly followed by a digit, or by letters and then a digit, since
+  that may be a sticker or a comment. Letters are A to Z, so `# 12`, `#swapped` and `#café2` are
+  comments.
+
+## Stickers that are on their way
+
+List the stickers that you've ordered from the publisher as you would on an `owned` line. There may
+be several such lines, and a sticker that's listed twice counts once.
+
+    ordered: 7, 12-14, F3
+
+An ordered sticker isn't missing, and isn't new when it turns up in a pack. It's paid for, so no
+cost or budget includes it. Once it comes, or you find it in a pack, add it to `owned`, and leave it
+on `ordered`. Until then it's on its way, and the first table has one more column:
+
+    Your album
+      Class   Stickers  Owned  On the way  Missing
+      common        20     12           4        4
+      foil           4      1           1        2
+      In all        24     13           5        6
+
+If nothing's missing, but some are still on their way, the report is just that table and:
+
+    The album will be complete when your order comes.
+
+**Each ordered sticker uses up one of the order limit,** even once it's owned, so don't lower the
+limit yourself. With a limit of 50 and the five above, the advice, the stop table, the costs and a
+budget's chances allow for 45 more. If you've ordered as many as the limit, or more, they allow for
+none.
 
 ## How exact, and how fast
 
@@ -152,9 +180,14 @@ says that the program finishes, or that it accepts a valid file.
 
 - **The number of classes.** An album with more than eight is never accepted, and its packs' odds
   are never started on. The line that's blamed, and how soon, are only tested.
-- **What's missing.** No sticker is in the album twice, and each owned one is in it. A class's
-  number missing is the number of its stickers that aren't owned, however often one is listed.
-  Finding the stickers that the file lists is only tested.
+- **What's owned, on the way and missing.** No sticker is in the album twice, and each owned or
+  ordered one is in it. A class's three numbers count its stickers that are owned, those that are
+  ordered but not owned, and those that are neither, however often one is listed. They add up to the
+  class's size. Finding the stickers that the file lists is only tested.
+- **What's left of the limit** allows a further order exactly when that and all the ordered
+  stickers, owned or not, are within the publisher's limit. Below, "the limit" means what's left of
+  it. That the costs and chances are worked out from this, and from just the missing stickers, is
+  only tested.
 - **The next pack.** Each mix of classes has the chance that the slots give it, and each number of
   new stickers has just its own chance. These total one, and none is negative.
 - **No duplicates.** Such a pack always leaves you with at least as many different stickers of each
