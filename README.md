@@ -171,39 +171,38 @@ than one class, the command says so at once, on standard error, and then goes on
 
 ## What's proved, and what's tested
 
-The proofs are about every album, and the numbers that are worked out for it. They start from these
-definitions: each slot chooses its class by its weights, a class's stickers are equally likely, a
-pack with no duplicates draws from those that it doesn't hold yet, and packs are independent. None
-says that the program finishes, or that it accepts a valid file.
+The proofs hold for every album. They take as given that each slot chooses its class by its weights,
+that a class's stickers are equally likely, and that packs are independent.
+
+Each proof is about one calculation. **Reading your file, passing the right numbers to each
+calculation and printing its answer are only tested.** No proof says that the program finishes, or
+that it accepts a valid file.
 
 **Proved**
 
-- **The number of classes.** An album with more than eight is never accepted, and its packs' odds
-  are never started on. The line that's blamed, and how soon, are only tested.
-- **What's owned, on the way and missing.** No sticker is in the album twice, and each owned or
-  ordered one is in it. A class's three numbers count its stickers that are owned, those that are
-  ordered but not owned, and those that are neither, however often one is listed. They add up to the
-  class's size. Finding the stickers that the file lists is only tested.
-- **What's left of the limit** allows a further order exactly when that and all the ordered
-  stickers, owned or not, are within the publisher's limit. Below, "the limit" means what's left of
-  it. That the costs and chances are worked out from this, and from just the missing stickers, is
-  only tested.
-- **The next pack.** Each mix of classes has the chance that the slots give it, and each number of
-  new stickers has just its own chance. These total one, and none is negative.
-- **No duplicates.** Such a pack always leaves you with at least as many different stickers of each
-  class as it held.
-- **The advice** is never to order more than the limit. Within the limit, it's to order exactly when
-  that costs no more, on average, than buying a pack and then choosing as well as possible, however
-  many packs ahead one plans.
-- **The stop table.** With any of what's missing still left, a row fits exactly when the advice is
-  to order, and no row goes past the limit. The short form's two totals are right too: the advice is
-  to order up to the first and to buy past the second, and at each total between, it does depend on
-  the classes. Which of the two forms is printed is only tested.
-- **The chances of completing.** Before it's rounded to be printed, none is above the true chance,
-  and the packs that are named for a milestone do reach it. Each is also within 0.005% of the true
-  chance, and no fewer packs reach the milestone, but these two take the shortcut below as given.
-- **What a budget pays for.** The most packs that are allowed before an order, and the most singles
-  that are allowed after each pack, are just what the amount and the limit permit. That the chances
+- **The number of classes.** No odds are worked out for more than eight classes. That a ninth is
+  refused at once, and on the right line, is only tested.
+- **What's owned, on the way and missing.** Each of the album's stickers is counted as just one of
+  these, and as the right one, however often you list it. No sticker is in the album twice, and each
+  owned or ordered one is in it.
+- **What's left of the limit** is the publisher's limit less all that you've ordered, owned or not,
+  and is never below 0. From here on, "the limit" means what's left of it.
+- **The next pack.** Each mix of classes, and each number of new stickers, has its true chance. The
+  chances total exactly one, and none is negative.
+- **No duplicates.** If that's promised, each sticker is drawn from those that the pack doesn't hold
+  yet. The next pack's chances, the advice and the chances of completing are proved for packs that
+  are filled in that way. The expected costs and a budget's chances are only tested.
+- **The advice** is never to order more than the limit. Within the limit, it's to order the rest
+  exactly when that costs no more, on average, than buying a pack and then choosing as well as
+  possible, however many packs ahead you plan.
+- **The stop table** agrees with the advice, whichever stickers you go on to find, and no row goes
+  past the limit. That's so of its short form too, which says "depends on their classes" only where
+  the advice does.
+- **The chances of completing with packs alone.** Before it's rounded to be printed, none is above
+  the true chance, and the packs that are named for a milestone do reach it. If the shortcut below
+  is right, each is also within 0.005% of the true chance, and no fewer packs reach the milestone.
+- **What a budget pays for.** The most packs that you can buy before an order, and the most singles
+  that you can order after each pack, are just what the amount and the limit allow. That the chances
   count those ways of finishing, and no others, is only tested.
 
 **Checked on every run**
@@ -223,16 +222,18 @@ says that the program finishes, or that it accepts a valid file.
   of completing is under 0.005%, and is shown as <0.01%. With fewer expected, the proofs don't need
   it. Its reason is that finding one sticker never makes another likelier, which is tested on drawn
   albums. The chances are also tested on both sides of ten, in albums of 52 and 980 stickers.
-- **The expected costs.** They start from the proved counts, and it's proved that a pack's classes
-  can be drawn one at a time. Putting those together in floating point is only tested, and so is
-  counting the memory that it takes.
+- **You never pay again for an ordered sticker.** It's proved not to be counted as missing. That the
+  costs and budgets cover just the missing stickers is only tested.
+- **The expected costs,** and the memory that they take. They start from a pack's proved odds, but
+  are worked out in floating point, which no proof covers.
 - **A budget's chances,** which of them are certain, the amounts for the milestones, and the time
-  and memory that they take. "Never order" is the proved chance of completing, for the packs that
-  the amount pays for. Reading the amount is only tested too.
+  and memory that they take. "Never order" uses the proved chance of completing, but that it's for
+  the right number of packs is only tested. So is reading the amount.
 - **Reading the file:** its stickers, comments, prices, slots and settings, and what's said of a
   mistake, such as a `#` before a sticker.
 - **The warning of a long wait:** which albums get it, and that it comes within a second.
-- **The report:** that each table is given the right numbers, and rounds and words them correctly.
+- **The report:** that each table is given the right numbers, and rounds and words them correctly,
+  and which form of the stop table is printed.
 
 The tests compare the program with a model that follows every single sticker of small albums in
 exact fractions, with one that fills a pack slot by slot for up to four classes and five slots, and
