@@ -118,6 +118,24 @@ test "other comments don't change the report" with scenarios {
   expect section("Your album", commented).ends_with("all          20      8       12")
 }
 
+test "a carriage return ends a comment" with scenarios {
+  album = """
+    pack price: 1.00
+    single price: 0.40
+    order limit: 50
+    duplicates in a pack: no
+    class common: 1-600
+    class foil: F1-20
+    slots 4: common
+    slots 1: common 9, foil 1
+    owned: 1-400 # first book\rowned: 401-590
+    """
+  expect section("Advice", album) == """
+    Advice: stop buying packs, and order the rest.
+      That costs 12.00, and more packs wouldn't save anything on average.
+    """
+}
+
 // Returns an album with this many classes of two stickers, and a slot that can hold any of them.
 fn with_classes(count: Size) -> Text {
   classes = List.filled_by(count, at => "class c{at}: {2 * at + 1}-{2 * at + 2}")
