@@ -136,6 +136,58 @@ test "a carriage return ends a comment" with scenarios {
     """
 }
 
+table LineEnd         | text: Str {
+  lf                  | "\n"
+  cr                  | "\r"
+  cr_lf               | "\r\n"
+  vertical_tab        | "\u{b}"
+  form_feed           | "\u{c}"
+  next_line           | "\u{85}"
+  line_separator      | "\u{2028}"
+  paragraph_separator | "\u{2029}"
+}
+
+// The last comment's characters have some of the bytes of a line end, but end nothing.
+table Remark | text: Str {
+  nothing    | ""
+  plain      | " # so far"
+  lookalikes | " # Å… \u{2027}\u{202a}\u{1c} owned: 4"
+}
+
+table Extra | text: Str {
+  blank     | ""
+  owned     | "owned: 1"
+  ordered   | "ordered: 2"
+  stray     | "owned: 5"
+  hashed    | "owned: #3"
+}
+
+data Ending { remark: Remark, end: LineEnd }
+
+test "a file gets the same report and messages, whichever line ends it mixes" (
+  endings: [Ending; 10],
+  extras: [Extra; 4],
+) with scenarios {
+  set_time_limit(120s)
+  var mixed = "", plain = ""
+  for at, line in pairs.lines() + extras.map(extra => extra.text) {
+    Ending { remark, end } = endings[at]
+    written = line + remark.text + end.text
+
+    // This would be no line of its own, but the rest of a CR LF.
+    if written == "\n" and mixed.ends_with("\r") { continue }
+    mixed.add(written)
+    plain.add("{line}\n")
+  }
+
+  expect run("album.txt", mixed) == run("album.txt", plain)
+}
+
+test "a message's line number counts every kind of line end, and CR LF once" with scenarios {
+  album = "{pairs.replace("\n", "\r\n")}\r\r\n\n\r\u{b}\u{c}\u{85}\u{2028}\u{2029}owned: 5"
+  expect run("album.txt", album).stderr == "album: line 15: sticker 5 isn't in any class\n"
+}
+
 // Returns an album with this many classes of two stickers, and a slot that can hold any of them.
 fn with_classes(count: Size) -> Text {
   classes = List.filled_by(count, at => "class c{at}: {2 * at + 1}-{2 * at + 2}")
