@@ -28,6 +28,7 @@
 11. A budget never changes the advice or the stop table.
 12. Each of the album's stickers is counted as just one of owned, on the way and missing.
 13. No cost has me paying again for a sticker that I've ordered.
+14. A file gets the same report and messages, whichever line ends it uses or mixes.
 
 ## Other rules
 - The order limit is a total for the album. So the advice is to order once, when that finishes it.

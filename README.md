@@ -82,7 +82,8 @@ end, so then every column reads 100%.
     owned: 1-60, 64, 70-99, 120-140, 177
     owned: F2 F7 F11
 
-Lines come in any order, and `#` starts a comment. The first four are each needed once.
+Lines come in any order, and `#` starts a comment. The first four are each needed once. A line, and
+any comment on it, ends at LF, CR, CR LF, VT, FF, U+0085, U+2028 or U+2029, and a file may mix them.
 
 - **Prices** are digits with up to two decimal places, and no currency sign or mark for thousands.
 - **`order limit`** is the most stickers that the publisher will sell you singly, in all. It's 0 if

@@ -17,6 +17,17 @@ const most_classes = 8
 const many_classes = 6
 const many_slots = 20
 
+// All but LF. CR LF comes first, so that it's taken for one line end.
+const other_line_ends: List<Text> = [
+  "\r\n",
+  "\r",
+  "\u{b}",
+  "\u{c}",
+  "\u{85}",
+  "\u{2028}",
+  "\u{2029}",
+]
+
 const word_ends = ascii_set_where(byte => byte.is_space() or byte == ',')
 
 // Each list has an item for each class. A sticker is on the way if it's ordered and not yet owned.
@@ -195,8 +206,11 @@ fn explain(flaw: pack.Flaw, names: [Text]) -> Mistake {
 }
 
 fn parse_lines(text: Str) -> List<Line> {
+  var plain = Text(text.trim_prefix("\u{feff}"))
+  for end in other_line_ends { plain = plain.replace(end, "\n") }
+
   var lines = List<Line>()
-  for index, whole in text.trim_prefix("\u{feff}").lines() {
+  for index, whole in plain.lines() {
     (content, comment) = whole.cut('#')
     if content.is_blank() { continue }
     number = index + 1
