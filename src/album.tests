@@ -169,8 +169,23 @@ test "mistakes in the file as a whole" {
   expect mistake_in(sample.replace("order", "#")) == file_mistake(`there's no "order limit:" line`)
   expect mistake_in("{sample}\nclass gold: G1") == file_mistake("no slot can hold class gold")
   expect mistake_in("{sample}\nslots 5: foil") == file_mistake(
-    "class foil has fewer stickers than slots that can hold it, but a pack has no duplicates"
+    "class foil has fewer stickers than slots that can hold it, but a pack has no duplicates, so name it in at most 5 of the slots"
   )
+}
+
+test "a class that's in too many slots is told its size, whatever its lines or what's owned" {
+  (lines, size) = each(
+    ("class legend: L1-4\nslots 5: common 99, legend 1", 4),
+    (
+      "class legend: L1\nclass legend: L7\nslots 2: common 99, legend 1\nslots 1: common 9, legend 1\nowned: L1",
+      2,
+    ),
+  )
+
+  expect mistake_in("{settings.replace("yes", "no")}\nclass common: 1-600\n{lines}")
+    == file_mistake(
+      "class legend has fewer stickers than slots that can hold it, but a pack has no duplicates, so name it in at most {size} of the slots"
+    )
 }
 
 test "a damaged file is read or refused, without a panic" (position: u16, byte: u8?) {
