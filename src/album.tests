@@ -188,6 +188,42 @@ test "a class that's in too many slots is told its size, whatever its lines or w
     )
 }
 
+type Few = Int where 1 <= it <= 5
+
+// Each rare class has so many stickers, and is named in so many of a pack's five slots.
+fn with_rare_classes(sizes: [Few], named_in: [Int]) -> Text {
+  var text = "{settings.replace("yes", "no")}\nclass common: 1-600"
+  for class, size in sizes { text.add("\nclass r{class}: R{class}1-{class}{size}") }
+  for slot in 0..5 {
+    text.add("\nslots 1: common 99")
+    for class, count in named_in {
+      if slot < count { text.add(", r{class} 1") }
+    }
+  }
+
+  text
+}
+
+test "doing what the refusals say gives a pack that's accepted, and no smaller than it need be" (
+  sizes: [Few; 3],
+  wanted: [Few; 3],
+) {
+  var named_in = wanted.map(count => Int(count))
+  for _ in sizes {
+    _ = parse(with_rare_classes(sizes, named_in)) catch mistake {
+      class =
+        mistake.message.words().get(1)?.trim_prefix("r").to_int() else panic("{mistake.message}")
+      most =
+        mistake.message.cut_text("name it in at most ").1?.trim_suffix(" of the slots").to_int()
+      named_in[class] = most else panic("the refusal doesn't say what to write")
+      continue
+    }
+  }
+
+  expect parse(with_rare_classes(sizes, named_in)).pack.size == 5
+  for class, count in named_in { expect count == min(wanted[class], sizes[class]) }
+}
+
 test "a damaged file is read or refused, without a panic" (position: u16, byte: u8?) {
   var damaged = copy sample.bytes
   at = Int(position) % damaged.size
