@@ -35,8 +35,7 @@
 - If anything has been ordered, and more is missing than can still be, the advice's reason gives
   "what's left of the limit on single orders".
 - With no duplicates, a slot picks its class first, by its odds, and then a sticker of that class
-  that the pack doesn't hold yet. A pack that could need more of a class than there are is refused,
-  as `slots 5: common 99, legend 1` is if there are four legends.
+  that the pack doesn't hold yet.
 - A class that no slot can hold is refused.
 - Expected costs and a budget's chances may be floating point, but are never estimated by sampling.
   No advice depends on them.

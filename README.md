@@ -97,6 +97,13 @@ any comment on it, ends at LF, CR, CR LF, VT, FF, U+0085, U+2028 or U+2029, and 
   thousands. Write `1-1200`, and not `1-1,200`.
 - **`slots`** says what so many of a pack's places hold: one class, or one of several, at odds in
   proportion to the whole numbers after their names.
+- **With no duplicates, a class can be named in at most as many slots as it has stickers,** or a
+  pack could run out of them. So with four legends, `slots 5: common 99, legend 1` is refused. These
+  two lines give as many legends on average:
+
+      slots 4: common
+      slots 1: common 95, legend 5
+
 - **`owned`** lists what you have. Leave it out for an empty album.
 - **`ordered`** is optional, and lists what you've already ordered singly, as described below.
 - **Write sticker 12 as `12`, and not `#12`.** On a `class`, `owned` or `ordered` line, it's a

@@ -118,7 +118,7 @@ pub fn parse(text: Str) -> Album {
   }
 
   slots = parse_slots(lines, names, if stock.no_duplicates { stock.sizes.sum() } else { none })
-  pack = Pack(stock, slots) catch flaw { fail explain(flaw, names) }
+  pack = Pack(stock, slots) catch flaw { fail explain(flaw, names, stock) }
   owned = parse_listed(:owned, lines, classes)
   ordered = parse_listed(:ordered, lines, classes)
   counts = classes.map((_, runs) => count_class(runs, owned, ordered))
@@ -198,10 +198,10 @@ fn Line.mistake(self, message: Str) -> Mistake { Mistake { line_number: @number,
 
 fn file_mistake(message: Str) -> Mistake { Mistake { line_number: none, message } }
 
-fn explain(flaw: pack.Flaw, names: [Text]) -> Mistake {
+fn explain(flaw: pack.Flaw, names: [Text], stock: Stock) -> Mistake {
   file_mistake(match flaw {
     :never_drawn(class) => "no slot can hold class {names[class]}"
-    :too_few(class) => "class {names[class]} has fewer stickers than slots that can hold it, but a pack has no duplicates"
+    :too_few(class) => "class {names[class]} has fewer stickers than slots that can hold it, but a pack has no duplicates, so name it in at most {stock.sizes[class]} of the slots"
   })
 }
 

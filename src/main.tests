@@ -703,6 +703,27 @@ test "a real album's chances, up to a budget that's all but certain" with scenar
     """
 }
 
+test "four legends in one slot, as README.md suggests" with scenarios {
+  album = """
+    pack price: 1.00
+    single price: 0.40
+    order limit: 5
+    duplicates in a pack: no
+    class common: 1-30
+    class legend: L1-4
+    slots 4: common
+    slots 1: common 95, legend 5
+    owned: 1-20
+    """
+  expect section("Expected cost", album) == """
+    Expected cost of finishing
+      Plan                Packs  Singles    Cost
+      Follow the advice   10.03     4.88   11.98
+      Never order        166.68     0.00  166.68
+    """
+  expect budget_section(album, "15").contains(" 15.00             85.66%       85.66%        0.03%")
+}
+
 test "one pack can be certain to finish it, but only with no duplicates" with scenarios {
   // Whichever pair it is, the other two stickers cost 3.00.
   album = pairs.replace("1.00", "2.00")
