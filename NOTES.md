@@ -1,11 +1,7 @@
 # Notes
 
 ## Open questions
-- **Do the stickers on `ordered` lines use up the order limit?** The limit is a total for the album,
-  so by rule 2 they do, even once they're owned. If the publisher's limit is for each order instead,
-  the advice may be to buy packs when a second order would be allowed and cheaper.
-- **Is it a mistake to have ordered more than the limit?** The publisher may have lowered it since,
-  so the file is accepted, and no more can be ordered. The alternative is to refuse it.
+None.
 
 ## Rules that must always hold
 1. I'm never told to buy a pack when ordering is allowed and cheaper on average, or to order when
@@ -32,6 +28,8 @@
 
 ## Other rules
 - The order limit is a total for the album. So the advice is to order once, when that finishes it.
+  Ordered stickers use it up, even once they're owned.
+- A file that has ordered more than the limit is accepted, with no more to order.
 - If anything has been ordered, and more is missing than can still be, the advice's reason gives
   "what's left of the limit on single orders".
 - With no duplicates, a slot picks its class first, by its odds, and then a sticker of that class
