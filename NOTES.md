@@ -25,6 +25,8 @@ None.
 12. Each of the album's stickers is counted as just one of owned, on the way and missing.
 13. No cost has me paying again for a sticker that I've ordered.
 14. A file gets the same report and messages, whichever line ends it uses or mixes.
+15. Once my file is read, I never wait more than seven seconds without either the whole answer or
+    word that it's still being worked out.
 
 ## Other rules
 - The order limit is a total for the album. So the advice is to order once, when that finishes it.
@@ -65,9 +67,11 @@ None.
   100,000 states, however few rows it has.
 - For a complete album, the report only says what's in it, and that it's complete. An album that
   only waits for its order is treated in the same way, but for the last line.
-- The warning of a long wait comes before the stickers and settings are read. So a complete album
+- The warning of many classes or large packs comes before the stickers and settings are read. So a complete album
   gets it too, and so may a file with a mistake, but not one that's refused for a `#` or a ninth
   class.
+- "Still working" is said even after another warning, and even if the command is only waiting for
+  its report to be read.
 - The expected cost is printed last, but for a budget's section. Past 5 million states, standard
   error says that it may take a while. Past 2^48, or if it needs more than about five sixths of the
   computer's memory, it's refused with exit code 1, after the rest of the report.

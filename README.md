@@ -177,6 +177,11 @@ than one class, the command says so at once, on standard error, and then goes on
 
     album: this may take a long time, as the album has many classes or large packs
 
+Whatever the album, if the command is still working five seconds after it has read the file, it says
+this once, on standard error, and goes on:
+
+    album: still working, which can take minutes for a large album
+
 ## What's proved, and what's tested
 
 The proofs hold for every album. They take as given that each slot chooses its class by its weights,
@@ -239,7 +244,8 @@ that it accepts a valid file.
   the right number of packs is only tested. So is reading the amount.
 - **Reading the file:** its stickers, comments, prices, slots and settings, and what's said of a
   mistake, such as a `#` before a sticker.
-- **The warning of a long wait:** which albums get it, and that it comes within a second.
+- **The warnings of a long wait:** which albums get one at once, and that any slow run says that
+  it's still working after five to seven seconds.
 - **The report:** that each table is given the right numbers, and rounds and words them correctly,
   and which form of the stop table is printed.
 

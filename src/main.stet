@@ -1,8 +1,10 @@
 import big { Nat }
 import cli
+import cores
 import io
 import runtime
 import system
+import tasks
 import ./album { Album }
 import ./cases { OutOfMemory }
 import ./forecast
@@ -10,6 +12,8 @@ import ./report { Extras }
 
 // About where the expected cost starts to take seconds.
 const many_states = 5_000_000
+
+const longest_silence = 5s
 
 // Gives the odds and the cost of finishing a sticker album, and says when to stop buying packs.
 data Options {
@@ -35,6 +39,28 @@ fn main() -> u8 {
   }
 
   bytes = io.reader_or_stdin(options.file.path()).read_all() catch e { return stop(2, "{e}") }
+  with_notice_if_slow(() => answer(bytes, options, budgets))
+}
+
+data Finished { exit_code: u8 }
+
+// Returns the work's exit code. The work never pauses, so the clock is watched on a second thread.
+fn with_notice_if_slow(work: concurrent fn() -> u8) -> u8 {
+  cores.each(2, thread => {
+    // Only a failure cuts the other thread's sleep short.
+    if thread == 0 { fail Finished { exit_code: work() } }
+    if tasks.sleep(longest_silence) is :woke {
+      io.print_error("album: still working, which can take minutes for a large album")
+    }
+  }) catch finished {
+    return finished.exit_code
+  }
+
+  panic("the work ends by failing with its exit code")
+}
+
+// Prints the report on the album in this file, or what's wrong with it, and returns the exit code.
+fn answer(bytes: [u8], options: Options, budgets: [Nat]) -> u8 {
   text = bytes.utf8() else return stop(1, "the file isn't UTF-8 text")
   if album.may_take_long(text) {
     io.print_error("album: this may take a long time, as the album has many classes or large packs")

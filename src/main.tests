@@ -343,6 +343,30 @@ test "a mistake is still pointed out in an album that may take long" with scenar
   expect outcome.stderr.trim_prefix(warning) == "album: {message}\n"
 }
 
+// Stands for a main whose work takes as many seconds as its argument says.
+fn main_that_takes_long() -> u8 {
+  seconds = Env.args()[0].to_int() else panic("the test gives a number")
+  with_notice_if_slow(() => {
+    Console.print(tasks.sleep(Duration.from_seconds(seconds)).name)
+    3
+  })
+}
+
+test "work that takes over five seconds gets one notice, and goes on to its end" with scenarios {
+  seconds = each(0, 4, 6, 30)
+  notice = "album: still working, which can take minutes for a large album\n"
+  scenarios.run(main_that_takes_long, autostart: false, () => {
+    start = Clock.monotonic()
+    expect run_command("{seconds}") == CommandResult {
+      exit_code: 3,
+      stdout: "woke\n",
+      stderr: if seconds > 5 { notice } else { "" },
+    }
+
+    expect Clock.monotonic() - start < Duration.from_seconds(seconds) + 500ms
+  })
+}
+
 test "a mistake in the file as a whole names no line" with scenarios {
   expect run("album.txt", pairs.replace("order", "#"))
     == CommandResult { exit_code: 1, stderr: "album: there's no \"order limit:\" line\n" }

@@ -3,18 +3,22 @@
 import os
 import subprocess
 
+NOTICE = "album: still working, which can take minutes for a large album\n"
 TITLE = "\nChance of finishing within a budget\n"
 
 
 def run(sizes, memory, *options):
-    """Returns the exit code, standard output and standard error. Each class has a slot."""
+    """Returns the exit code, standard output and standard error. Each class has a slot.
+
+    That leaves out the notice of a long wait, which depends on the machine's speed.
+    """
     text = "pack price: 1\nsingle price: 0.25\norder limit: 50\nduplicates in a pack: no\n"
     for name, size in zip("abcde", sizes):
         text += f"class {name}: {name}1-{size}\nslots 1: {name}\n"
     ended = subprocess.run([os.environ["PROGRAM"], "-", *options], input=text, text=True,
                            timeout=300, capture_output=True,
                            env={**os.environ, "STET_MEMORY": memory})
-    return ended.returncode, ended.stdout, ended.stderr
+    return ended.returncode, ended.stdout, ended.stderr.replace(NOTICE, "", 1)
 
 
 # Memory runs out while the states are followed in the first album, and before that in the second.

@@ -3,15 +3,20 @@
 import os
 import subprocess
 
+NOTICE = "album: still working, which can take minutes for a large album\n"
+
 
 def run(sizes, slots):
-    """Returns the exit code, whether the expected cost was given, and standard error."""
+    """Returns the exit code, whether the expected cost was given, and standard error.
+
+    That leaves out the notice of a long wait, which depends on the machine's speed.
+    """
     text = "pack price: 1\nsingle price: 0.25\norder limit: 50\nduplicates in a pack: no\n"
     text += "".join(f"class {name}: {name}1-{size}\n" for name, size in zip("abcde", sizes))
     ended = subprocess.run([os.environ["PROGRAM"], "-"], input=text + slots, text=True, timeout=60,
                            capture_output=True, env={**os.environ, "STET_MEMORY": "64M"})
     assert "Advice: " in ended.stdout, ended.stderr
-    return ended.returncode, "Never order" in ended.stdout, ended.stderr
+    return ended.returncode, "Never order" in ended.stdout, ended.stderr.replace(NOTICE, "", 1)
 
 
 def check_refused(sizes, slots):
