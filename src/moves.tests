@@ -1,0 +1,55 @@
+import ./count_model { LargerSketch, Many }
+
+fn is_close(found: F64, exact: F64) -> Bool { (found - exact).abs() <= exact * 1e-12 }
+
+fn Moves.strip_of(self, state: [Int]) -> Int {
+  @wheels.sum(wheel => wheel.stride * state[wheel.class])
+}
+
+test "a pack leads where it does in a plain model, from every state" (sketch: LargerSketch) {
+  set_time_limit(120s)
+  game = sketch.game()
+  missing = sketch.missing()
+  var moves = Moves(game.pack(), missing)
+  expect moves.strip == moves.strip_of(missing)
+  for state in count_model.states_within(missing).reversed() {
+    moves.look_at(moves.strip_of(state))
+    count = state[moves.long]
+    var found = Map<(Int, Int), F64>()
+    for move in moves.all {
+      for at, draw in move.draws {
+        for new, odds in moves.draws[draw].by_new {
+          chance = moves.chances()[move.first + at] * odds[count]
+          if chance > 0.0 {
+            found.get_or_insert((moves.strip - move.step, count - new), 0.0) += chance
+          }
+        }
+      }
+    }
+
+    expected = count_model.after_pack(game, state)
+    expect found.size == expected.size
+    var adds_some = 0.0
+    for left, chance in expected {
+      expect is_close(found[(moves.strip_of(left), left[moves.long])], chance)
+      if left != state { adds_some += chance }
+    }
+
+    var in_strip = 0.0
+    for at, draw in moves.draws { in_strip += moves.chances()[at] * draw.any_new[count] }
+    expect is_close(moves.chance_of_leaving() + in_strip, adds_some)
+  }
+}
+
+test "the states that order are the lowest of a strip" (
+  sketch: LargerSketch,
+  limit: Many,
+  from: Many,
+) {
+  missing = sketch.missing()
+  var moves = Moves(sketch.game().pack(), missing)
+  to = max(from, missing[moves.long] + 1)
+  in_others = missing.sum() - missing[moves.long]
+  expect moves.first_to_buy(from, to, state => state.sum() <= limit)
+    == (limit - in_others + 1).clamp(from, to)
+}
