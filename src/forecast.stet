@@ -1,13 +1,18 @@
 // The expected cost of finishing the album.
 //
-// A state is the number missing in each class. A pack leads to the same state or to one with fewer
-// missing, so the states are solved in turn, from the complete album up to this one.
+// This follows the album forward with nothing ever ordered, and works out how many packs are opened
+// in each state, on average. Once the advice is to order, it stays so. So following the advice buys
+// just the packs that are opened before then, and orders the stickers that the others would find.
 //
 // This is in floating point. Every number here is positive, and none is subtracted from another, so
-// rounding errors stay small next to the answer.
+// rounding errors stay small next to the answer. No state costs more to finish from than the first,
+// so leaving out the negligible ones changes a cost by no more than their share of it.
+import math { ExactSum }
 import ./advice { Advisor, Prices }
+import ./cases { negligible }
+import ./moves { Moves, chances_by_new, to_float }
 import ./pack { Pack }
-import ./recipes { Layout, Recipe, Share }
+import ./sweep { Strip, Sweep }
 
 // What's left to buy, on average: `packs` and `singles` by following the advice, or `packs_alone`
 // by never ordering.
@@ -21,14 +26,6 @@ pub fn Outlook.cost(self, prices: Prices) -> F64 {
   @packs * F64(prices.pack.units) + @singles * F64(prices.single.units)
 }
 
-fn Outlook.add(edit self, other: Outlook, factor: F64) {
-  @packs += other.packs * factor
-  @singles += other.singles * factor
-  @packs_alone += other.packs_alone * factor
-}
-
-const one_pack = Outlook { packs: 1.0, packs_alone: 1.0 }
-
 // Returns none if there are more states than could ever be solved.
 pub fn count_states(missing: [Int]) -> Int? {
   var states = 1
@@ -36,127 +33,120 @@ pub fn count_states(missing: [Int]) -> Int? {
   if states <= Size.max_items() { states } else { none }
 }
 
-// Returns about how much memory the forecast takes, or none if that's more than any computer has.
-pub fn count_bytes(pack: Pack, missing: [Int]) -> Size? {
-  require count_states(missing) is not none
-
-  ring_bytes = F64(layout(pack, missing).ring_size) * outlook_bytes
-  Size.of(try (ring_bytes + recipes.count_bytes(pack, missing)).to_int())
-}
-
-const outlook_bytes = 24.0
-
-// The ring is smallest if the class with the most missing turns slowest.
-fn layout(pack: Pack, missing: [Int]) -> Layout {
-  wheels = List.filled_by(missing.size, class => Int(class)).sorted_by(class => missing[class])
-  Layout(pack, missing, wheels)
-}
-
 pub fn forecast(advisor: Advisor, missing: [Int]) -> Forecast {
   require advisor.pack.could_miss(missing), count_states(missing) is not none
 
-  var solver = Solver(advisor.pack, missing)
+  advised = follow_advice(advisor, missing)
+  if advisor.advise(missing) is :buy { return Forecast { advised, after_a_pack: advised } }
+
+  // After one more pack, the advice is still to order whatever is left.
+  Forecast {
+    advised: Outlook { ..advised, singles: F64(missing.sum()) },
+    after_a_pack: Outlook {
+      ..advised,
+      packs: 1.0,
+      singles: left_after_pack(advisor.pack, missing),
+    },
+  }
+}
+
+// Returns how many stickers are still missing after one pack, on average.
+//
+// That's often exactly on a half cent, where the order of these sums decides how it's rounded. The
+// owner's examples have such cases, some rounded up and some down.
+fn left_after_pack(pack: Pack, missing: [Int]) -> F64 {
+  var left = 0.0, adds_none = 0.0
+  for at, ways in pack.ways_by_mix() {
+    by_class = pack.mixes[at].classes
+      .group_by(class => class)
+      .values()
+      .sorted_by(drawn => drawn.size)
+      .map(drawn => chances_by_new(pack, drawn[0], drawn.size, missing[drawn[0]]))
+    var chance = to_float(ways, pack.total)
+    left += chance * left_if_any_new(by_class, missing.sum(), 0)
+    for by_new in by_class { chance *= by_new[0] }
+    adds_none += chance
+  }
+
+  left + adds_none * F64(missing.sum())
+}
+
+// Adds up what's left over the ways to draw these classes, once so many have been `found`.
+fn left_if_any_new(by_class: [List<F64>], missing: Int, found: Int) -> F64 {
+  by_new = by_class.first() else return if found == 0 { 0.0 } else { F64(missing - found) }
+  var left = 0.0
+  for new, chance in by_new {
+    if chance > 0.0 {
+      left += chance * left_if_any_new(by_class[1..], missing, found + new)
+    }
+  }
+
+  left
+}
+
+fn follow_advice(advisor: Advisor, missing: [Int]) -> Outlook {
+  pack = advisor.pack
+  var moves = Moves(pack, missing), sweep = Sweep(pack, missing, moves.draws.size)
+  long = moves.long
+  sweep.reach(moves.strip, missing[long], missing[long] + 1)[missing[long]] = 1.0
+
+  var packs = ExactSum(), singles = ExactSum(), packs_alone = ExactSum(), completed = 0.0
   loop {
-    pack = solver.next_pack()
-    var bought = one_pack
-    bought.add(pack.gained, 1.0)
-
-    // Buying on repeats the pack until it adds something.
-    var advised = Outlook {}
-    if solver.index > 0 { advised.add(bought, 1.0 / pack.adds_some) }
-    if advisor.advise(solver.state) is :order {
-      advised = Outlook { ..advised, packs: 0.0, singles: F64(solver.state.sum()) }
-    }
-
-    if solver.state == missing {
-      bought.add(advised, pack.adds_none)
-      return Forecast { advised, after_a_pack: bought }
-    }
-
-    solver.advance(advised)
+    var strip = sweep.next() else break
+    moves.look_at(strip.number)
+    completed += count_packs(moves, edit strip)
+    buying = moves.first_to_buy(strip.from, strip.to, state => advisor.advise(state) is :order)
+    packs.add(strip.chances[buying..strip.to].sum())
+    packs_alone.add(strip.chances[strip.from..strip.to].sum())
+    var found = 0.0
+    for count in strip.from..buying { found += strip.chances[count] * moves.expected_new(count) }
+    singles.add(found)
+    sweep.pass_on(moves, strip)
+    sweep.put_back(strip)
   }
+
+  // This catches too much being left out as negligible, or lost in rounding.
+  if not ((completed - 1.0).abs() <= 1e-9) { panic("packs alone complete the album in the end") }
+
+  Outlook { packs: packs.value(), singles: singles.value(), packs_alone: packs_alone.value() }
 }
 
-// What a pack does in one state. `gained` adds up the outlooks of the other states that it can lead
-// to, each times its chance.
-data NextPack { adds_none: F64 = 0.0, adds_some: F64 = 0.0, gained: Outlook = Outlook {} }
-
-// `solved` is the ring, and `index` is the number of the `state` that's being solved.
-type Solver {
-  missing: List<Int>,
-  wheels: List<Int>,
-  recipes: List<Recipe>,
-  solved: List<Outlook>,
-  state: List<Int>,
-  index: Int = 0,
-}
-
-fn Solver.new(pack: Pack, missing: [Int]) -> Solver {
-  Layout { wheels, strides, ring_size } = layout(pack, missing)
-  Solver {
-    missing,
-    wheels,
-    recipes: recipes.for_pack(pack, missing, strides),
-    solved: List.filled(ring_size, Outlook {}),
-    state: List.filled(missing.size, 0),
-  }
-}
-
-fn Solver.next_pack(self) -> NextPack {
-  var next = NextPack {}
-  for recipe in @recipes {
-    var adds_none = recipe.chance
-    for share in recipe.shares {
-      gains = share.gains[@state[share.class]]
-      next.adds_some += adds_none * gains.any_new
-      adds_none *= gains.by_new[0]
+// Replaces the chance of arriving in each state from another strip with the packs that are opened
+// there. Returns the chance of the complete album, where none are, if it's in this strip.
+fn count_packs(moves: Moves, edit strip: Strip) -> F64 {
+  chances = moves.chances()
+  leaving = moves.chance_of_leaving()
+  var count = strip.to
+  while count > strip.from {
+    count -= 1
+    reached = replace(edit strip.chances[count], 0.0)
+    if count == 0 and strip.number == 0 { return reached }
+    if reached < negligible {
+      if strip.to == count + 1 { strip.to = count }
+      continue
     }
 
-    next.adds_none += adds_none
-    next.gained.add(@average(recipe.shares, @index), recipe.chance)
-  }
-
-  // The exact odds are proved to total one, but no proof covers putting them together here.
-  if not ((next.adds_none + next.adds_some - 1.0).abs() <= 1e-9) {
-    panic("a pack's chances total one")
-  }
-
-  next
-}
-
-// Averages the outlooks of the states that these shares lead to, from the state numbered `index`.
-fn Solver.average(self, shares: [Share], index: Int) -> Outlook {
-  share = shares.first() else return @solved[@ring_position(index)]
-  var sum = Outlook {}
-  for new, chance in share.gains[@state[share.class]].by_new {
-    reached = index - new * share.stride
-    outlook = if shares.size == 1 {
-      @solved[@ring_position(reached)]
-    } else {
-      @average(shares[1..], reached)
+    var adds_some = leaving, adds_none = 0.0
+    for at, draw in moves.draws {
+      adds_some += chances[at] * draw.any_new[count]
+      adds_none += chances[at] * draw.by_new[0][count]
     }
 
-    sum.add(outlook, chance)
-  }
+    // The exact odds are proved to total one, but no proof covers putting them together here.
+    if not ((adds_none + adds_some - 1.0).abs() <= 1e-9) { panic("a pack's chances total one") }
 
-  sum
-}
-
-fn Solver.ring_position(self, index: Int) -> Int { index & (@solved.size - 1) }
-
-// Records the outlook for this state, and moves on to the next.
-fn Solver.advance(edit self, outlook: Outlook) {
-  @solved[@ring_position(@index)] = outlook
-  @index += 1
-
-  // The state that's being solved has to count for nothing in `average`.
-  @solved[@ring_position(@index)] = Outlook {}
-  for class in @wheels {
-    if @state[class] < @missing[class] {
-      @state[class] += 1
-      return
+    // Packs are opened until one adds something.
+    packs = reached / adds_some
+    strip.chances[count] = packs
+    for at, draw in moves.draws {
+      most_new = min(draw.by_new.size - 1, count)
+      strip.from = min(strip.from, count - most_new)
+      for new in 1..=most_new {
+        strip.chances[count - new] += packs * chances[at] * draw.by_new[new][count]
+      }
     }
-
-    @state[class] = 0
   }
+
+  strip.from += strip.chances[strip.from..strip.to].find_where(packs => packs > 0.0) else 0
+  0.0
 }

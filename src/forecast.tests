@@ -1,5 +1,5 @@
 import ./count_model { LargerSketch }
-import ./model { Sketch, Terms, plain_pack }
+import ./model { Game, Sketch, Terms, plain_pack }
 
 fn is_close(found: F64, exact: F64) -> Bool { (found - exact).abs() <= exact * 1e-12 }
 
@@ -22,40 +22,6 @@ test "the costs match exact fractions for every plan" (sketch: Sketch, terms: Te
   expect is_close(found.advised.packs_alone, packs_alone.to_float())
 }
 
-test "the odds in floating point are the pack's, in every state" (sketch: LargerSketch) {
-  set_time_limit(120s)
-  game = sketch.game()
-  missing = sketch.missing()
-
-  // With these in place of outlooks, `gained` is an average over where the pack leads.
-  var solver = Solver(game.pack(), missing)
-  loop {
-    var stays = 0.0, moves = 0.0, marks = 0.0
-    for left, chance in count_model.after_pack(game, solver.state) {
-      if left == solver.state {
-        stays += chance
-        continue
-      }
-
-      moves += chance
-      marks += chance * mark(left)
-    }
-
-    next = solver.next_pack()
-    expect is_close(next.adds_none, stays) and is_close(next.adds_some, moves)
-    expect is_close(next.gained.packs, moves) and is_close(next.gained.singles, marks)
-    if solver.state == missing { break }
-    solver.advance(Outlook { packs: 1.0, singles: mark(solver.state) })
-  }
-}
-
-// Returns a different number for each state.
-fn mark(state: [Int]) -> F64 {
-  var number = 1.0
-  for count in state { number = number * 20.0 + F64(count) }
-  number
-}
-
 test "the costs match a plain model in larger albums" (sketch: LargerSketch, terms: Terms) {
   set_time_limit(120s)
   game = sketch.game()
@@ -63,6 +29,9 @@ test "the costs match a plain model in larger albums" (sketch: LargerSketch, ter
   found = forecast(Advisor(game.pack(), terms.prices()), missing)
   costs = count_model.lowest_costs(game, missing, F64(terms.pack), F64(terms.single), terms.limit)
   expect is_close(found.advised.cost(terms.prices()), costs[missing])
+
+  packs_alone = count_model.lowest_costs(game, missing, 1.0, 0.0, 0)[missing]
+  expect is_close(found.advised.packs_alone, packs_alone)
 }
 
 test "packs of one sticker follow the coupon collector's formula" {
@@ -76,12 +45,15 @@ test "packs of one sticker follow the coupon collector's formula" {
   expect is_close(found.singles, 50.0)
 }
 
-test "the memory that's counted covers the solver's tables" (sketch: LargerSketch) {
-  pack = sketch.game().pack()
-  solver = Solver(pack, sketch.missing())
-  gains = solver.recipes.flat_map(recipe => recipe.shares).flat_map(share => share.gains)
-  held = 24 * solver.solved.size + gains.sum(each => 32 + 8 * each.by_new.size)
-  expect count_bytes(pack, sketch.missing()) is some(bytes) and held <= bytes <= 2 * held
+test "leaving out unlikely states loses nothing, in an album that has many" {
+  // The weights make every sticker as likely, so the classes change nothing.
+  set_time_limit(120s)
+  prices = Prices { pack: 1.00, single: 1.50, limit: 30 }
+  split = Game.empty([60, 50, 10], List.filled(3, [6, 5, 1]), false).pack()
+  found = forecast(Advisor(split, prices), [60, 50, 10]).advised
+  whole = forecast(Advisor(plain_pack(120, 3, no_duplicates: false), prices), [120]).advised
+  expect is_close(found.packs, whole.packs) and is_close(found.singles, whole.singles)
+  expect is_close(found.packs_alone, whole.packs_alone)
 }
 
 expect count_states([2, 0, 9]) == 30

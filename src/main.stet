@@ -2,13 +2,13 @@ import big { Nat }
 import cli
 import cores
 import io
-import runtime
 import system
 import tasks
 import ./album { Album }
 import ./cases { OutOfMemory }
 import ./forecast
 import ./report { Extras }
+import ./sweep
 
 // About where the expected cost starts to take seconds.
 const many_states = 5_000_000
@@ -97,7 +97,7 @@ fn print_report(described: Album, extras: Extras, budgets: [Nat]) {
   io.write_stdout(report.odds_and_advice(described, extras))
   if described.missing.sum() == 0 { return }
 
-  print_expected_cost(described)
+  print_expected_cost(described) catch OutOfMemory(_) { fail TooLittleMemory {} }
   if not budgets.is_empty() {
     io.write_stdout("\n" + report.within_budgets(described, budgets))
   }
@@ -105,8 +105,7 @@ fn print_report(described: Album, extras: Extras, budgets: [Nat]) {
 
 fn print_expected_cost(described: Album) {
   states = forecast.count_states(described.missing) else fail TooManyStates {}
-  bytes = forecast.count_bytes(described.pack, described.missing) else fail TooLittleMemory {}
-  _room = runtime.reserve(bytes) else fail TooLittleMemory {}
+  cases.check_room(sweep.count_bytes(described.pack, described.missing))
   if states > many_states {
     io.print_error(
       "album: the expected cost may take a while, as it covers {states.with_commas()} states of the album"

@@ -24,7 +24,7 @@ pub data Move { step: Int, first: Int, draws: List<Int> }
 
 // The draws go from the smallest up, and the moves from the shortest step. So the first move stays
 // in the strip, and it has every draw. `state` is in the strip that was last looked at, whose
-// number is `strip`.
+// number is `strip`. `holding` has the chance that a pack holds a given sticker of each class.
 //
 // A pack's *outcomes* start as its mixes, with the number that's drawn of each class. Each wheel in
 // turn replaces its class's number with the number that's new. `stages` has the outcomes' chances
@@ -35,6 +35,7 @@ pub type Moves {
   pub readonly all: List<Move>,
   pub readonly state: List<Int>,
   pub readonly strip: Int,
+  holding: List<F64>,
   wheels: List<Wheel>,
   stages: List<List<F64>>,
 }
@@ -76,6 +77,10 @@ pub fn Moves.new(pack: Pack, missing: [Int]) -> Moves {
     all,
     state: missing,
     strip: wheels.sum(wheel => wheel.stride * missing[wheel.class]),
+    holding: List.filled_by(
+      missing.size,
+      class => to_float(pack.count_ways_holding(class), pack.total),
+    ),
     wheels,
     stages,
   }
@@ -167,8 +172,37 @@ pub fn padded_size(pack: Pack, missing: [Int]) -> Int {
   longest + block + min(pack.size, longest)
 }
 
+// Returns the step of the last move, without making the moves.
+pub fn longest_step(pack: Pack, missing: [Int]) -> Int {
+  classes = longest_last(missing)
+  var longest = 0
+  for mix in pack.mixes {
+    var step = 0
+    for place, class in classes[..classes.size - 1] {
+      most_new = min(count_drawn(mix.classes, class), missing[class])
+      step += stride_at(place, classes, missing) * most_new
+    }
+
+    longest = max(longest, step)
+  }
+
+  longest
+}
+
+// Returns about how much memory the odds take, with a strip's worth of scratch space for each draw.
+// The links are checked as they're made.
+pub fn count_bytes(pack: Pack, missing: [Int]) -> F64 {
+  var bytes = 0.0
+  for class, count in missing {
+    rows = numbers_drawn(pack, class).sum(size => min(size, count) + 3)
+    bytes += 8.0 * F64(rows) * F64(count + block + min(pack.size, count))
+  }
+
+  bytes
+}
+
 // Returns the chances that `size` stickers of a class that lacks `count` add none, one and so on.
-fn chances_by_new(pack: Pack, class: Int, size: Int, count: Int) -> List<F64> {
+pub fn chances_by_new(pack: Pack, class: Int, size: Int, count: Int) -> List<F64> {
   var state = List.filled(pack.stock.sizes.size, 0)
   state[class] = count
   if not pack.could_miss(state) { panic("no more are missing than the class has") }
@@ -215,6 +249,13 @@ pub fn Moves.chances(self) -> [F64] { @stages[@wheels.size] }
 
 // Returns the chance of a move to another strip.
 pub fn Moves.chance_of_leaving(self) -> F64 { @chances()[@draws.size..].sum() }
+
+// Returns how many new stickers a pack adds on average, in this strip's state with this count.
+pub fn Moves.expected_new(self, count: Int) -> F64 {
+  var new = F64(count) * @holding[@long]
+  for wheel in @wheels { new += F64(@state[wheel.class]) * @holding[wheel.class] }
+  new
+}
 
 // Returns the lowest count in `from..to` at which the rest isn't ordered in this strip, or else
 // `to`. If `orders` is true of a state, it has to be true with fewer missing.

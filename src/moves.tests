@@ -12,6 +12,7 @@ test "a pack leads where it does in a plain model, from every state" (sketch: La
   missing = sketch.missing()
   var moves = Moves(game.pack(), missing)
   expect moves.strip == moves.strip_of(missing)
+  expect moves.all.last()?.step == longest_step(game.pack(), missing)
   for state in count_model.states_within(missing).reversed() {
     moves.look_at(moves.strip_of(state))
     count = state[moves.long]
@@ -29,15 +30,17 @@ test "a pack leads where it does in a plain model, from every state" (sketch: La
 
     expected = count_model.after_pack(game, state)
     expect found.size == expected.size
-    var adds_some = 0.0
+    var adds_some = 0.0, new = 0.0
     for left, chance in expected {
       expect is_close(found[(moves.strip_of(left), left[moves.long])], chance)
       if left != state { adds_some += chance }
+      new += chance * F64(state.sum() - left.sum())
     }
 
     var in_strip = 0.0
     for at, draw in moves.draws { in_strip += moves.chances()[at] * draw.any_new[count] }
     expect is_close(moves.chance_of_leaving() + in_strip, adds_some)
+    expect is_close(moves.expected_new(count), new)
   }
 }
 
@@ -52,4 +55,12 @@ test "the states that order are the lowest of a strip" (
   in_others = missing.sum() - missing[moves.long]
   expect moves.first_to_buy(from, to, state => state.sum() <= limit)
     == (limit - in_others + 1).clamp(from, to)
+}
+
+test "the memory that's counted covers the odds" (sketch: LargerSketch) {
+  pack = sketch.game().pack()
+  moves = Moves(pack, sketch.missing())
+  rows = moves.draws.flat_map(draw => draw.by_new + [draw.any_new, draw.any_new])
+    + moves.wheels.flat_map(wheel => wheel.odds)
+  expect 8.0 * F64(rows.sum(row => row.size)) <= count_bytes(pack, sketch.missing())
 }

@@ -32,7 +32,7 @@ check_refused([400] * 5, "slots 3: a\nslots 1: b 3, c 1\nslots 1: d 9, e 1")
 for count, size in enumerate([2**47, 10**6, 3000, 200, 50], start=1):
     names = "abcde"[:count]
     even = [size] * count
-    lopsided = [10**6] + [2] * (count - 1)
+    lopsided = [2 * 10**6] + [2] * (count - 1)
     own_slots = "".join(f"slots 1: {name}\n" for name in names)
     shared_slots = "slots 2: " + ", ".join(f"{name} 1" for name in names)
     for slots in own_slots, shared_slots:

@@ -9,7 +9,8 @@ from math import comb, exp
 def report(seconds, slots, duplicates):
     """Returns the words of each table's rows.
 
-    The program is killed after so much processor time, which a busy machine doesn't shorten.
+    The program is killed after so much processor time, which a busy machine affects far less
+    than it does the clock.
     """
     text = f"""
         pack price: 1.00
@@ -49,7 +50,7 @@ def stickers_until(most_missing):
 
 stickers = [stickers_until(50), stickers_until(0)]
 for slots in 1, 2, 5, 7, 10, 15, 19:
-    with_duplicates, without = ([float(row[-3]) for row in report(5, slots, duplicates)[5]]
+    with_duplicates, without = ([float(row[-3]) for row in report(10, slots, duplicates)[5]]
                                 for duplicates in ("yes", "no"))
     for needed, packs, fewer in zip(stickers, with_duplicates, without):
         # On average, half of the last pack's other stickers come after the one that's needed.

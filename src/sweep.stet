@@ -1,0 +1,133 @@
+// Passes chances from strip to strip, as packs move the album.
+//
+// A pack never leads to a strip with a higher number. So the strips are taken from the highest
+// down, and each has had all that it's going to get by then.
+import math
+import ./cases { negligible }
+import ./moves { Moves, block, longest_step, padded_size }
+import ./pack { Pack }
+
+// `chances` has one for each count in the long class. They're zero outside `from..to`.
+pub data Strip { number: Int = 0, from: Int = 0, to: Int = 0, chances: List<F64> = [] }
+
+// The `ring` holds the strips that have been reached and not yet taken, and `waiting` has their
+// numbers. Its size is a power of two. `spare` has lists of zeros to use again, and `drawn` is
+// scratch space.
+pub type Sweep {
+  padded_size: Int,
+  ring: List<Strip>,
+  waiting: Heap<Int>,
+  spare: List<List<F64>>,
+  drawn: List<Block>,
+}
+
+pub fn Sweep.new(pack: Pack, missing: [Int], draws: Int) -> Sweep {
+  size = padded_size(pack, missing)
+  step = longest_step(pack, missing)
+  var ring_size = 1
+  while ring_size <= step { ring_size *= 2 }
+  Sweep {
+    padded_size: size,
+    ring: List.filled(ring_size, Strip {}),
+    waiting: Heap(),
+    spare: [],
+    drawn: List.filled(draws * (size / block), zeros),
+  }
+}
+
+// Returns about how much memory a sweep and its moves take, if every strip is reached.
+pub fn count_bytes(pack: Pack, missing: [Int]) -> F64 {
+  strips = F64(longest_step(pack, missing) + 1)
+  moves.count_bytes(pack, missing) + strips * (strip_bytes + 8.0 * F64(padded_size(pack, missing)))
+}
+
+// What a strip takes besides its chances, with the ring's spare room.
+const strip_bytes = 128.0
+
+// Returns the chances of the strip with this number, which may be added to in `from..to`.
+pub inline fn Sweep.reach(edit self, number: Int, from: Int, to: Int) -> edit [F64] {
+  edit strip = @ring[number & (@ring.size - 1)]
+  if strip.chances.is_empty() {
+    strip = Strip { number, from, to, chances: @spare.pop() else List.filled(@padded_size, 0.0) }
+    @waiting.push(number, (a, b) => a > b)
+  }
+
+  (strip.from, strip.to) = (min(strip.from, from), max(strip.to, to))
+  strip.chances[..]
+}
+
+// Takes the highest strip that has been reached.
+pub inline fn Sweep.next(edit self) -> Strip? {
+  number = try @waiting.pop((a, b) => a > b)
+  replace(edit @ring[number & (@ring.size - 1)], Strip {})
+}
+
+// Keeps the list of a strip that's been taken, to use again.
+pub inline fn Sweep.put_back(edit self, take strip: Strip) {
+  for at in strip.from..strip.to by block { store(edit strip.chances, at, zeros) }
+  @spare.push(take strip.chances)
+}
+
+// Opens as many packs in each state as the strip says, and passes on what leaves the strip. That's
+// the one which `moves` is looking at.
+pub simd fn Sweep.pass_on(edit self, moves: Moves, strip: Strip) {
+  draws = moves.draws.size
+  from = max(strip.from - (moves.draws[draws - 1].by_new.size - 1), 0)
+  blocks = (strip.to - from).ceil_div(block)
+  var totals = zeros
+  for index in 0..blocks {
+    at = from + index * block
+    here = load(strip.chances, at)
+    totals = plus_times(totals, here, 1.0)
+    for place, draw in moves.draws {
+      var with_new = zeros
+      for new in 1..draw.by_new.size {
+        with_new =
+          plus_products(with_new, load(strip.chances, at + new), load(draw.by_new[new], at + new))
+      }
+
+      @drawn[index * draws + place] = plus_products(with_new, here, load(draw.by_new[0], at))
+    }
+  }
+
+  total = math.sum(totals)
+  for move in moves.all[1..] {
+    chances = moves.chances()[move.first..move.first + move.draws.size]
+    if total * chances.sum() < negligible { continue }
+    edit reached = @reach(strip.number - move.step, from, strip.to)
+    for index in 0..blocks {
+      var sums = load(reached, from + index * block)
+      for at, place in move.draws {
+        sums = plus_times(sums, @drawn[index * draws + place], chances[at])
+      }
+
+      store(edit reached, from + index * block, sums)
+    }
+  }
+}
+
+type Block = [F64; block]
+
+const zeros: Block = [0.0; block]
+
+inline fn load(chances: [F64], at: Int) -> Block {
+  part = chances[at..at + block]
+  var loaded = zeros
+  for lane in 0..block { loaded[lane] = part[lane] }
+  loaded
+}
+
+inline fn store(edit chances: [F64], at: Int, items: Block) {
+  edit part = chances[at..at + block]
+  for lane in 0..block { part[lane] = items[lane] }
+}
+
+inline fn plus_times(take sums: Block, items: Block, factor: F64) -> Block {
+  for lane in 0..block { sums[lane] += items[lane] * factor }
+  sums
+}
+
+inline fn plus_products(take sums: Block, items: Block, factors: Block) -> Block {
+  for lane in 0..block { sums[lane] += items[lane] * factors[lane] }
+  sums
+}
