@@ -1,0 +1,38 @@
+#!/usr/bin/env python3
+"""Measures README.md's table of times, and fails if a run takes over twice what that gives.
+
+Run it on an idle machine, with the built program's path in PROGRAM. It takes about ten minutes.
+"""
+import os
+import subprocess
+import time
+
+TWO, THREE, FOUR = [912, 68], [500, 120, 50], [160, 110, 80, 50]
+
+# Each album has its seconds for the report, with a budget, and with dear singles too.
+ALBUMS = [
+    (TWO, ["4: a", "1: a 9, b 1"], 1, 1, 3),
+    (THREE, ["7: a 80, b 15, c 5"], 1, 3, 20),
+    (THREE, ["10: a 80, b 15, c 5"], 1, 3, 20),
+    (THREE, ["19: a 80, b 15, c 5"], 1, 3, 20),
+    (FOUR, ["3: a", "2: a 30, b 45, c 20, d 5"], 10, 30, 60),
+    (FOUR, ["1: a 60, b 25, c 10, d 5"], 10, 30, 60),
+]
+
+
+def measure(sizes, slots, duplicates, single, limit, options, seconds):
+    text = f"pack price: 1\nsingle price: {single}\norder limit: {limit}\n"
+    text += f"duplicates in a pack: {duplicates}\n"
+    text += "".join(f"class {name}: {name}1-{size}\n" for name, size in zip("abcde", sizes))
+    text += "".join(f"slots {slot}\n" for slot in slots)
+    start = time.monotonic()
+    subprocess.run([os.environ["PROGRAM"], "-", *options], input=text, text=True, check=True,
+                   capture_output=True, timeout=2 * seconds)
+    return f"{time.monotonic() - start:.1f}"
+
+
+runs = [("0.40", 50, []), ("0.40", 50, ["--budget", "300"]), ("10", 1000, ["--budget", "300"])]
+for sizes, slots, *limits in ALBUMS:
+    for duplicates in "no", "yes":
+        times = [measure(sizes, slots, duplicates, *run, most) for run, most in zip(runs, limits)]
+        print(sizes, slots, f"duplicates {duplicates}:", *times, flush=True)
