@@ -26,15 +26,15 @@ pub fn rows(advisor: Advisor, missing: [Int], budgets: [Nat], milestones: [Steps
       .map(amount => Row { amount, advised: certain, best: certain, packs_alone: certain })
   }
 
-  opener = Opener(advisor.pack, missing)
-  advised = Advised(advisor, missing, opener)
+  var opener = Opener(advisor.pack, missing)
+  advised = Advised(advisor, missing, edit opener)
   var completion = Completion(advisor.pack, missing), shared = Spread(opener), found = List<Row>()
   for amount in in_order(budgets + milestones.map(target => advised.amount_for(target))) {
     packs = spending.most_packs(prices, amount, 0) else panic("ordering nothing costs nothing")
     found.push(Row {
       amount,
       advised: advised.chance(amount),
-      best: best_chance(advisor, missing, amount, edit shared, opener),
+      best: best_chance(advisor, missing, amount, edit shared, edit opener),
       packs_alone: completion.chance(packs),
     })
   }
@@ -117,7 +117,7 @@ fn to_steps(chance: F64) -> Steps {
 // How following the advice turns out. `at_worst` is none if there's no end to what it may cost.
 type Advised { prices: Prices, at_worst: Purchase?, legs: List<Leg> }
 
-fn Advised.new(advisor: Advisor, missing: [Int], opener: Opener) -> Advised {
+fn Advised.new(advisor: Advisor, missing: [Int], edit opener: Opener) -> Advised {
   prices = advisor.prices
   if advisor.advise(missing) is :order {
     return Advised { prices, at_worst: Purchase { packs: 0, singles: missing.sum() }, legs: [] }
@@ -129,7 +129,7 @@ fn Advised.new(advisor: Advisor, missing: [Int], opener: Opener) -> Advised {
   Advised {
     prices,
     at_worst: if always_ends { one_unlucky_pack(advisor.pack, missing) } else { none },
-    legs: spread.buy(opener, none, state => advisor.advise(state) is :order),
+    legs: spread.buy(edit opener, none, state => advisor.advise(state) is :order),
   }
 }
 
@@ -168,7 +168,7 @@ fn best_chance(
   missing: [Int],
   amount: Nat,
   edit shared: Spread,
-  opener: Opener,
+  edit opener: Opener,
 ) -> Steps {
   prices = advisor.prices
   sure_ways = [
@@ -178,12 +178,12 @@ fn best_chance(
   if sure_ways.any(purchase => purchase.is_within(prices, amount)) { return certain }
 
   if spending.most_packs(prices, amount, prices.limit) is some(packs) {
-    _ = shared.buy(opener, packs, state => state.sum() <= prices.limit)
+    _ = shared.buy(edit opener, packs, state => state.sum() <= prices.limit)
   }
 
   var own = shared.fork()
   while not own.is_settled() and spending.next_stretch(prices, amount, own.packs) is some(stretch) {
-    _ = own.buy(opener, stretch.until, state => state.sum() <= stretch.singles)
+    _ = own.buy(edit opener, stretch.until, state => state.sum() <= stretch.singles)
   }
 
   to_steps(own.ordered)

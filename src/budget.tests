@@ -23,7 +23,8 @@ fn is_rounded_down(steps: Steps, chance: F64) -> Bool {
 }
 
 fn advised_for(advisor: Advisor, missing: [Int]) -> Advised {
-  Advised(advisor, missing, Opener(advisor.pack, missing))
+  var opener = Opener(advisor.pack, missing)
+  Advised(advisor, missing, edit opener)
 }
 
 test "the advice's chance is the exact one, and only a certainty is certain" (

@@ -1,54 +1,72 @@
-// The states that an album may be in, with their chances.
-//
-// The album's *long* class is the one that lacks the most. A *strip* is a list of the chances of
-// states that differ only in that class, so that they can all be worked on at once.
+// The states that an album may be in, with their chances. moves.stet says what a strip is.
+import math
 import runtime
 
-// A state that's less likely than this is left out. It would take a hundred billion of them to
-// change a chance by a billionth.
+// A state or a move that's less likely than this is left out. It would take a hundred billion of
+// them to change a chance by a billionth.
 pub const negligible = 1e-20
 
-// Each strip has `width` states, from one with `fewest` missing in the long class upward. Its key
-// is the number that its states would have with none missing there.
-pub data Cases { fewest: Int, width: Int, strips: Map<Int, List<F64>> = Map() }
+// The states of one strip that lack `from..to` of the long class. Their chances start `at` there.
+pub data Span { number: Int, from: Int, to: Int, at: Int }
 
-// Returns no cases, but with room for these and for those with up to `found` more of the long
-// class.
-pub fn Cases.room_for(self, found: Int) -> Cases {
-  more = min(found, @fewest)
-  Cases { fewest: @fewest - more, width: @width + more }
+// The spans go from the highest number down.
+pub type Cases { pub readonly spans: List<Span>, chances: List<F64> }
+
+pub fn Cases.new() -> Cases { Cases { spans: [], chances: [] } }
+
+pub fn Cases.chances_in(self, span: Span) -> [F64] {
+  @chances[span.at..span.at + span.to - span.from]
 }
 
-pub fn Cases.total(self) -> F64 { @strips.map((_, strip) => strip.sum()).sum() }
+pub fn Cases.total(self) -> F64 { math.sum(@chances) }
 
-// Adds `weight` times the chances to a strip, from its state with `fewest` missing upward.
-pub fn Cases.add(edit self, number: Int, fewest: Int, chances: [F64], weight: F64) {
-  edit strip = @strips.get(number) else {
-    @add_strip(number)
-    return @add(number, fewest, chances, weight)
+// Adds a strip that's lower than the others, with the chances of its states from `from` upward.
+// Those at either end are left out if they're negligible.
+pub inline fn Cases.push(edit self, number: Int, from: Int, chances: [F64]) {
+  first = chances.find_where(chance => chance >= negligible) else return
+  last = chances.find_last_where(chance => chance >= negligible) else panic("there's a first")
+
+  // How many states are worth following isn't known ahead, so memory is asked for as they grow. The
+  // lists may be about to move to ones of twice the size.
+  if (@chances.size + chances.size) / batch > @chances.size / batch {
+    check_room(2.0 * @count_bytes())
   }
 
-  from = fewest - @fewest
-  add_times(edit strip[from..from + chances.size], chances, weight)
+  @spans.push(Span { number, from: from + first, to: from + last + 1, at: @chances.size })
+  @chances.extend(chances[first..last + 1])
 }
 
-// How many states are worth following isn't known ahead, so memory is asked for as the strips grow.
-fn Cases.add_strip(edit self, number: Int) {
-  batch = batch_bytes.ceil_div(@strip_bytes())
-  if @strips.size % batch == 0 {
-    // The Map may be about to move to one of twice the size.
-    check_room(F64(batch * @strip_bytes() + 2 * @strips.size * entry_bytes))
+const batch = 4096
+
+// Returns these chances plus `weight` times the others.
+pub simd fn Cases.plus(self, others: Cases, weight: F64) -> Cases {
+  var sum = Cases(), next = 0, strip = List<F64>()
+  for other in others.spans {
+    var own = Span { ..other, to: other.from, at: 0 }
+    while @spans.get(next) is some(span) and span.number >= other.number {
+      if span.number == other.number {
+        own = span
+      } else {
+        sum.push(span.number, span.from, @chances_in(span))
+      }
+
+      next += 1
+    }
+
+    from = min(own.from, other.from)
+    strip.clear()
+    strip.grow_by(max(own.to, other.to) - from, 0.0)
+    strip[own.from - from..own.to - from].copy_from(@chances_in(own))
+    edit shared = strip[other.from - from..other.to - from]
+    for at, chance in others.chances_in(other) { shared[at] += chance * weight }
+    sum.push(other.number, from, strip)
   }
 
-  @strips[number] = List.filled(@width, 0.0)
+  for span in @spans[next..] { sum.push(span.number, span.from, @chances_in(span)) }
+  sum
 }
 
-const batch_bytes = 256 * 1024
-const entry_bytes = 64
-
-fn Cases.strip_bytes(self) -> Int { entry_bytes + 8 * @width }
-
-pub fn Cases.count_bytes(self) -> F64 { F64(@strips.size) * F64(@strip_bytes()) }
+pub fn Cases.count_bytes(self) -> F64 { 32.0 * F64(@spans.size) + 8.0 * F64(@chances.size) }
 
 pub data OutOfMemory {}
 
@@ -56,37 +74,4 @@ pub data OutOfMemory {}
 pub fn check_room(bytes: F64) {
   size = bytes.to_int(0, Size.max_items()) else fail OutOfMemory {}
   if runtime.reserve(size) is none { fail OutOfMemory {} }
-}
-
-// Leaves out the states that are negligible, and narrows the strips to the rest.
-pub fn Cases.trim(edit self) {
-  var from = @width, to = 0
-  for _, edit strip in @strips {
-    for edit chance in strip {
-      chance = if chance < negligible { 0.0 } else { chance }
-    }
-
-    if strip.find_where(chance => chance > 0.0) is some(at) { from = min(from, at) }
-    if strip.find_last_where(chance => chance > 0.0) is some(at) { to = max(to, at + 1) }
-  }
-
-  @strips.retain((_, strip) => strip.any(chance => chance > 0.0))
-  for _, edit strip in @strips {
-    strip.truncate(to)
-    strip.remove_range(0, from)
-  }
-
-  if from < to { (@fewest, @width) = (@fewest + from, to - from) }
-}
-
-pub simd fn add_times(edit sums: [F64], items: [F64], factor: F64) {
-  require sums.size == items.size
-
-  for at in 0..sums.size { sums[at] += items[at] * factor }
-}
-
-pub simd fn add_products(edit sums: [F64], items: [F64], factors: [F64]) {
-  require sums.size == items.size, sums.size == factors.size
-
-  for at in 0..sums.size { sums[at] += items[at] * factors[at] }
 }

@@ -250,6 +250,11 @@ pub fn Moves.chances(self) -> [F64] { @stages[@wheels.size] }
 // Returns the chance of a move to another strip.
 pub fn Moves.chance_of_leaving(self) -> F64 { @chances()[@draws.size..].sum() }
 
+// Returns how many are missing in all, in this strip's state with this count.
+pub fn Moves.count_missing(self, count: Int) -> Int {
+  count + @wheels.sum(wheel => @state[wheel.class])
+}
+
 // Returns how many new stickers a pack adds on average, in this strip's state with this count.
 pub fn Moves.expected_new(self, count: Int) -> F64 {
   var new = F64(count) * @holding[@long]

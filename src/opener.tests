@@ -1,12 +1,13 @@
 import ./count_model { LargerSketch, Many }
 import ./model
 
-fn Opener.by_state(self, states: Cases) -> Map<List<Int>, F64> {
-  var chances = Map<List<Int>, F64>(), state = copy @missing
-  for number, strip in states.strips {
-    @look_up(number, edit state)
-    for at, chance in strip {
-      state[@long] = states.fewest + at
+fn Opener.by_state(edit self, states: Cases) -> Map<List<Int>, F64> {
+  var chances = Map<List<Int>, F64>()
+  for span in states.spans {
+    @moves.look_at(span.number)
+    var state = copy @moves.state
+    for at, chance in states.chances_in(span) {
+      state[@moves.long] = span.from + at
       if chance > 0.0 { chances[state] = chance }
     }
   }
@@ -25,8 +26,8 @@ test "each pack leads where it does in a plain model" (sketch: LargerSketch, lim
   missing = sketch.missing()
   if missing.sum() <= limit { return }
 
-  opener = Opener(game.pack(), missing)
-  var states = opener.start()
+  var opener = Opener(game.pack(), missing)
+  var states = opener.start
   expect opener.by_state(states) == Map.of_pairs([(missing, 1.0)])
   for _ in 0..3 {
     var kept = Map<List<Int>, F64>(), ordered = Map<Int, F64>()
@@ -48,9 +49,9 @@ test "each pack leads where it does in a plain model" (sketch: LargerSketch, lim
 
 test "at the highest rate, the one state that has it is always left" {
   // One pack in 1,000 has the sticker.
-  opener = Opener(model.plain_pack(1000, 1, no_duplicates: false), [1])
-  rate = opener.highest_rate(opener.start())
+  var opener = Opener(model.plain_pack(1000, 1, no_duplicates: false), [1])
+  rate = opener.highest_rate(opener.start)
   expect rate == 0.001
-  opened = opener.open(opener.start(), rate, state => state.sum() == 0)
-  expect opened.left.strips.is_empty() and opened.ordered == Map.of_pairs([(0, 1.0)])
+  opened = opener.open(opener.start, rate, state => state.sum() == 0)
+  expect opened.left.spans.is_empty() and opened.ordered == Map.of_pairs([(0, 1.0)])
 }

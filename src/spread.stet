@@ -12,6 +12,9 @@ import ./opener { Opener }
 // About how many packs are opened before the rate is worked out again.
 const opened_per_leg = 64.0
 
+const few_packs = 32
+const high_rate = 0.35
+
 // Where an album may be after so many `packs`. `ordered` is the chance that the rest has been
 // ordered, and `left` has the states in which it hasn't.
 pub type Spread { pub readonly packs: Nat, pub readonly ordered: F64, left: Cases }
@@ -22,7 +25,7 @@ pub type Spread { pub readonly packs: Nat, pub readonly ordered: F64, left: Case
 pub type Leg { earlier: Nat, packs: Nat, rate: F64, orders: Map<Int, List<F64>> }
 
 pub fn Spread.new(opener: Opener) -> Spread {
-  Spread { packs: Nat.zero(), ordered: 0.0, left: opener.start() }
+  Spread { packs: Nat.zero(), ordered: 0.0, left: opener.start }
 }
 
 // Returns a copy, if there's memory for one.
@@ -32,25 +35,28 @@ pub fn Spread.fork(self) -> Spread {
 }
 
 // Whether there's no chance worth counting that the rest hasn't been ordered.
-pub fn Spread.is_settled(self) -> Bool { @left.strips.is_empty() }
+pub fn Spread.is_settled(self) -> Bool { @left.spans.is_empty() }
 
 // Buys packs until there are `until` in all, or if that's none, until it's settled. The rest is
 // ordered as soon as `orders` is true, which it has to be of a complete album, and of no state that
 // this one may be in now.
-pub fn Spread.buy(edit self, opener: Opener, until: Nat?, orders: fn([Int]) -> Bool) -> List<Leg> {
+pub fn Spread.buy(
+  edit self,
+  edit opener: Opener,
+  until: Nat?,
+  orders: fn([Int]) -> Bool,
+) -> List<Leg> {
   var legs = List<Leg>()
   while not @is_settled() and until != @packs {
-    highest = opener.highest_rate(@left)
+    to_go = until.map(last => last.checked_sub(@packs) else panic("no pack is taken back"))
 
-    // At a high rate, it's quicker just to open every pack.
-    rate = if highest > 0.5 { 1.0 } else { highest }
+    // For a few packs, or at a high rate, it's quicker just to open them all.
+    is_short = to_go is some(few) and few.compare(Nat.from_u64(few_packs)) <= 0
+    highest = if is_short { 1.0 } else { opener.highest_rate(@left) }
+    rate = if highest > high_rate { 1.0 } else { highest }
     var packs = (Integer.from_float(opened_per_leg / rate) else panic("the rate isn't 0")).magnitude
-    if until is some(last) {
-      to_go = last.checked_sub(@packs) else panic("no pack is taken back")
-      if to_go.compare(packs) < 0 { packs = to_go }
-    }
-
-    legs.push(@run_leg(opener, packs, rate, orders))
+    if to_go is some(most) and most.compare(packs) < 0 { packs = most }
+    legs.push(@run_leg(edit opener, packs, rate, orders))
   }
 
   legs
@@ -58,15 +64,14 @@ pub fn Spread.buy(edit self, opener: Opener, until: Nat?, orders: fn([Int]) -> B
 
 fn Spread.run_leg(
   edit self,
-  opener: Opener,
+  edit opener: Opener,
   packs: Nat,
   rate: F64,
   orders: fn([Int]) -> Bool,
 ) -> Leg {
   var leg = Leg { earlier: @packs, packs, rate, orders: Map() }
   weights = chances_of_opening(packs, rate)
-  room = @left.room_for((weights.size - 1) * opener.pack_size)
-  var latest = replace(edit @left, room)
+  var latest = replace(edit @left, Cases())
   for count, weight in weights {
     if count > 0 {
       opened = opener.open(latest, rate, orders)
@@ -77,11 +82,10 @@ fn Spread.run_leg(
       latest = take opened.left
     }
 
-    if weight < negligible { continue }
-    for number, strip in latest.strips { @left.add(number, latest.fewest, strip, weight) }
+    if rate < 1.0 and weight >= negligible { @left = @left.plus(latest, weight) }
   }
 
-  @left.trim()
+  if rate == 1.0 { @left = latest }
   @packs = @packs.add(packs)
   @ordered += leg.chance_of_ordering(_ => @packs)
 

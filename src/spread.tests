@@ -9,9 +9,9 @@ test "the chance of completing matches a plain model, pack by pack" (sketch: Lar
   missing = sketch.missing()
   if missing.sum() == 0 { return }
 
-  opener = Opener(game.pack(), missing)
+  var opener = Opener(game.pack(), missing)
   var whole = Spread(opener), in_parts = Spread(opener)
-  legs = whole.buy(opener, none, is_complete)
+  legs = whole.buy(edit opener, none, is_complete)
   expect whole.is_settled() and (whole.ordered - 1.0).abs() <= 1e-12
 
   // It's the same whether it's read from the legs afterward, or they're cut short there.
@@ -21,7 +21,7 @@ test "the chance of completing matches a plain model, pack by pack" (sketch: Lar
     found = legs.map(leg => leg.chance_of_ordering(_ => packs)).sum()
     expect (found - chances[count]).abs() <= 1e-12
 
-    _ = in_parts.buy(opener, packs, is_complete)
+    _ = in_parts.buy(edit opener, packs, is_complete)
     expect (in_parts.ordered - chances[count]).abs() <= 1e-12
   }
 }
@@ -29,9 +29,9 @@ test "the chance of completing matches a plain model, pack by pack" (sketch: Lar
 test "very rare stickers take no more work, and lose no precision" {
   // Each of the three that are missing is in one pack out of `stickers`.
   stickers = each(1000, 1_000_000_000, 1 << 55)
-  opener = Opener(plain_pack(stickers, 1, no_duplicates: false), [3])
+  var opener = Opener(plain_pack(stickers, 1, no_duplicates: false), [3])
   var spread = Spread(opener)
-  legs = spread.buy(opener, none, is_complete)
+  legs = spread.buy(edit opener, none, is_complete)
   expect legs.size <= 4
 
   for times in [1, 2, 5, 25] {

@@ -3,7 +3,7 @@
 // A pack never leads to a strip with a higher number. So the strips are taken from the highest
 // down, and each has had all that it's going to get by then.
 import math
-import ./cases { negligible }
+import ./cases { check_room, negligible }
 import ./moves { Moves, block, longest_step, padded_size }
 import ./pack { Pack }
 
@@ -44,33 +44,53 @@ pub fn count_bytes(pack: Pack, missing: [Int]) -> F64 {
 // What a strip takes besides its chances, with the ring's spare room.
 const strip_bytes = 128.0
 
+// Returns a strip whose chances are all zero.
+pub inline fn Sweep.new_strip(edit self, number: Int, from: Int, to: Int) -> Strip {
+  chances = @spare.pop() else {
+    check_room(8.0 * F64(@padded_size))
+    return Strip { number, from, to, chances: List.filled(@padded_size, 0.0) }
+  }
+
+  Strip { number, from, to, chances }
+}
+
 // Returns the chances of the strip with this number, which may be added to in `from..to`.
-pub inline fn Sweep.reach(edit self, number: Int, from: Int, to: Int) -> edit [F64] {
-  edit strip = @ring[number & (@ring.size - 1)]
-  if strip.chances.is_empty() {
-    strip = Strip { number, from, to, chances: @spare.pop() else List.filled(@padded_size, 0.0) }
+pub inline fn Sweep.reach(edit self, number: Int, from: Int, to: Int) -> edit [F64]
+    fails cases.OutOfMemory {
+  place = number & (@ring.size - 1)
+  if @ring[place].chances.is_empty() {
+    @ring[place] = @new_strip(number, from, to)
     @waiting.push(number, (a, b) => a > b)
   }
 
+  edit strip = @ring[place]
   (strip.from, strip.to) = (min(strip.from, from), max(strip.to, to))
   strip.chances[..]
 }
 
-// Takes the highest strip that has been reached.
-pub inline fn Sweep.next(edit self) -> Strip? {
-  number = try @waiting.pop((a, b) => a > b)
+// Takes the highest strip that has been reached, unless its number is below the `lowest`.
+pub inline fn Sweep.next(edit self, lowest: Int = 0) -> Strip? {
+  number = try @waiting.peek()
+  if number < lowest { return none }
+  @waiting.pop((a, b) => a > b)
   replace(edit @ring[number & (@ring.size - 1)], Strip {})
 }
 
-// Keeps the list of a strip that's been taken, to use again.
+// Keeps the list of a strip that's finished with, to use again.
 pub inline fn Sweep.put_back(edit self, take strip: Strip) {
   for at in strip.from..strip.to by block { store(edit strip.chances, at, zeros) }
   @spare.push(take strip.chances)
 }
 
+// Each chance of a new sticker is divided by `rate`. With `keeps_own`, what stays in a strip is
+// passed on too, to a strip with the same number.
+pub data Opening { rate: F64 = 1.0, keeps_own: Bool = false }
+
 // Opens as many packs in each state as the strip says, and passes on what leaves the strip. That's
 // the one which `moves` is looking at.
-pub simd fn Sweep.pass_on(edit self, moves: Moves, strip: Strip) {
+pub simd fn Sweep.pass_on(edit self, moves: Moves, strip: Strip, opening: Opening = Opening {}) {
+  scale = 1.0 / opening.rate
+  staying = 1.0 - moves.chance_of_leaving() * scale
   draws = moves.draws.size
   from = max(strip.from - (moves.draws[draws - 1].by_new.size - 1), 0)
   blocks = (strip.to - from).ceil_div(block)
@@ -79,6 +99,7 @@ pub simd fn Sweep.pass_on(edit self, moves: Moves, strip: Strip) {
     at = from + index * block
     here = load(strip.chances, at)
     totals = plus_times(totals, here, 1.0)
+    var own = plus_times(zeros, here, staying)
     for place, draw in moves.draws {
       var with_new = zeros
       for new in 1..draw.by_new.size {
@@ -87,10 +108,20 @@ pub simd fn Sweep.pass_on(edit self, moves: Moves, strip: Strip) {
       }
 
       @drawn[index * draws + place] = plus_products(with_new, here, load(draw.by_new[0], at))
+
+      // This goes by the chance of a new sticker, as that of none would lose a very small one.
+      weight = moves.chances()[place] * scale
+      own = plus_times(own, with_new, weight)
+      own = plus_times(own, plus_products(zeros, here, load(draw.any_new, at)), -weight)
+    }
+
+    if opening.keeps_own {
+      edit kept = @reach(strip.number, from, strip.to)
+      store(edit kept, at, plus_times(load(kept, at), own, 1.0))
     }
   }
 
-  total = math.sum(totals)
+  total = math.sum(totals) * scale
   for move in moves.all[1..] {
     chances = moves.chances()[move.first..move.first + move.draws.size]
     if total * chances.sum() < negligible { continue }
@@ -98,7 +129,7 @@ pub simd fn Sweep.pass_on(edit self, moves: Moves, strip: Strip) {
     for index in 0..blocks {
       var sums = load(reached, from + index * block)
       for at, place in move.draws {
-        sums = plus_times(sums, @drawn[index * draws + place], chances[at])
+        sums = plus_times(sums, @drawn[index * draws + place], chances[at] * scale)
       }
 
       store(edit reached, from + index * block, sums)

@@ -21,8 +21,12 @@ def run(sizes, memory, *options):
     return ended.returncode, ended.stdout, ended.stderr.replace(NOTICE, "", 1)
 
 
-# Memory runs out while the states are followed in the first album, and before that in the second.
-for sizes in [40] * 4, [100_000]:
+# A budget starts with no more memory than the expected cost, however long a class is.
+code, report, said = run([100_000], "16M", "--budget", "50")
+assert (code, said) == (0, "") and TITLE in report, said
+
+# It runs out while the states are followed.
+for sizes in [40] * 4, [20] * 5:
     code, report, _ = run(sizes, "16M")
     assert code == 0, sizes
     refusal = "album: there isn't enough memory to work out the chances within a budget\n"
