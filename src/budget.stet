@@ -4,6 +4,7 @@
 // Other chances are in floating point.
 import big { Nat }
 import ./advice { Advisor, Prices }
+import ./cases { negligible }
 import ./completion { Completion, Steps, certain }
 import ./opener { Opener }
 import ./pack { Pack }
@@ -27,10 +28,43 @@ pub fn rows(advisor: Advisor, missing: [Int], budgets: [Nat], milestones: [Steps
   }
 
   var opener = Opener(advisor.pack, missing)
-  advised = Advised(advisor, missing, edit opener)
-  var completion = Completion(advisor.pack, missing), shared = Spread(opener), found = List<Row>()
+  found = find_rows(
+    advisor,
+    missing,
+    budgets,
+    milestones,
+    edit opener,
+    first_cutoff,
+  ) catch InDoubt(_) {
+    find_rows(advisor, missing, budgets, milestones, edit opener, negligible) catch InDoubt(_) {
+      panic("what's negligible leaves no doubt")
+    }
+  }
+
+  reconciled(found)
+}
+
+// Leaving out the states that are less likely than this takes about half the time, and seldom
+// leaves a row in doubt.
+const first_cutoff = 1e-15
+
+// The states that were left out could change a row.
+type InDoubt {}
+
+fn find_rows(
+  advisor: Advisor,
+  missing: [Int],
+  budgets: [Nat],
+  milestones: [Steps],
+  edit opener: Opener,
+  cutoff: F64,
+) -> List<Row> {
+  var shared = Spread(opener, cutoff)
+  advised = Advised(advisor, missing, shared, edit opener)
+  var completion = Completion(advisor.pack, missing), found = List<Row>()
   for amount in in_order(budgets + milestones.map(target => advised.amount_for(target))) {
-    packs = spending.most_packs(prices, amount, 0) else panic("ordering nothing costs nothing")
+    packs =
+      spending.most_packs(advisor.prices, amount, 0) else panic("ordering nothing costs nothing")
     found.push(Row {
       amount,
       advised: advised.chance(amount),
@@ -39,7 +73,7 @@ pub fn rows(advisor: Advisor, missing: [Int], budgets: [Nat], milestones: [Steps
     })
   }
 
-  reconciled(found)
+  found
 }
 
 fn in_order(take amounts: List<Nat>) -> List<Nat> {
@@ -114,49 +148,77 @@ fn to_steps(chance: F64) -> Steps {
   min(steps, certain - 1)
 }
 
-// How following the advice turns out. `at_worst` is none if there's no end to what it may cost.
-type Advised { prices: Prices, at_worst: Purchase?, legs: List<Leg> }
+// Rounds down a chance that may really be up to `doubt` higher, if that makes no difference.
+fn to_sure_steps(chance: F64, doubt: F64) -> Steps {
+  if to_steps(min(chance + doubt, 1.0)) > to_steps(chance) { fail InDoubt {} }
+  to_steps(chance)
+}
 
-fn Advised.new(advisor: Advisor, missing: [Int], edit opener: Opener) -> Advised {
+// How following the advice turns out. `at_worst` is none if there's no end to what it may cost.
+type Advised { prices: Prices, at_worst: Purchase?, legs: List<Leg>, doubt: F64 }
+
+fn Advised.new(advisor: Advisor, missing: [Int], start: Spread, edit opener: Opener) -> Advised {
   prices = advisor.prices
   if advisor.advise(missing) is :order {
-    return Advised { prices, at_worst: Purchase { packs: 0, singles: missing.sum() }, legs: [] }
+    return Advised {
+      prices,
+      at_worst: Purchase { packs: 0, singles: missing.sum() },
+      legs: [],
+      doubt: 0.0,
+    }
   }
 
   always_ends =
     unluckiest_states(advisor.pack, missing).all(state => advisor.advise(state) is :order)
-  var spread = Spread(opener)
+  var spread = start.fork()
+  legs = spread.buy(edit opener, none, state => advisor.advise(state) is :order)
   Advised {
     prices,
     at_worst: if always_ends { one_unlucky_pack(advisor.pack, missing) } else { none },
-    legs: spread.buy(edit opener, none, state => advisor.advise(state) is :order),
+    legs,
+    doubt: spread.doubt(),
   }
 }
 
 fn Advised.chance(self, amount: Nat) -> Steps {
-  if @at_worst is some(purchase) and purchase.is_within(@prices, amount) { return certain }
+  if @is_certain(amount) { certain } else { to_sure_steps(@chance_in_legs(amount), @doubt) }
+}
+
+fn Advised.is_certain(self, amount: Nat) -> Bool {
+  @at_worst is some(purchase) and purchase.is_within(@prices, amount)
+}
+
+fn Advised.chance_in_legs(self, amount: Nat) -> F64 {
   var chance = 0.0
   for leg in @legs {
     chance += leg.chance_of_ordering(singles => spending.most_packs(@prices, amount, singles))
   }
 
-  to_steps(chance)
+  chance
 }
 
 // Returns the least amount that gives at least this chance.
 fn Advised.amount_for(self, target: Steps) -> Nat {
   require target < certain
 
-  if @chance(Nat.zero()) >= target { return Nat.zero() }
+  if @reaches(Nat.zero(), target) { return Nat.zero() }
   cent = Nat.from_u64(1)
   var too_little = Nat.zero(), enough = cent
-  while @chance(enough) < target { (too_little, enough) = (enough, enough.shl(1)) }
+  while not @reaches(enough, target) { (too_little, enough) = (enough, enough.shl(1)) }
   while too_little.add(cent) != enough {
     middle = too_little.add(enough).shr(1)
-    if @chance(middle) >= target { enough = middle } else { too_little = middle }
+    if @reaches(middle, target) { enough = middle } else { too_little = middle }
   }
 
   enough
+}
+
+fn Advised.reaches(self, amount: Nat, target: Steps) -> Bool {
+  if @is_certain(amount) { return true }
+  chance = @chance_in_legs(amount)
+  if to_steps(chance) >= target { return true }
+  if to_steps(min(chance + @doubt, 1.0)) >= target { fail InDoubt {} }
+  false
 }
 
 // Returns the chance by ordering as soon as the limit and the money allow.
@@ -186,5 +248,5 @@ fn best_chance(
     _ = own.buy(edit opener, stretch.until, state => state.sum() <= stretch.singles)
   }
 
-  to_steps(own.ordered)
+  to_sure_steps(own.ordered, own.doubt())
 }

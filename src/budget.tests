@@ -24,7 +24,7 @@ fn is_rounded_down(steps: Steps, chance: F64) -> Bool {
 
 fn advised_for(advisor: Advisor, missing: [Int]) -> Advised {
   var opener = Opener(advisor.pack, missing)
-  Advised(advisor, missing, edit opener)
+  Advised(advisor, missing, Spread(opener, negligible), edit opener)
 }
 
 test "the advice's chance is the exact one, and only a certainty is certain" (
@@ -139,6 +139,41 @@ test "each column matches a plain model, at every amount" (sketch: LargerSketch,
     expect is_rounded_down(row.advised, advised[amount]) and is_rounded_down(row.best, best[amount])
     expect is_rounded_down(row.packs_alone, packs_alone[amount])
   }
+}
+
+test "however much is left out, a row is either right or in doubt" (
+  sketch: LargerSketch,
+  paid: Paid,
+  amount: u8,
+) {
+  set_time_limit(120s)
+  missing = sketch.missing()
+  advisor = Advisor(sketch.game().pack(), paid.terms().prices())
+  var opener = Opener(advisor.pack, missing)
+  budgets = [cents(amount)]
+  targets = [usual_milestones[Int(amount) % 9]]
+  exact = find_rows(advisor, missing, budgets, targets, edit opener, negligible)
+  for cutoff in [1e-2, 1e-4, 1e-6, 1e-7, 1e-9] {
+    found = find_rows(advisor, missing, budgets, targets, edit opener, cutoff) catch InDoubt(_) {
+      continue
+    }
+
+    expect found == exact
+  }
+}
+
+test "rows that the first cutoff leaves in doubt are worked out again" {
+  // One more pack adds less to the chance than the first cutoff leaves out.
+  advisor = Advisor(model.plain_pack(10_000_000_000_000, 1, no_duplicates: false), Prices {
+    pack: 0.01,
+    single: 0.01,
+    limit: 0,
+  })
+
+  var opener = Opener(advisor.pack, [100])
+  expect find_rows(advisor, [100], [], [10_000], edit opener, first_cutoff) fails InDoubt {}
+  found = rows(advisor, [100], [], [10_000])
+  expect found == reconciled(find_rows(advisor, [100], [], [10_000], edit opener, negligible))
 }
 
 test "with nothing to order, all three columns are the exact chance by packs" {

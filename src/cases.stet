@@ -2,17 +2,18 @@
 import math
 import runtime
 
-// A state or a move that's less likely than this is left out. It would take a hundred billion of
-// them to change a chance by a billionth.
+// A state or a move that's less likely than this can always be left out. It would take a hundred
+// billion of them to change a chance by a billionth.
 pub const negligible = 1e-20
 
 // The states of one strip that lack `from..to` of the long class. Their chances start `at` there.
 pub data Span { number: Int, from: Int, to: Int, at: Int }
 
-// The spans go from the highest number down.
-pub type Cases { pub readonly spans: List<Span>, chances: List<F64> }
+// The spans go from the highest number down. States that are less likely than the `cutoff` may be
+// left out, both here and in the cases that these lead to.
+pub type Cases { pub readonly cutoff: F64, pub readonly spans: List<Span>, chances: List<F64> }
 
-pub fn Cases.new() -> Cases { Cases { spans: [], chances: [] } }
+pub fn Cases.new(cutoff: F64) -> Cases { Cases { cutoff, spans: [], chances: [] } }
 
 pub fn Cases.chances_in(self, span: Span) -> [F64] {
   @chances[span.at..span.at + span.to - span.from]
@@ -21,10 +22,10 @@ pub fn Cases.chances_in(self, span: Span) -> [F64] {
 pub fn Cases.total(self) -> F64 { math.sum(@chances) }
 
 // Adds a strip that's lower than the others, with the chances of its states from `from` upward.
-// Those at either end are left out if they're negligible.
+// Those at either end are left out if they're less likely than the `cutoff`.
 pub inline fn Cases.push(edit self, number: Int, from: Int, chances: [F64]) {
-  first = chances.find_where(chance => chance >= negligible) else return
-  last = chances.find_last_where(chance => chance >= negligible) else panic("there's a first")
+  first = chances.find_where(chance => chance >= @cutoff) else return
+  last = chances.find_last_where(chance => chance >= @cutoff) else panic("there's a first")
 
   // How many states are worth following isn't known ahead, so memory is asked for as they grow. The
   // lists may be about to move to ones of twice the size.
@@ -40,7 +41,7 @@ const batch = 4096
 
 // Returns these chances plus `weight` times the others.
 pub simd fn Cases.plus(self, others: Cases, weight: F64) -> Cases {
-  var sum = Cases(), next = 0, strip = List<F64>()
+  var sum = Cases(@cutoff), next = 0, strip = List<F64>()
   for other in others.spans {
     var own = Span { ..other, to: other.from, at: 0 }
     while @spans.get(next) is some(span) and span.number >= other.number {

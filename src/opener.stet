@@ -1,6 +1,6 @@
 // Opens a pack in every state that the album may be in, and gives the states that it may be in
 // then.
-import ./cases { Cases, negligible }
+import ./cases { Cases }
 import ./moves { Moves }
 import ./pack { Pack }
 import ./sweep { Opening, Sweep }
@@ -9,16 +9,26 @@ import ./sweep { Opening, Sweep }
 // states in which it wasn't.
 pub data Opened { left: Cases, ordered: Map<Int, F64> }
 
-// `start` is the state that the album is in now, which is certain.
-pub type Opener { pub readonly start: Cases, moves: Moves, sweep: Sweep }
+// The album is now in the `first_strip`, and lacks `first_count` of the long class.
+pub type Opener { first_strip: Int, first_count: Int, moves: Moves, sweep: Sweep }
 
 pub fn Opener.new(pack: Pack, missing: [Int]) -> Opener {
   require pack.could_miss(missing)
 
   moves = Moves(pack, missing)
-  var start = Cases()
-  start.push(moves.strip, missing[moves.long], [1.0])
-  Opener { start, sweep: Sweep(pack, missing, moves.draws.size), moves }
+  Opener {
+    first_strip: moves.strip,
+    first_count: missing[moves.long],
+    sweep: Sweep(pack, missing, moves.draws.size),
+    moves,
+  }
+}
+
+// Returns the state that the album is in now, which is certain.
+pub fn Opener.start(self, cutoff: F64) -> Cases {
+  var start = Cases(cutoff)
+  start.push(@first_strip, @first_count, [1.0])
+  start
 }
 
 // Opens a pack, and orders the rest in each state for which `orders` is true. If it's true of one,
@@ -27,13 +37,13 @@ pub fn Opener.new(pack: Pack, missing: [Int]) -> Opener {
 // With a `rate` below one, the pack stands for 1 / rate packs, of which all the others add nothing.
 // No state in `before` may have a higher chance than that of a new sticker.
 pub simd fn Opener.open(edit self, before: Cases, rate: F64, orders: fn([Int]) -> Bool) -> Opened {
-  var opened = Opened { left: Cases(), ordered: Map() }
+  var opened = Opened { left: Cases(before.cutoff), ordered: Map() }
   for span in before.spans {
     @take_strips(span.number + 1, edit opened, orders)
     var strip = @sweep.new_strip(span.number, span.from, span.to)
     strip.chances[span.from..span.to].copy_from(before.chances_in(span))
     @moves.look_at(span.number)
-    @sweep.pass_on(@moves, strip, Opening { rate, keeps_own: true })
+    @sweep.pass_on(@moves, strip, Opening { rate, cutoff: before.cutoff, keeps_own: true })
     @sweep.put_back(strip)
   }
 
@@ -54,7 +64,7 @@ inline fn Opener.take_strips(
     buying = @moves.first_to_buy(strip.from, strip.to, orders)
     for count in strip.from..buying {
       chance = strip.chances[count]
-      if chance >= negligible {
+      if chance >= opened.left.cutoff {
         opened.ordered.get_or_insert(@moves.count_missing(count), 0.0) += chance
       }
     }

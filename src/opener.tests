@@ -27,7 +27,7 @@ test "each pack leads where it does in a plain model" (sketch: LargerSketch, lim
   if missing.sum() <= limit { return }
 
   var opener = Opener(game.pack(), missing)
-  var states = opener.start
+  var states = opener.start(cases.negligible)
   expect opener.by_state(states) == Map.of_pairs([(missing, 1.0)])
   for _ in 0..3 {
     var kept = Map<List<Int>, F64>(), ordered = Map<Int, F64>()
@@ -50,8 +50,8 @@ test "each pack leads where it does in a plain model" (sketch: LargerSketch, lim
 test "at the highest rate, the one state that has it is always left" {
   // One pack in 1,000 has the sticker.
   var opener = Opener(model.plain_pack(1000, 1, no_duplicates: false), [1])
-  rate = opener.highest_rate(opener.start)
+  rate = opener.highest_rate(opener.start(cases.negligible))
   expect rate == 0.001
-  opened = opener.open(opener.start, rate, state => state.sum() == 0)
+  opened = opener.open(opener.start(cases.negligible), rate, state => state.sum() == 0)
   expect opened.left.spans.is_empty() and opened.ordered == Map.of_pairs([(0, 1.0)])
 }

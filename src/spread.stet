@@ -24,8 +24,8 @@ pub type Spread { pub readonly packs: Nat, pub readonly ordered: F64, left: Case
 // so on.
 pub type Leg { earlier: Nat, packs: Nat, rate: F64, orders: Map<Int, List<F64>> }
 
-pub fn Spread.new(opener: Opener) -> Spread {
-  Spread { packs: Nat.zero(), ordered: 0.0, left: opener.start }
+pub fn Spread.new(opener: Opener, cutoff: F64) -> Spread {
+  Spread { packs: Nat.zero(), ordered: 0.0, left: opener.start(cutoff) }
 }
 
 // Returns a copy, if there's memory for one.
@@ -36,6 +36,18 @@ pub fn Spread.fork(self) -> Spread {
 
 // Whether there's no chance worth counting that the rest hasn't been ordered.
 pub fn Spread.is_settled(self) -> Bool { @left.spans.is_empty() }
+
+// Returns how much higher a chance of ordering may really be, because of the states that were left
+// out. If they were all negligible, that counts as nothing.
+pub fn Spread.doubt(self) -> F64 {
+  left_out = 1.0 - @ordered - @left.total()
+  if @left.cutoff > negligible and left_out > 0.0 { return left_out }
+
+  // This catches too much being left out as negligible, or lost in rounding.
+  if not (left_out.abs() <= 1e-9) { panic("an album's chances total one") }
+
+  0.0
+}
 
 // Buys packs until there are `until` in all, or if that's none, until it's settled. The rest is
 // ordered as soon as `orders` is true, which it has to be of a complete album, and of no state that
@@ -71,7 +83,7 @@ fn Spread.run_leg(
 ) -> Leg {
   var leg = Leg { earlier: @packs, packs, rate, orders: Map() }
   weights = chances_of_opening(packs, rate)
-  var latest = replace(edit @left, Cases())
+  var latest = replace(edit @left, Cases(@left.cutoff))
   for count, weight in weights {
     if count > 0 {
       opened = opener.open(latest, rate, orders)
@@ -88,10 +100,6 @@ fn Spread.run_leg(
   if rate == 1.0 { @left = latest }
   @packs = @packs.add(packs)
   @ordered += leg.chance_of_ordering(_ => @packs)
-
-  // This catches too much being left out as negligible, or lost in rounding.
-  if not ((@ordered + @left.total() - 1.0).abs() <= 1e-9) { panic("an album's chances total one") }
-
   leg
 }
 

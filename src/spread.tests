@@ -10,7 +10,7 @@ test "the chance of completing matches a plain model, pack by pack" (sketch: Lar
   if missing.sum() == 0 { return }
 
   var opener = Opener(game.pack(), missing)
-  var whole = Spread(opener), in_parts = Spread(opener)
+  var whole = Spread(opener, negligible), in_parts = Spread(opener, negligible)
   legs = whole.buy(edit opener, none, is_complete)
   expect whole.is_settled() and (whole.ordered - 1.0).abs() <= 1e-12
 
@@ -30,7 +30,7 @@ test "very rare stickers take no more work, and lose no precision" {
   // Each of the three that are missing is in one pack out of `stickers`.
   stickers = each(1000, 1_000_000_000, 1 << 55)
   var opener = Opener(plain_pack(stickers, 1, no_duplicates: false), [3])
-  var spread = Spread(opener)
+  var spread = Spread(opener, negligible)
   legs = spread.buy(edit opener, none, is_complete)
   expect legs.size <= 4
 

@@ -78,13 +78,14 @@ pub inline fn Sweep.next(edit self, lowest: Int = 0) -> Strip? {
 
 // Keeps the list of a strip that's finished with, to use again.
 pub inline fn Sweep.put_back(edit self, take strip: Strip) {
-  for at in strip.from..strip.to by block { store(edit strip.chances, at, zeros) }
+  for at in strip.from..strip.to by block { strip.chances[at..at + block].copy_from(zeros) }
   @spare.push(take strip.chances)
 }
 
-// Each chance of a new sticker is divided by `rate`. With `keeps_own`, what stays in a strip is
-// passed on too, to a strip with the same number.
-pub data Opening { rate: F64 = 1.0, keeps_own: Bool = false }
+// Each chance of a new sticker is divided by `rate`, and a move that's less likely than the
+// `cutoff` is left out. With `keeps_own`, what stays in a strip is passed on too, to one with the
+// same number.
+pub data Opening { rate: F64 = 1.0, cutoff: F64 = negligible, keeps_own: Bool = false }
 
 // Opens as many packs in each state as the strip says, and passes on what leaves the strip. That's
 // the one which `moves` is looking at.
@@ -97,42 +98,45 @@ pub simd fn Sweep.pass_on(edit self, moves: Moves, strip: Strip, opening: Openin
   var totals = zeros
   for index in 0..blocks {
     at = from + index * block
-    here = load(strip.chances, at)
-    totals = plus_times(totals, here, 1.0)
-    var own = plus_times(zeros, here, staying)
+    here = block_at(strip.chances, at)
+    add_times(edit totals, here, 1.0)
+    var with_any = zeros, own = zeros
     for place, draw in moves.draws {
-      var with_new = zeros
+      var drawn = zeros
       for new in 1..draw.by_new.size {
-        with_new =
-          plus_products(with_new, load(strip.chances, at + new), load(draw.by_new[new], at + new))
+        add_products(
+          edit drawn,
+          block_at(strip.chances, at + new),
+          block_at(draw.by_new[new], at + new),
+        )
       }
 
-      @drawn[index * draws + place] = plus_products(with_new, here, load(draw.by_new[0], at))
-
-      // This goes by the chance of a new sticker, as that of none would lose a very small one.
       weight = moves.chances()[place] * scale
-      own = plus_times(own, with_new, weight)
-      own = plus_times(own, plus_products(zeros, here, load(draw.any_new, at)), -weight)
+      add_times(edit own, drawn, weight)
+      add_times(edit with_any, block_at(draw.any_new, at), weight)
+      add_products(edit drawn, here, block_at(draw.by_new[0], at))
+      @drawn[index * draws + place] = drawn
     }
 
     if opening.keeps_own {
-      edit kept = @reach(strip.number, from, strip.to)
-      store(edit kept, at, plus_times(load(kept, at), own, 1.0))
+      // This goes by the chance of a new sticker, as that of none would lose a very small one.
+      for lane in 0..block { own[lane] += here[lane] * (staying - with_any[lane]) }
+      add_block(edit @reach(strip.number, from, strip.to), at, own)
     }
   }
 
   total = math.sum(totals) * scale
   for move in moves.all[1..] {
     chances = moves.chances()[move.first..move.first + move.draws.size]
-    if total * chances.sum() < negligible { continue }
+    if total * chances.sum() < opening.cutoff { continue }
     edit reached = @reach(strip.number - move.step, from, strip.to)
     for index in 0..blocks {
-      var sums = load(reached, from + index * block)
+      var sums = zeros
       for at, place in move.draws {
-        sums = plus_times(sums, @drawn[index * draws + place], chances[at] * scale)
+        add_times(edit sums, @drawn[index * draws + place], chances[at] * scale)
       }
 
-      store(edit reached, from + index * block, sums)
+      add_block(edit reached, from + index * block, sums)
     }
   }
 }
@@ -141,24 +145,21 @@ type Block = [F64; block]
 
 const zeros: Block = [0.0; block]
 
-inline fn load(chances: [F64], at: Int) -> Block {
-  part = chances[at..at + block]
-  var loaded = zeros
-  for lane in 0..block { loaded[lane] = part[lane] }
-  loaded
+inline fn block_at(chances: [F64], at: Int) -> [F64] { chances[at..at + block] }
+
+inline fn add_block(edit chances: [F64], at: Int, items: Block) {
+  edit sums = chances[at..at + block]
+  for lane in 0..block { sums[lane] += items[lane] }
 }
 
-inline fn store(edit chances: [F64], at: Int, items: Block) {
-  edit part = chances[at..at + block]
-  for lane in 0..block { part[lane] = items[lane] }
-}
+inline fn add_times(edit sums: Block, items: [F64], factor: F64) {
+  require items.size == block
 
-inline fn plus_times(take sums: Block, items: Block, factor: F64) -> Block {
   for lane in 0..block { sums[lane] += items[lane] * factor }
-  sums
 }
 
-inline fn plus_products(take sums: Block, items: Block, factors: Block) -> Block {
+inline fn add_products(edit sums: Block, items: [F64], factors: [F64]) {
+  require items.size == block, factors.size == block
+
   for lane in 0..block { sums[lane] += items[lane] * factors[lane] }
-  sums
 }
