@@ -59,10 +59,21 @@ fn find_rows(
   edit opener: Opener,
   cutoff: F64,
 ) -> List<Row> {
+  // Every way of buying starts with the packs after which too many are missing to order.
+  limit = advisor.prices.limit
   var shared = Spread(opener, cutoff)
+  if missing.sum() > limit {
+    _ = shared.buy_short_of_orders(edit opener, none, state => state.sum() <= limit)
+  }
+
   advised = Advised(advisor, missing, shared, edit opener)
+  amounts = in_order(budgets + milestones.map(target => advised.amount_for(target)))
+  if amounts.last_where(amount => not can_be_certain(advisor, missing, amount)) is some(largest) {
+    buy_while_too_dear(advisor.prices, largest, edit shared, edit opener)
+  }
+
   var completion = Completion(advisor.pack, missing), found = List<Row>()
-  for amount in in_order(budgets + milestones.map(target => advised.amount_for(target))) {
+  for amount in amounts {
     packs =
       spending.most_packs(advisor.prices, amount, 0) else panic("ordering nothing costs nothing")
     found.push(Row {
@@ -157,6 +168,7 @@ fn to_sure_steps(chance: F64, doubt: F64) -> Steps {
 // How following the advice turns out. `at_worst` is none if there's no end to what it may cost.
 type Advised { prices: Prices, at_worst: Purchase?, legs: List<Leg>, doubt: F64 }
 
+// `start` may have had packs already, if the advice was to buy them all.
 fn Advised.new(advisor: Advisor, missing: [Int], start: Spread, edit opener: Opener) -> Advised {
   prices = advisor.prices
   if advisor.advise(missing) is :order {
@@ -221,10 +233,35 @@ fn Advised.reaches(self, amount: Nat, target: Steps) -> Bool {
   false
 }
 
+// Buys the packs after which this amount wouldn't pay for the rest, and so no smaller one would.
+fn buy_while_too_dear(prices: Prices, amount: Nat, edit shared: Spread, edit opener: Opener) {
+  while spending.next_stretch(prices, amount, shared.packs) is some(stretch) {
+    // The packs that a full order could follow are shared anyway, in `best_chance`.
+    if stretch.singles == prices.limit { return }
+    if not shared.buy_short_of_orders(
+      edit opener,
+      stretch.until,
+      state => state.sum() <= stretch.singles,
+    ) {
+      return
+    }
+  }
+}
+
+// Whether some way of buying is certain to finish for this amount.
+fn can_be_certain(advisor: Advisor, missing: [Int], amount: Nat) -> Bool {
+  sure_ways = [
+    Purchase { packs: 0, singles: missing.sum() },
+    one_unlucky_pack(advisor.pack, missing),
+  ]
+  sure_ways.any(purchase => purchase.is_within(advisor.prices, amount))
+}
+
 // Returns the chance by ordering as soon as the limit and the money allow.
 //
 // That's the same for every amount, for as long as it would pay for a full order. `shared` has
-// those packs, so it has to be given the amounts from the smallest up.
+// those packs, so it has to be given the amounts from the smallest up. It may also be further on,
+// if this amount couldn't have ordered yet.
 fn best_chance(
   advisor: Advisor,
   missing: [Int],
@@ -232,13 +269,9 @@ fn best_chance(
   edit shared: Spread,
   edit opener: Opener,
 ) -> Steps {
-  prices = advisor.prices
-  sure_ways = [
-    Purchase { packs: 0, singles: missing.sum() },
-    one_unlucky_pack(advisor.pack, missing),
-  ]
-  if sure_ways.any(purchase => purchase.is_within(prices, amount)) { return certain }
+  if can_be_certain(advisor, missing, amount) { return certain }
 
+  prices = advisor.prices
   if spending.most_packs(prices, amount, prices.limit) is some(packs) {
     _ = shared.buy(edit opener, packs, state => state.sum() <= prices.limit)
   }

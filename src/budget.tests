@@ -141,6 +141,40 @@ test "each column matches a plain model, at every amount" (sketch: LargerSketch,
   }
 }
 
+test "sharing the first packs changes no chance, in an album that takes many" {
+  // Nothing can be ordered for dozens of packs, because of the limit or of the price.
+  set_time_limit(120s)
+  terms = each(
+    Terms { pack: 1, single: 1, limit: 5 },
+    Terms { pack: 1, single: 5, limit: 9 },
+    Terms { pack: 2, single: 8, limit: 9 },
+  )
+  game = model.Game.empty([40, 3], [[9, 1]], false)
+  missing = [40, 3]
+  advisor = Advisor(game.pack(), terms.prices())
+  advised = budget_model.chances_by_amount(
+    game,
+    missing,
+    terms,
+    240,
+    (state, _) => advisor.advise(state) is :order,
+  )
+  best = budget_model.chances_by_amount(
+    game,
+    missing,
+    terms,
+    240,
+    (state, money) => budget_model.can_order(terms, state.sum(), money),
+  )
+  for largest in [20, 70, 100, 130, 240] {
+    amounts = [largest - 15, largest - 4, largest]
+    for at, row in rows(advisor, missing, amounts.map(amount => cents(amount)), []) {
+      expect is_rounded_down(row.advised, advised[amounts[at]])
+        and is_rounded_down(row.best, best[amounts[at]])
+    }
+  }
+}
+
 test "however much is left out, a row is either right or in doubt" (
   sketch: LargerSketch,
   paid: Paid,

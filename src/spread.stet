@@ -12,6 +12,8 @@ import ./opener { Opener }
 // About how many packs are opened before the rate is worked out again.
 const opened_per_leg = 64.0
 
+// Up to this many packs, or above this rate, it's quicker just to open them all. A leg then has no
+// more than these.
 const few_packs = 32
 const high_rate = 0.35
 
@@ -49,9 +51,9 @@ pub fn Spread.doubt(self) -> F64 {
   0.0
 }
 
-// Buys packs until there are `until` in all, or if that's none, until it's settled. The rest is
-// ordered as soon as `orders` is true, which it has to be of a complete album, and of no state that
-// this one may be in now.
+// Buys packs until there are at least `until` in all, or if that's none, until it's settled. The
+// rest is ordered as soon as `orders` is true, which it has to be of a complete album, and of no
+// state that this one may be in now.
 pub fn Spread.buy(
   edit self,
   edit opener: Opener,
@@ -59,19 +61,41 @@ pub fn Spread.buy(
   orders: fn([Int]) -> Bool,
 ) -> List<Leg> {
   var legs = List<Leg>()
-  while not @is_settled() and until != @packs {
-    to_go = until.map(last => last.checked_sub(@packs) else panic("no pack is taken back"))
+  while @can_buy(until) { legs.push(@buy_leg(edit opener, until, orders)) }
+  legs
+}
 
-    // For a few packs, or at a high rate, it's quicker just to open them all.
-    is_short = to_go is some(few) and few.compare(Nat.from_u64(few_packs)) <= 0
-    highest = if is_short { 1.0 } else { opener.highest_rate(@left) }
-    rate = if highest > high_rate { 1.0 } else { highest }
-    var packs = (Integer.from_float(opened_per_leg / rate) else panic("the rate isn't 0")).magnitude
-    if to_go is some(most) and most.compare(packs) < 0 { packs = most }
-    legs.push(@run_leg(edit opener, packs, rate, orders))
+// Buys as `buy` does, but stops short of the first leg in which anything may be ordered. Returns
+// whether it got as far as `until`, and isn't settled.
+pub fn Spread.buy_short_of_orders(
+  edit self,
+  edit opener: Opener,
+  until: Nat?,
+  orders: fn([Int]) -> Bool,
+) -> Bool {
+  while @can_buy(until) {
+    var next = @fork()
+    if not next.buy_leg(edit opener, until, orders).orders.is_empty() { return false }
+    self = next
   }
 
-  legs
+  not @is_settled()
+}
+
+fn Spread.can_buy(self, until: Nat?) -> Bool {
+  last = until else return not @is_settled()
+  not @is_settled() and @packs.compare(last) < 0
+}
+
+fn Spread.buy_leg(edit self, edit opener: Opener, until: Nat?, orders: fn([Int]) -> Bool) -> Leg {
+  to_go = until.map(last => last.checked_sub(@packs) else panic("no pack is taken back"))
+  is_short = to_go is some(few) and few.compare(Nat.from_u64(few_packs)) <= 0
+  highest = if is_short { 1.0 } else { opener.highest_rate(@left) }
+  rate = if highest > high_rate { 1.0 } else { highest }
+  opened = if rate == 1.0 { F64(few_packs) } else { opened_per_leg }
+  var packs = (Integer.from_float(opened / rate) else panic("the rate isn't 0")).magnitude
+  if to_go is some(most) and most.compare(packs) < 0 { packs = most }
+  @run_leg(edit opener, packs, rate, orders)
 }
 
 fn Spread.run_leg(
