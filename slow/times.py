@@ -9,14 +9,19 @@ import time
 
 TWO, THREE, FOUR = [912, 68], [500, 120, 50], [160, 110, 80, 50]
 
-# Each album has its seconds for the report, with a budget, and with dear singles too.
+# Each album has its seconds for the report, with a budget, and with dear singles too, as far as
+# README.md gives them.
 ALBUMS = [
-    (TWO, ["4: a", "1: a 9, b 1"], 1, 1, 3),
-    (THREE, ["7: a 80, b 15, c 5"], 1, 3, 20),
-    (THREE, ["10: a 80, b 15, c 5"], 1, 3, 20),
-    (THREE, ["19: a 80, b 15, c 5"], 1, 3, 20),
-    (FOUR, ["3: a", "2: a 30, b 45, c 20, d 5"], 10, 30, 60),
-    (FOUR, ["1: a 60, b 25, c 10, d 5"], 10, 30, 60),
+    ([980], ["500: a"], 200),
+    (TWO, ["4: a", "1: a 9, b 1"], 200, 200, 200),
+    (THREE, ["1: a 80, b 15, c 5"], 200, 200, 200),
+    (THREE, ["7: a 80, b 15, c 5"], 200, 200, 200),
+    (THREE, ["10: a 80, b 15, c 5"], 200, 200, 200),
+    (THREE, ["19: a 80, b 15, c 5"], 200, 200, 200),
+    (FOUR, ["3: a", "2: a 30, b 45, c 20, d 5"], 200, 200, 200),
+    (FOUR, ["1: a 60, b 25, c 10, d 5"], 200, 200, 200),
+    (FOUR, ["7: a 60, b 25, c 10, d 5"], 200, 200),
+    ([200, 120, 90, 60, 30], ["4: a", "1: a 20, b 40, c 25, d 10, e 5"], 200),
 ]
 
 
@@ -33,6 +38,7 @@ def measure(sizes, slots, duplicates, single, limit, options, seconds):
 
 runs = [("0.40", 50, []), ("0.40", 50, ["--budget", "300"]), ("10", 1000, ["--budget", "300"])]
 for sizes, slots, *limits in ALBUMS:
-    for duplicates in "no", "yes":
+    # With one slot, duplicates make no difference.
+    for duplicates in ["no"] if len(slots) == 1 and slots[0].startswith("1:") else ["no", "yes"]:
         times = [measure(sizes, slots, duplicates, *run, most) for run, most in zip(runs, limits)]
         print(sizes, slots, f"duplicates {duplicates}:", *times, flush=True)

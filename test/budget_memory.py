@@ -26,7 +26,7 @@ code, report, said = run([100_000], "16M", "--budget", "50")
 assert (code, said) == (0, "") and TITLE in report, said
 
 # It runs out while the states are followed.
-for sizes in [60] * 4, [20] * 5:
+for sizes in [46] * 4, [20] * 5:
     code, report, _ = run(sizes, "16M")
     assert code == 0, sizes
     refusal = "album: there isn't enough memory to work out the chances within a budget\n"
