@@ -27,6 +27,7 @@ None.
 14. A file gets the same report and messages, whichever line ends it uses or mixes.
 15. Once my file is read, I never wait more than seven seconds without either the whole answer or
     word that it's still being worked out.
+16. A quicker answer is as exact as before, and no album gets noticeably slower.
 
 ## Other rules
 - The order limit is a total for the album. So the advice is to order once, when that finishes it.
@@ -60,7 +61,8 @@ None.
   percent.
 - 0% and 100% are never the result of rounding, which gives <0.01% and >99.99%.
 - An impossible completion, with too few packs to hold what's missing, may read <0.01%.
-- An expected cost that's exactly on a half cent may be rounded either way.
+- An expected cost that's exactly on a half cent may be rounded either way, but for those in the
+  owner's examples.
 - The stop table covers only the states that this album can still reach. Its short form says
   "depends on their classes" only for totals at which some of those states order and some buy.
 - Without `--full-table`, the stop table is also summed up if finding its rows means trying over
@@ -73,8 +75,8 @@ None.
 - "Still working" is said even after another warning, and even if the command is only waiting for
   its report to be read.
 - The expected cost is printed last, but for a budget's section. Past 5 million states, standard
-  error says that it may take a while. Past 2^48, or if it needs more than about five sixths of the
-  computer's memory, it's refused with exit code 1, after the rest of the report.
+  error says that it may take a while. Past 2^48, or if it could need more than about five sixths of
+  the computer's memory, it's refused with exit code 1, after the rest of the report.
 - A budget is written as a price is, but may have any number of digits. Anything else, or nothing,
   after `--budget` is refused with exit code 2, before the album is read.
 - The budget's section is worked out after the rest is printed. If it won't fit in memory, it's

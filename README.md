@@ -145,32 +145,41 @@ point and rounded to the cent, or from a hundred million up, to six digits. A bu
 chances are in floating point too, so one that's within a billionth of a milestone, or of where its
 rounding changes, may fall on either side. Nothing is estimated by sampling.
 
-The expected cost covers every state of the album, which is a number missing for each class. So its
-time grows with the product of those numbers, and with the mixes of classes that a pack can hold.
+The expected cost and a budget's chances follow the states that the album is at all likely to pass
+through, where a state is a number missing for each class. So their time grows with the product of
+those numbers, and with the mixes of classes that a pack can hold. Neither a budget's size nor very
+rare stickers make them much slower.
 
-| An empty album of | Time for the expected cost |
-|-|-|
-| 980 stickers in two classes | under a second |
-| 670 in three | a second |
-| 400 in four, if two slots can vary in class | under ten seconds |
-| 400 in four, if seven slots can each hold any class | two minutes |
-| 500 in five, if one slot can vary | five minutes |
-| 600 in six | refused, as it needs over a terabyte of memory |
+These times are for the whole run on an empty album, with duplicates or without, and hold for the
+slots that are given. Packs are 1.00, singles 0.40 and the limit 50, and the budget is 300. Dear
+singles are 10.00, with a limit of 1000. `slow/times.py` measured them on one core of a 2.1 GHz Xeon.
 
-The rest of the report is printed first. With five classes, that takes from a second to about half a
-minute, and `--full-table` can take far longer. With six to eight classes it too can take minutes,
-or run out of memory, which ends with exit code 102. So can large packs that mix classes.
+| Classes a, b and so on | Slots | No budget | A budget | With dear singles too |
+|-|-|-|-|-|
+| 980 | `500: a` | 30 s | | |
+| 912, 68 | `4: a` and `1: a 9, b 1` | under 1 s | under 1 s | under 1 s |
+| 500, 120, 50 | `1: a 80, b 15, c 5` | under 1 s | 2 s | 8 s |
+| | `7: a 80, b 15, c 5` | under 1 s | 3 s | 8 s |
+| | `10: a 80, b 15, c 5` | under 1 s | 5 s | 11 s |
+| | `19: a 80, b 15, c 5` | 2 s | 13 s | 26 s |
+| 160, 110, 80, 50 | `3: a` and `2: a 30, b 45, c 20, d 5` | 1 s | 15 s | 65 s |
+| | `1: a 60, b 25, c 10, d 5` | 1 s | 30 s | 170 s |
+| | `7: a 60, b 25, c 10, d 5` | 4 s | 100 s | |
+| 200, 120, 90, 60, 30 | `4: a` and `1: a 20, b 40, c 25, d 10, e 5` | 10 s | | |
 
-A budget's section is worked out last, once the rest is printed. It follows the states that the
-album is at all likely to pass through, so neither the budget's size nor very rare stickers make it
-much slower. It takes longest with dear singles and a high limit, and then each further budget adds
-about a tenth. If it won't fit in memory, the command says so and exits with code 1.
+An empty cell wasn't measured. Six classes of 100 are refused, as their expected cost could need
+over 100 GB of memory.
 
-| An empty album of | With a budget, and a limit of 50 | With dear singles and no limit to speak of |
-|-|-|-|
-| 980 stickers in two classes | under a second | up to three seconds |
-| 670 in three | three seconds | up to 20 seconds |
-| 400 in four, if two slots can vary in class | half a minute | about a minute |
+The rest of the report is printed before the expected cost. With five classes, that takes from a
+second to about half a minute, and `--full-table` can take far longer. With six to eight classes it
+too can take minutes, or run out of memory, which ends with exit code 102. So can large packs that
+mix classes.
+
+A budget's section is worked out last, once the rest is printed. With dear singles and a high limit,
+each further budget adds about a tenth, and one far above the milestones can add more. The first try
+leaves out more of the unlikely states. In the rare album where those could change a row, it's all
+worked out again, which takes about three times as long in all. If it won't fit in memory, the
+command says so and exits with code 1.
 
 If the album has six classes or more, or a pack has 20 stickers or more and some slot can hold more
 than one class, the command says so at once, on standard error, and then goes on:
@@ -223,9 +232,11 @@ that it accepts a valid file.
 - The divisions that put a pack's odds over one denominator leave no remainder. The proofs of the
   odds rely on this check.
 - In each state that the expected cost covers, a pack's odds in floating point total one, to within
-  a billionth.
-- As an album is followed for a budget, the chances of all that may have happened total one, to
-  within a billionth. States that are less likely than 1 in 10^20 are left out.
+  a billionth. It leaves out states that are less likely than 1 in 10^20, and the rest still lead to
+  a complete album with a chance that's within a billionth of one.
+- A budget's first try leaves out states that are less likely than 1 in 10^15. A row is only shown
+  if it would be the same with all of their chance added. A second try leaves out those under 1 in
+  10^20, and the chances of all that may have happened then total one, to within a billionth.
 - A budget's best chance is never below either of the others, and no column falls as the amount
   grows. A chance that rounding left 0.005% too low for that is raised, and any more stops the run.
 
@@ -242,8 +253,8 @@ that it accepts a valid file.
 - **A budget's chances,** which of them are certain, the amounts for the milestones, and the time
   and memory that they take. "Never order" uses the proved chance of completing, but that it's for
   the right number of packs is only tested. So is reading the amount.
-- **Reading the file:** its stickers, comments, prices, slots and settings, and what's said of a
-  mistake, such as a `#` before a sticker.
+- **Reading the file:** its line ends, stickers, comments, prices, slots and settings, and what's
+  said of a mistake, such as a `#` before a sticker.
 - **The warnings of a long wait:** which albums get one at once, and that any slow run says that
   it's still working after five to seven seconds.
 - **The report:** that each table is given the right numbers, and rounds and words them correctly,
