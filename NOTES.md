@@ -69,9 +69,9 @@ None.
   100,000 states, however few rows it has.
 - For a complete album, the report only says what's in it, and that it's complete. An album that
   only waits for its order is treated in the same way, but for the last line.
-- The warning of many classes or large packs comes before the stickers and settings are read. So a complete album
-  gets it too, and so may a file with a mistake, but not one that's refused for a `#` or a ninth
-  class.
+- The warning of many classes or large packs comes before the stickers and settings are read. So a
+  complete album gets it too, and so may a file with a mistake, but not one that's refused for a `#`
+  or a ninth class.
 - "Still working" is said even after another warning, and even if the command is only waiting for
   its report to be read.
 - The expected cost is printed last, but for a budget's section. Past 5 million states, standard

@@ -152,7 +152,7 @@ rare stickers make them much slower.
 
 These times are for the whole run on an empty album, with duplicates or without, and hold for the
 slots that are given. Packs are 1.00, singles 0.40 and the limit 50, and the budget is 300. Dear
-singles are 10.00, with a limit of 1000. `slow/times.py` measured them on one core of a 2.1 GHz Xeon.
+singles are 10.00, with a limit of 1000. `slow/times.py` measured them on a 2.1 GHz Xeon.
 
 | Classes a, b and so on | Slots | No budget | A budget | With dear singles too |
 |-|-|-|-|-|

@@ -1,7 +1,7 @@
 #!/usr/bin/env python3
 """Measures README.md's table of times, and fails if a run takes over twice what that gives.
 
-Run it on an idle machine, with the built program's path in PROGRAM. It takes about a quarter of an hour.
+Run it on an idle machine, with the built program's path in PROGRAM. It takes about 15 minutes.
 """
 import os
 import subprocess
