@@ -156,7 +156,7 @@ singles are 10.00, with a limit of 1000. `slow/times.py` measured them on a 2.1 
 
 | Classes a, b and so on | Slots | No budget | A budget | With dear singles too |
 |-|-|-|-|-|
-| 980 | `500: a` | 30 s | | |
+| 980 | `500: a` | 35 s | | |
 | 912, 68 | `4: a` and `1: a 9, b 1` | under 1 s | under 1 s | under 1 s |
 | 500, 120, 50 | `1: a 80, b 15, c 5` | under 1 s | 2 s | 8 s |
 | | `7: a 80, b 15, c 5` | under 1 s | 3 s | 8 s |
@@ -170,10 +170,10 @@ singles are 10.00, with a limit of 1000. `slow/times.py` measured them on a 2.1 
 An empty cell wasn't measured. Six classes of 100 are refused, as their expected cost could need
 over 100 GB of memory.
 
-The rest of the report is printed before the expected cost. With five classes, that takes from a
-second to about half a minute, and `--full-table` can take far longer. With six to eight classes it
-too can take minutes, or run out of memory, which ends with exit code 102. So can large packs that
-mix classes.
+The rest of the report is printed before the expected cost. That takes 2 s for the last row, or 8 s
+if its five classes have 400 each, and `--full-table` can take far longer. With six to eight classes
+it too can take minutes, or run out of memory, which ends with exit code 102. So can large packs
+that mix classes.
 
 A budget's section is worked out last, once the rest is printed. With dear singles and a high limit,
 each further budget adds about a tenth, and one far above the milestones can add more. The first try

@@ -12,7 +12,7 @@ TWO, THREE, FOUR = [912, 68], [500, 120, 50], [160, 110, 80, 50]
 # Each album has its seconds for the report, with a budget, and with dear singles too, as far as
 # README.md gives them.
 ALBUMS = [
-    ([980], ["500: a"], 30),
+    ([980], ["500: a"], 35),
     (TWO, ["4: a", "1: a 9, b 1"], 1, 1, 1),
     (THREE, ["1: a 80, b 15, c 5"], 1, 2, 8),
     (THREE, ["7: a 80, b 15, c 5"], 1, 3, 8),
