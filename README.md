@@ -94,9 +94,12 @@ any comment on it, ends at LF, CR, CR LF, VT, FF, U+0085, U+2028 or U+2029, and 
 - **An album has at most eight classes,** counted by name, so make one for each rarity, and not for
   each team or page. More are refused at once, even if the album is complete.
 - **Lists of stickers** are separated by commas or spaces, so their numbers have no mark for
-  thousands. Write `1-1200`, and not `1-1,200`.
+  thousands. Write `1-1200`, and not `1-1,200`. In a longer list such as `1-1,200,300`, every comma
+  separates stickers. Letters don't carry over a comma, so `F1, 2, 3` has one foil, and two stickers
+  without a letter.
 - **`slots`** says what so many of a pack's places hold: one class, or one of several, at odds in
-  proportion to the whole numbers after their names.
+  proportion to the whole numbers after their names. Each `slots` line adds its slots to the pack,
+  even if it repeats another. A class that no slot can hold is refused.
 - **With no duplicates, a class can be named in at most as many slots as it has stickers,** or a
   pack could run out of them. So with four legends, `slots 5: common 99, legend 1` is refused. These
   two lines give as many legends on average:
@@ -109,7 +112,7 @@ any comment on it, ends at LF, CR, CR LF, VT, FF, U+0085, U+2028 or U+2029, and 
 - **Write sticker 12 as `12`, and not `#12`.** On a `class`, `owned` or `ordered` line, it's a
   mistake if the first `#` is directly followed by a digit, or by letters and then a digit, since
   that may be a sticker or a comment. Letters are A to Z, so `# 12`, `#swapped` and `#café2` are
-  comments.
+  comments. A line that starts with `#` is a comment, even if a sticker follows.
 
 ## Stickers that are on their way
 
