@@ -136,6 +136,13 @@ test "a price is read just when it's digits with up to two decimal places" {
   }
 }
 
+test "a price is read up to the most cents that an Int holds, however many zeros lead" {
+  zeros = "0".repeat(each(0, 1, 10_000))
+  expect cents_in("{zeros}92233720368547758.07") == Int.max_value()
+  expect cents_in("{zeros}92233720368547758.08") is none
+  expect read_amount("{zeros}92233720368547758.08") == Nat.from_u64(1 << 63)
+}
+
 fn cents_in(value: Str) -> Int? {
   price = parse_price(Line { number: 1, heading: :setting(:pack_price), value }) catch _ {
     return none
@@ -334,6 +341,10 @@ test "a comma needs no space after it where it can't mark thousands" {
   album = parse("{settings}\nslots 1: c\n{class}\nowned: 1-60,164 101,102 7,70 98,99,103")
   expect album.pack.stock.sizes == [605]
   expect album.missing == [605 - 67]
+}
+
+test "in a longer list, every comma separates stickers" {
+  expect parse("{settings}\nslots 1: c\nclass c: 1-1,200,300").pack.stock.sizes == [3]
 }
 
 type Gap = space | comma | tab

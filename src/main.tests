@@ -13,7 +13,7 @@ const pairs = """
   slots 2: plain
   """
 
-fn run(arguments: Str, album: Str) -> CommandResult {
+pub fn run(arguments: Str, album: Str) -> CommandResult {
   var outcome = CommandResult {}
   scenarios.run(main, autostart: false, files: [("album.txt", album)], () => {
     outcome = run_command(arguments, input: album)
@@ -77,6 +77,25 @@ test "a complete album, from standard input" with scenarios {
 test "a mistake names its line" with scenarios {
   expect run("album.txt", "{pairs}\nowned: 5")
     == CommandResult { exit_code: 1, stderr: "album: line 7: sticker 5 isn't in any class\n" }
+}
+
+test "a comma that may mark thousands is refused" with scenarios {
+  advice = "has a comma that may mark thousands, so leave it out or put a space after it"
+  expect run("album.txt", pairs.replace("1-4", "1-1,200"))
+    == CommandResult { exit_code: 1, stderr: "album: line 5: \"1-1,200\" {advice}\n" }
+}
+
+test "a price can't be as large as a budget can" with scenarios {
+  vast = "99999999999999999999"
+  expect run("album.txt --budget {vast}", pairs.replace("1.00", vast)) == CommandResult {
+    exit_code: 1,
+    stderr: "album: line 1: expected a price such as 1.25, with at most two decimal places\n",
+  }
+}
+
+test "a class that no slot can hold is refused, even if it's all owned" with scenarios {
+  expect run("album.txt", "{pairs}\nclass gold: G1-3\nowned: G1-3")
+    == CommandResult { exit_code: 1, stderr: "album: no slot can hold class gold\n" }
 }
 
 test "stickers that are written with a # aren't taken for a comment" with scenarios {
