@@ -1,6 +1,6 @@
 // The states that an album may be in, with their chances. moves.stet says what a strip is.
 import math
-import runtime
+import ./memory
 
 // A state or a move that's less likely than this can always be left out. It would take a hundred
 // billion of them to change a chance by a billionth.
@@ -30,7 +30,7 @@ pub inline fn Cases.push(edit self, number: Int, from: Int, chances: [F64]) {
   // How many states are worth following isn't known ahead, so memory is asked for as they grow. The
   // lists may be about to move to ones of twice the size.
   if (@chances.size + chances.size) / batch > @chances.size / batch {
-    check_room(2.0 * @count_bytes())
+    memory.check_room(2.0 * @count_bytes())
   }
 
   @spans.push(Span { number, from: from + first, to: from + last + 1, at: @chances.size })
@@ -68,11 +68,3 @@ pub simd fn Cases.plus(self, others: Cases, weight: F64) -> Cases {
 }
 
 pub fn Cases.count_bytes(self) -> F64 { 32.0 * F64(@spans.size) + 8.0 * F64(@chances.size) }
-
-pub data OutOfMemory {}
-
-// Fails unless so many more bytes would fit in memory.
-pub fn check_room(bytes: F64) {
-  size = bytes.to_int(0, Size.max_items()) else fail OutOfMemory {}
-  if runtime.reserve(size) is none { fail OutOfMemory {} }
-}

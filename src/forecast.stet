@@ -33,6 +33,9 @@ pub fn count_states(missing: [Int]) -> Int? {
   if states <= Size.max_items() { states } else { none }
 }
 
+// Returns about the most memory that a forecast can take.
+pub fn count_bytes(pack: Pack, missing: [Int]) -> F64 { sweep.count_bytes(pack, missing) }
+
 pub fn forecast(advisor: Advisor, missing: [Int]) -> Forecast {
   require advisor.pack.could_miss(missing), count_states(missing) is not none
 

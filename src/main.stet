@@ -5,10 +5,9 @@ import io
 import system
 import tasks
 import ./album { Album }
-import ./cases { OutOfMemory }
 import ./forecast
 import ./report { Extras }
-import ./sweep
+import ./memory { OutOfMemory }
 
 // About where the expected cost starts to take seconds.
 const many_states = 5_000_000
@@ -77,35 +76,32 @@ fn answer(bytes: [u8], options: Options, budgets: [Nat]) -> u8 {
     shows_full_table: options.full_table,
   }
 
-  print_report(described, extras, budgets) catch failure {
-    return match failure {
-      TooManyStates(_) => stop(1, "too many stickers are missing to work out the expected cost")
-      TooLittleMemory(_) => stop(1, "there isn't enough memory to work out the expected cost")
-      OutOfMemory(_) => stop(1, "there isn't enough memory to work out the chances within a budget")
-      io.Error(e) => stop(3, "the report is incomplete: {e}")
-    }
+  print_report(described, extras, budgets) catch e { stop(3, "the report is incomplete: {e}") }
+}
+
+// Prints the quick sections first, so that they can be read while the cost is worked out. Returns
+// the exit code.
+fn print_report(described: Album, extras: Extras, budgets: [Nat]) -> u8 {
+  io.write_stdout(report.odds_and_advice(described, extras))
+  if described.missing.sum() == 0 { return 0 }
+
+  states = forecast.count_states(described.missing)
+    else return stop(1, "too many stickers are missing to work out the expected cost")
+  print_expected_cost(described, states) catch OutOfMemory(_) {
+    return stop(1, "there isn't enough memory to work out the expected cost")
   }
 
+  if budgets.is_empty() { return 0 }
+  section = report.within_budgets(described, budgets) catch OutOfMemory(_) {
+    return stop(1, "there isn't enough memory to work out the chances within a budget")
+  }
+
+  io.write_stdout("\n" + section)
   0
 }
 
-type TooManyStates {}
-type TooLittleMemory {}
-
-// Prints the quick sections first, so that they can be read while the cost is worked out.
-fn print_report(described: Album, extras: Extras, budgets: [Nat]) {
-  io.write_stdout(report.odds_and_advice(described, extras))
-  if described.missing.sum() == 0 { return }
-
-  print_expected_cost(described) catch OutOfMemory(_) { fail TooLittleMemory {} }
-  if not budgets.is_empty() {
-    io.write_stdout("\n" + report.within_budgets(described, budgets))
-  }
-}
-
-fn print_expected_cost(described: Album) {
-  states = forecast.count_states(described.missing) else fail TooManyStates {}
-  cases.check_room(sweep.count_bytes(described.pack, described.missing))
+fn print_expected_cost(described: Album, states: Int) {
+  memory.check_room(forecast.count_bytes(described.pack, described.missing))
   if states > many_states {
     io.print_error(
       "album: the expected cost may take a while, as it covers {states.with_commas()} states of the album"

@@ -8,8 +8,8 @@
 // Strips are numbered like the readings of an odometer, whose wheels are the other classes. So a
 // move takes the same step down from any strip's number.
 import big { Integer }
-import ./cases
 import ./pack { Pack }
+import ./memory
 
 // Strips are worked on in blocks of this many states.
 pub const block = 16
@@ -136,7 +136,7 @@ fn link_outcomes(
   missing: Int,
   starts: Map<Int, Int>,
 ) -> List<List<Link>> {
-  cases.check_room(link_bytes * F64(outcomes.sum(outcome => min(outcome[place], missing) + 1)))
+  memory.check_room(link_bytes * F64(outcomes.sum(outcome => min(outcome[place], missing) + 1)))
 
   var links = Map<List<Int>, List<Link>>()
   for at, edit outcome in outcomes {

@@ -8,6 +8,7 @@
 import big { Integer, Nat }
 import ./cases { Cases, negligible }
 import ./opener { Opener }
+import ./memory
 
 // About how many packs are opened before the rate is worked out again.
 const opened_per_leg = 64.0
@@ -32,7 +33,7 @@ pub fn Spread.new(opener: Opener, cutoff: F64) -> Spread {
 
 // Returns a copy, if there's memory for one.
 pub fn Spread.fork(self) -> Spread {
-  cases.check_room(@left.count_bytes())
+  memory.check_room(@left.count_bytes())
   self
 }
 

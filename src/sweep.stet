@@ -3,9 +3,10 @@
 // A pack never leads to a strip with a higher number. So the strips are taken from the highest
 // down, and each has had all that it's going to get by then.
 import math
-import ./cases { check_room, negligible }
+import ./cases { negligible }
 import ./moves { Moves, block, longest_step, padded_size }
 import ./pack { Pack }
+import ./memory
 
 // `chances` has one for each count in the long class. They're zero outside `from..to`.
 pub data Strip { number: Int = 0, from: Int = 0, to: Int = 0, chances: List<F64> = [] }
@@ -47,7 +48,7 @@ const strip_bytes = 128.0
 // Returns a strip whose chances are all zero.
 pub inline fn Sweep.new_strip(edit self, number: Int, from: Int, to: Int) -> Strip {
   chances = @spare.pop() else {
-    check_room(8.0 * F64(@padded_size))
+    memory.check_room(8.0 * F64(@padded_size))
     return Strip { number, from, to, chances: List.filled(@padded_size, 0.0) }
   }
 
@@ -56,7 +57,7 @@ pub inline fn Sweep.new_strip(edit self, number: Int, from: Int, to: Int) -> Str
 
 // Returns the chances of the strip with this number, which may be added to in `from..to`.
 pub inline fn Sweep.reach(edit self, number: Int, from: Int, to: Int) -> edit [F64]
-    fails cases.OutOfMemory {
+    fails memory.OutOfMemory {
   place = number & (@ring.size - 1)
   if @ring[place].chances.is_empty() {
     @ring[place] = @new_strip(number, from, to)
