@@ -4,12 +4,12 @@
 // Other chances are in floating point.
 import big { Nat }
 import ./advice { Advisor, Prices }
-import ./cases { negligible }
 import ./completion { Completion, Steps, certain }
-import ./opener { Opener }
 import ./pack { Pack }
 import ./spending
-import ./spread { Leg, Spread }
+import ./states/opener { Opener }
+import ./states/spread { Leg, Spread }
+import ./states/strips { negligible }
 
 // The chance with this amount by following the advice, by the best way of buying, and by never
 // ordering.

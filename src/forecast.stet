@@ -9,10 +9,10 @@
 // so leaving out the negligible ones changes a cost by no more than their share of it.
 import math { ExactSum }
 import ./advice { Advisor, Prices }
-import ./cases { negligible }
-import ./moves { Moves, chances_by_new, to_float }
 import ./pack { Pack }
-import ./sweep { Strip, Sweep }
+import ./states/moves { Moves, chances_by_new, to_float }
+import ./states/strips { Strip, negligible }
+import ./states/sweep { Sweep }
 
 // What's left to buy, on average: `packs` and `singles` by following the advice, or `packs_alone`
 // by never ordering.
@@ -91,7 +91,7 @@ fn follow_advice(advisor: Advisor, missing: [Int]) -> Outlook {
   pack = advisor.pack
   var moves = Moves(pack, missing), sweep = Sweep(pack, missing, moves.draws.size)
   long = moves.long
-  sweep.reach(moves.strip, missing[long], missing[long] + 1)[missing[long]] = 1.0
+  sweep.reach(moves.strip_number, missing[long], missing[long] + 1)[missing[long]] = 1.0
 
   var packs = ExactSum(), singles = ExactSum(), packs_alone = ExactSum(), completed = 0.0
   loop {

@@ -1,15 +1,12 @@
-// What one pack does to a strip of states, in floating point.
+// What one pack does to a strip of states. strips.stet has the terms.
 //
-// A *state* is the number missing in each class. The album's *long* class is the one that lacks the
-// most, and a *strip* is all the states that differ only in that class. A pack *moves* the album to
-// some strip, and *draws* so many stickers of the long class. Many mixes come to the same move and
-// draw, so their chances are added up first, once for the whole strip.
-//
-// Strips are numbered like the readings of an odometer, whose wheels are the other classes. So a
-// move takes the same step down from any strip's number.
+// A pack *moves* the album to some strip, and *draws* so many stickers of the long class. Many
+// mixes come to the same move and draw, so their chances are added up first, once for the whole
+// strip. A move takes the same *step* down from any strip's number.
 import big { Integer }
-import ./pack { Pack }
-import ./memory
+import ../memory
+import ../pack { Pack }
+import ./strips { StripNumber }
 
 // Strips are worked on in blocks of this many states.
 pub const block = 16
@@ -24,7 +21,8 @@ pub data Move { step: Int, first: Int, draws: List<Int> }
 
 // The draws go from the smallest up, and the moves from the shortest step. So the first move stays
 // in the strip, and it has every draw. `state` is in the strip that was last looked at, whose
-// number is `strip`. `holding` has the chance that a pack holds a given sticker of each class.
+// number is `strip_number`. `holding` has the chance that a pack holds a given sticker of each
+// class.
 //
 // A pack's *outcomes* start as its mixes, with the number that's drawn of each class. Each wheel in
 // turn replaces its class's number with the number that's new. `stages` has the outcomes' chances
@@ -34,7 +32,7 @@ pub type Moves {
   pub readonly draws: List<Draw>,
   pub readonly all: List<Move>,
   pub readonly state: List<Int>,
-  pub readonly strip: Int,
+  pub readonly strip_number: StripNumber,
   holding: List<F64>,
   wheels: List<Wheel>,
   stages: List<List<F64>>,
@@ -76,7 +74,7 @@ pub fn Moves.new(pack: Pack, missing: [Int]) -> Moves {
     draws: sizes.map(size => Draw(pack, missing, long, size)),
     all,
     state: missing,
-    strip: wheels.sum(wheel => wheel.stride * missing[wheel.class]),
+    strip_number: wheels.sum(wheel => wheel.stride * missing[wheel.class]),
     holding: List.filled_by(
       missing.size,
       class => to_float(pack.count_ways_holding(class), pack.total),
@@ -217,9 +215,9 @@ pub fn to_float(ways: Integer, total: Integer) -> F64 {
 }
 
 // Gives `state` and `chances()` for this strip. That's quickest for one near the last.
-pub fn Moves.look_at(edit self, strip: Int) {
-  if replace(edit @strip, strip) == strip { return }
-  var rest = strip, first_turned = @wheels.size
+pub fn Moves.look_at(edit self, number: StripNumber) {
+  if replace(edit @strip_number, number) == number { return }
+  var rest = number, first_turned = @wheels.size
   for place, wheel in @wheels {
     count = rest / wheel.stride
     rest %= wheel.stride

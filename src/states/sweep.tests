@@ -1,11 +1,11 @@
-import ./count_model { LargerSketch }
+import ../count_model { LargerSketch }
 
 test "the memory that's counted covers the strips" (sketch: LargerSketch) {
   pack = sketch.game().pack()
   missing = sketch.missing()
   var odds = Moves(pack, missing), sweep = Sweep(pack, missing, odds.draws.size)
   top = missing[odds.long]
-  sweep.reach(odds.strip, top, top + 1)[top] = 1.0
+  sweep.reach(odds.strip_number, top, top + 1)[top] = 1.0
   loop {
     strip = sweep.next() else break
     odds.look_at(strip.number)

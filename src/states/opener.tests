@@ -1,16 +1,17 @@
-import ./count_model { LargerSketch, Many }
-import ./model
+import ../count_model { LargerSketch, Many }
+import ../model
+import ./strips { negligible }
 
 fn Opener.by_state(edit self, states: Cases) -> Map<List<Int>, F64> {
   var chances = Map<List<Int>, F64>()
-  for span in states.spans {
-    @moves.look_at(span.number)
+  states.each_strip((number, from, in_strip) => {
+    @moves.look_at(number)
     var state = copy @moves.state
-    for at, chance in states.chances_in(span) {
-      state[@moves.long] = span.from + at
+    for at, chance in in_strip {
+      state[@moves.long] = from + at
       if chance > 0.0 { chances[state] = chance }
     }
-  }
+  })
 
   chances
 }
@@ -27,7 +28,7 @@ test "each pack leads where it does in a plain model" (sketch: LargerSketch, lim
   if missing.sum() <= limit { return }
 
   var opener = Opener(game.pack(), missing)
-  var states = opener.start(cases.negligible)
+  var states = opener.start(negligible)
   expect opener.by_state(states) == Map.of_pairs([(missing, 1.0)])
   for _ in 0..3 {
     var kept = Map<List<Int>, F64>(), ordered = Map<Int, F64>()
@@ -50,8 +51,8 @@ test "each pack leads where it does in a plain model" (sketch: LargerSketch, lim
 test "at the highest rate, the one state that has it is always left" {
   // One pack in 1,000 has the sticker.
   var opener = Opener(model.plain_pack(1000, 1, no_duplicates: false), [1])
-  rate = opener.highest_rate(opener.start(cases.negligible))
+  rate = opener.highest_rate(opener.start(negligible))
   expect rate == 0.001
-  opened = opener.open(opener.start(cases.negligible), rate, state => state.sum() == 0)
-  expect opened.left.spans.is_empty() and opened.ordered == Map.of_pairs([(0, 1.0)])
+  opened = opener.open(opener.start(negligible), rate, state => state.sum() == 0)
+  expect opened.left.is_empty() and opened.ordered == Map.of_pairs([(0, 1.0)])
 }

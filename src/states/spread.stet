@@ -6,9 +6,10 @@
 // is binomial. So the work depends on the stickers that are found, and not on the packs that it
 // takes.
 import big { Integer, Nat }
-import ./cases { Cases, negligible }
+import ../memory
+import ./cases { Cases }
 import ./opener { Opener }
-import ./memory
+import ./strips { negligible }
 
 // About how many packs are opened before the rate is worked out again.
 const opened_per_leg = 64.0
@@ -38,7 +39,7 @@ pub fn Spread.fork(self) -> Spread {
 }
 
 // Whether there's no chance worth counting that the rest hasn't been ordered.
-pub fn Spread.is_settled(self) -> Bool { @left.spans.is_empty() }
+pub fn Spread.is_settled(self) -> Bool { @left.is_empty() }
 
 // Returns how much higher a chance of ordering may really be, because of the states that were left
 // out. If they were all negligible, that counts as nothing.

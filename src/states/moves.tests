@@ -1,8 +1,8 @@
-import ./count_model { LargerSketch, Many }
+import ../count_model { LargerSketch, Many }
 
 fn is_close(found: F64, exact: F64) -> Bool { (found - exact).abs() <= exact * 1e-12 }
 
-fn Moves.strip_of(self, state: [Int]) -> Int {
+fn Moves.strip_number_of(self, state: [Int]) -> StripNumber {
   @wheels.sum(wheel => wheel.stride * state[wheel.class])
 }
 
@@ -11,10 +11,10 @@ test "a pack leads where it does in a plain model, from every state" (sketch: La
   game = sketch.game()
   missing = sketch.missing()
   var moves = Moves(game.pack(), missing)
-  expect moves.strip == moves.strip_of(missing)
+  expect moves.strip_number == moves.strip_number_of(missing)
   expect moves.all.last()?.step == longest_step(game.pack(), missing)
   for state in count_model.states_within(missing).reversed() {
-    moves.look_at(moves.strip_of(state))
+    moves.look_at(moves.strip_number_of(state))
     count = state[moves.long]
     var found = Map<(Int, Int), F64>()
     for move in moves.all {
@@ -22,7 +22,7 @@ test "a pack leads where it does in a plain model, from every state" (sketch: La
         for new, odds in moves.draws[draw].by_new {
           chance = moves.chances()[move.first + at] * odds[count]
           if chance > 0.0 {
-            found.get_or_insert((moves.strip - move.step, count - new), 0.0) += chance
+            found.get_or_insert((moves.strip_number - move.step, count - new), 0.0) += chance
           }
         }
       }
@@ -32,7 +32,7 @@ test "a pack leads where it does in a plain model, from every state" (sketch: La
     expect found.size == expected.size
     var adds_some = 0.0, new = 0.0
     for left, chance in expected {
-      expect is_close(found[(moves.strip_of(left), left[moves.long])], chance)
+      expect is_close(found[(moves.strip_number_of(left), left[moves.long])], chance)
       if left != state { adds_some += chance }
       new += chance * F64(state.sum() - left.sum())
     }

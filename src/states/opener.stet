@@ -1,8 +1,9 @@
 // Opens a pack in every state that the album may be in, and gives the states that it may be in
 // then.
+import ../pack { Pack }
 import ./cases { Cases }
 import ./moves { Moves }
-import ./pack { Pack }
+import ./strips { StripNumber }
 import ./sweep { Opening, Sweep }
 
 // `ordered` has the chance that the rest was ordered, for each number of singles. `left` has the
@@ -10,14 +11,14 @@ import ./sweep { Opening, Sweep }
 pub data Opened { left: Cases, ordered: Map<Int, F64> }
 
 // The album is now in the `first_strip`, and lacks `first_count` of the long class.
-pub type Opener { first_strip: Int, first_count: Int, moves: Moves, sweep: Sweep }
+pub type Opener { first_strip: StripNumber, first_count: Int, moves: Moves, sweep: Sweep }
 
 pub fn Opener.new(pack: Pack, missing: [Int]) -> Opener {
   require pack.could_miss(missing)
 
   moves = Moves(pack, missing)
   Opener {
-    first_strip: moves.strip,
+    first_strip: moves.strip_number,
     first_count: missing[moves.long],
     sweep: Sweep(pack, missing, moves.draws.size),
     moves,
@@ -38,14 +39,14 @@ pub fn Opener.start(self, cutoff: F64) -> Cases {
 // No state in `before` may have a higher chance than that of a new sticker.
 pub simd fn Opener.open(edit self, before: Cases, rate: F64, orders: fn([Int]) -> Bool) -> Opened {
   var opened = Opened { left: Cases(before.cutoff), ordered: Map() }
-  for span in before.spans {
-    @take_strips(span.number + 1, edit opened, orders)
-    var strip = @sweep.new_strip(span.number, span.from, span.to)
-    strip.chances[span.from..span.to].copy_from(before.chances_in(span))
-    @moves.look_at(span.number)
+  before.each_strip((number, from, chances) => {
+    @take_strips(number + 1, edit opened, orders)
+    var strip = @sweep.new_strip(number, from, from + chances.size)
+    strip.chances[strip.from..strip.to].copy_from(chances)
+    @moves.look_at(number)
     @sweep.pass_on(@moves, strip, Opening { rate, cutoff: before.cutoff, keeps_own: true })
     @sweep.put_back(strip)
-  }
+  })
 
   @take_strips(0, edit opened, orders)
   opened
@@ -54,7 +55,7 @@ pub simd fn Opener.open(edit self, before: Cases, rate: F64, orders: fn([Int]) -
 // Takes the strips that have been reached, down to the `lowest` number.
 inline fn Opener.take_strips(
   edit self,
-  lowest: Int,
+  lowest: StripNumber,
   edit opened: Opened,
   orders: fn([Int]) -> Bool,
 ) {
@@ -78,10 +79,10 @@ inline fn Opener.take_strips(
 // adding any is no higher than that, there or in the states that they lead to.
 pub fn Opener.highest_rate(edit self, states: Cases) -> F64 {
   var highest = 0.0
-  for span in states.spans {
-    @moves.look_at(span.number)
-    highest = max(highest, @moves.expected_new(span.to - 1))
-  }
+  states.each_strip((number, from, chances) => {
+    @moves.look_at(number)
+    highest = max(highest, @moves.expected_new(from + chances.size - 1))
+  })
 
   highest
 }

@@ -3,13 +3,10 @@
 // A pack never leads to a strip with a higher number. So the strips are taken from the highest
 // down, and each has had all that it's going to get by then.
 import math
-import ./cases { negligible }
+import ../memory
+import ../pack { Pack }
 import ./moves { Moves, block, longest_step, padded_size }
-import ./pack { Pack }
-import ./memory
-
-// `chances` has one for each count in the long class. They're zero outside `from..to`.
-pub data Strip { number: Int = 0, from: Int = 0, to: Int = 0, chances: List<F64> = [] }
+import ./strips { Strip, StripNumber, negligible }
 
 // The `ring` holds the strips that have been reached and not yet taken, and `waiting` has their
 // numbers. Its size is a power of two. `spare` has lists of zeros to use again, and `drawn` is
@@ -17,7 +14,7 @@ pub data Strip { number: Int = 0, from: Int = 0, to: Int = 0, chances: List<F64>
 pub type Sweep {
   padded_size: Int,
   ring: List<Strip>,
-  waiting: Heap<Int>,
+  waiting: Heap<StripNumber>,
   spare: List<List<F64>>,
   drawn: List<Block>,
 }
@@ -46,7 +43,7 @@ pub fn count_bytes(pack: Pack, missing: [Int]) -> F64 {
 const strip_bytes = 128.0
 
 // Returns a strip whose chances are all zero.
-pub inline fn Sweep.new_strip(edit self, number: Int, from: Int, to: Int) -> Strip {
+pub inline fn Sweep.new_strip(edit self, number: StripNumber, from: Int, to: Int) -> Strip {
   chances = @spare.pop() else {
     memory.check_room(8.0 * F64(@padded_size))
     return Strip { number, from, to, chances: List.filled(@padded_size, 0.0) }
@@ -56,7 +53,7 @@ pub inline fn Sweep.new_strip(edit self, number: Int, from: Int, to: Int) -> Str
 }
 
 // Returns the chances of the strip with this number, which may be added to in `from..to`.
-pub inline fn Sweep.reach(edit self, number: Int, from: Int, to: Int) -> edit [F64]
+pub inline fn Sweep.reach(edit self, number: StripNumber, from: Int, to: Int) -> edit [F64]
     fails memory.OutOfMemory {
   place = number & (@ring.size - 1)
   if @ring[place].chances.is_empty() {
@@ -70,7 +67,7 @@ pub inline fn Sweep.reach(edit self, number: Int, from: Int, to: Int) -> edit [F
 }
 
 // Takes the highest strip that has been reached, unless its number is below the `lowest`.
-pub inline fn Sweep.next(edit self, lowest: Int = 0) -> Strip? {
+pub inline fn Sweep.next(edit self, lowest: StripNumber = 0) -> Strip? {
   number = try @waiting.peek()
   if number < lowest { return none }
   @waiting.pop((a, b) => a > b)
