@@ -4,7 +4,7 @@ import ../pack { Pack }
 import ./cases { Cases }
 import ./moves { Moves }
 import ./strips { StripNumber }
-import ./sweep { Opening, Sweep }
+import ./sweep { Sweep }
 
 // `ordered` has the chance that the rest was ordered, for each number of singles. `left` has the
 // states in which it wasn't.
@@ -44,7 +44,7 @@ pub simd fn Opener.open(edit self, before: Cases, rate: F64, orders: fn([Int]) -
     var strip = @sweep.new_strip(number, from, from + chances.size)
     strip.chances[strip.from..strip.to].copy_from(chances)
     @moves.look_at(number)
-    @sweep.pass_on(@moves, strip, Opening { rate, cutoff: before.cutoff, keeps_own: true })
+    @sweep.open_pack(@moves, strip, rate, before.cutoff)
     @sweep.put_back(strip)
   })
 

@@ -9,8 +9,8 @@ import ./moves { Moves, block, longest_step, padded_size }
 import ./strips { Strip, StripNumber, negligible }
 
 // The `ring` holds the strips that have been reached and not yet taken, and `waiting` has their
-// numbers. Its size is a power of two. `spare` has lists of zeros to use again, and `drawn` is
-// scratch space.
+// numbers. Its size is a power of two. `spare` has lists of zeros to use again, and `drawn` has,
+// for each block of the strip that's being passed on, its chances after each of the draws.
 pub type Sweep {
   padded_size: Int,
   ring: List<Strip>,
@@ -80,53 +80,103 @@ pub inline fn Sweep.put_back(edit self, take strip: Strip) {
   @spare.push(take strip.chances)
 }
 
-// Each chance of a new sticker is divided by `rate`, and a move that's less likely than the
-// `cutoff` is left out. With `keeps_own`, what stays in a strip is passed on too, to one with the
-// same number.
-pub data Opening { rate: F64 = 1.0, cutoff: F64 = negligible, keeps_own: Bool = false }
-
 // Opens as many packs in each state as the strip says, and passes on what leaves the strip. That's
 // the one which `moves` is looking at.
-pub simd fn Sweep.pass_on(edit self, moves: Moves, strip: Strip, opening: Opening = Opening {}) {
-  scale = 1.0 / opening.rate
+pub simd fn Sweep.pass_on(edit self, moves: Moves, strip: Strip) {
+  from = lowest_count_reached(moves, strip)
+  for index in 0..count_blocks(from, strip.to) { _ = @draw_block(moves, strip, from, index, 1.0) }
+  @make_moves(moves, strip, from, 1.0, negligible)
+}
+
+// Opens one pack in each state of the strip that `moves` is looking at, and passes on all of its
+// chances. Those that stay go to a new strip with the same number.
+//
+// Each chance of a new sticker is divided by `rate`, and a move that's less likely than the
+// `cutoff` is left out.
+pub simd fn Sweep.open_pack(edit self, moves: Moves, strip: Strip, rate: F64, cutoff: F64) {
+  scale = 1.0 / rate
   staying = 1.0 - moves.chance_of_leaving() * scale
-  draws = moves.draws.size
-  from = max(strip.from - (moves.draws[draws - 1].by_new.size - 1), 0)
-  blocks = (strip.to - from).ceil_div(block)
+  from = lowest_count_reached(moves, strip)
+  for index in 0..count_blocks(from, strip.to) {
+    at = from + index * block
+    var stays = @draw_block(moves, strip, from, index, scale)
+    add_products(edit stays, block_at(strip.chances, at), adding_nothing(moves, at, staying, scale))
+    add_block(edit @reach(strip.number, from, strip.to), at, stays)
+  }
+
+  @make_moves(moves, strip, from, scale, cutoff)
+}
+
+inline fn lowest_count_reached(moves: Moves, strip: Strip) -> Int {
+  most_new = moves.draws[moves.draws.size - 1].by_new.size - 1
+  max(strip.from - most_new, 0)
+}
+
+inline fn count_blocks(from: Int, to: Int) -> Int { (to - from).ceil_div(block) }
+
+// Fills in `drawn` for one of the blocks that start at `from`. Returns the chances of arriving in
+// it from higher counts of the same strip, times `scale`.
+inline fn Sweep.draw_block(
+  edit self,
+  moves: Moves,
+  strip: Strip,
+  from: Int,
+  index: Int,
+  scale: F64,
+) -> Block {
+  at = from + index * block
+  here = block_at(strip.chances, at)
+  var arriving = zeros
+  for place, draw in moves.draws {
+    var drawn = zeros
+    for new in 1..draw.by_new.size {
+      add_products(
+        edit drawn,
+        block_at(strip.chances, at + new),
+        block_at(draw.by_new[new], at + new),
+      )
+    }
+
+    add_times(edit arriving, drawn, moves.chances()[place] * scale)
+    add_products(edit drawn, here, block_at(draw.by_new[0], at))
+    @drawn[index * moves.draws.size + place] = drawn
+  }
+
+  arriving
+}
+
+// Returns the chances that a pack adds nothing in a block's states, given that of `staying` in the
+// strip. This goes by the chance of a new sticker, as that of none would lose a very small one.
+inline fn adding_nothing(moves: Moves, at: Int, staying: F64, scale: F64) -> Block {
+  var chances = zeros
+  for place, draw in moves.draws {
+    add_times(edit chances, block_at(draw.any_new, at), moves.chances()[place] * scale)
+  }
+
+  for lane in 0..block { chances[lane] = staying - chances[lane] }
+  chances
+}
+
+// Passes what's been `drawn` on to the other strips, by each move that's likely enough.
+inline fn Sweep.make_moves(
+  edit self,
+  moves: Moves,
+  strip: Strip,
+  from: Int,
+  scale: F64,
+  cutoff: F64,
+) {
+  blocks = count_blocks(from, strip.to)
   var totals = zeros
   for index in 0..blocks {
-    at = from + index * block
-    here = block_at(strip.chances, at)
-    add_times(edit totals, here, 1.0)
-    var with_any = zeros, own = zeros
-    for place, draw in moves.draws {
-      var drawn = zeros
-      for new in 1..draw.by_new.size {
-        add_products(
-          edit drawn,
-          block_at(strip.chances, at + new),
-          block_at(draw.by_new[new], at + new),
-        )
-      }
-
-      weight = moves.chances()[place] * scale
-      add_times(edit own, drawn, weight)
-      add_times(edit with_any, block_at(draw.any_new, at), weight)
-      add_products(edit drawn, here, block_at(draw.by_new[0], at))
-      @drawn[index * draws + place] = drawn
-    }
-
-    if opening.keeps_own {
-      // This goes by the chance of a new sticker, as that of none would lose a very small one.
-      for lane in 0..block { own[lane] += here[lane] * (staying - with_any[lane]) }
-      add_block(edit @reach(strip.number, from, strip.to), at, own)
-    }
+    add_times(edit totals, block_at(strip.chances, from + index * block), 1.0)
   }
 
   total = math.sum(totals) * scale
+  draws = moves.draws.size
   for move in moves.all[1..] {
     chances = moves.chances()[move.first..move.first + move.draws.size]
-    if total * chances.sum() < opening.cutoff { continue }
+    if total * chances.sum() < cutoff { continue }
     edit reached = @reach(strip.number - move.step, from, strip.to)
     for index in 0..blocks {
       var sums = zeros
