@@ -6,12 +6,10 @@ import ./advice { Limit, Money, Price, Prices }
 import ./pack { Pack }
 import ./slots { Choice, Slot, Weight }
 import ./stickers { Run }
-import ./stock { Stock }
+import ./stock { Stock, most_classes }
 
 // The work grows with the square of a pack's size, so a larger one would never be finished.
 const most_slots = 1_000_000
-
-const most_classes = 8
 
 // From these on, the report may take long enough to look like a hang.
 const many_classes = 6

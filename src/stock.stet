@@ -8,6 +8,9 @@ import big { Integer }
 import ./counting { product }
 import ./tally { Tally }
 
+// An album's file is refused if it has more.
+pub const most_classes = 8
+
 // `sizes` has the number of different stickers in each class.
 pub data Stock { sizes: List<Size>, no_duplicates: Bool }
 

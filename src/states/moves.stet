@@ -6,6 +6,7 @@
 import big { Integer }
 import ../memory
 import ../pack { Pack }
+import ../stock { most_classes }
 import ./strips { StripNumber }
 
 // Strips are worked on in blocks of this many states.
@@ -20,9 +21,9 @@ pub data Draw { by_new: List<List<F64>>, any_new: List<F64> }
 pub data Move { step: Int, first: Int, draws: List<Int> }
 
 // The draws go from the smallest up, and the moves from the shortest step. So the first move stays
-// in the strip, and it has every draw. `state` is in the strip that was last looked at, whose
-// number is `strip_number`. `holding` has the chance that a pack holds a given sticker of each
-// class.
+// in the strip, and it has every draw. `strip_number` is that of the strip that's being looked at,
+// and `state` starts with one of its states. That's an array, so that it's quick to copy. `holding`
+// has the chance that a pack holds a given sticker of each class.
 //
 // A pack's *outcomes* start as its mixes, with the number that's drawn of each class. Each wheel in
 // turn replaces its class's number with the number that's new. `stages` has the outcomes' chances
@@ -31,8 +32,8 @@ pub type Moves {
   pub readonly long: Int,
   pub readonly draws: List<Draw>,
   pub readonly all: List<Move>,
-  pub readonly state: List<Int>,
   pub readonly strip_number: StripNumber,
+  state: [Int; most_classes],
   holding: List<F64>,
   wheels: List<Wheel>,
   stages: List<List<F64>>,
@@ -47,7 +48,7 @@ data Link { outcome: Int, odds: Int }
 
 // Returns the moves, which start by looking at the strip that the album is in now.
 pub fn Moves.new(pack: Pack, missing: [Int]) -> Moves {
-  require pack.could_miss(missing)
+  require pack.could_miss(missing), missing.size <= most_classes
 
   classes = longest_last(missing)
   long = classes[classes.size - 1]
@@ -69,12 +70,14 @@ pub fn Moves.new(pack: Pack, missing: [Int]) -> Moves {
     first += draws.size
   }
 
+  var state = [0; most_classes]
+  state[..missing.size].copy_from(missing)
   var moves = Moves {
     long,
     draws: sizes.map(size => Draw(pack, missing, long, size)),
     all,
-    state: missing,
     strip_number: wheels.sum(wheel => wheel.stride * missing[wheel.class]),
+    state,
     holding: List.filled_by(
       missing.size,
       class => to_float(pack.count_ways_holding(class), pack.total),
@@ -214,7 +217,7 @@ pub fn to_float(ways: Integer, total: Integer) -> F64 {
   ways.divide_to_float(total) else panic("a chance is from 0 to 1")
 }
 
-// Gives `state` and `chances()` for this strip. That's quickest for one near the last.
+// Makes the functions below answer for this strip. That's quickest for one near the last.
 pub fn Moves.look_at(edit self, number: StripNumber) {
   if replace(edit @strip_number, number) == number { return }
   var rest = number, first_turned = @wheels.size
@@ -262,12 +265,12 @@ pub fn Moves.expected_new(self, count: Int) -> F64 {
 
 // Returns the lowest count in `from..to` at which the rest isn't ordered in this strip, or else
 // `to`. If `orders` is true of a state, it has to be true with fewer missing.
-pub fn Moves.first_to_buy(edit self, from: Int, to: Int, orders: fn([Int]) -> Bool) -> Int {
+pub fn Moves.first_to_buy(self, from: Int, to: Int, orders: fn([Int]) -> Bool) -> Int {
   // Most strips order nothing, so the lowest count is tried first.
-  var low = from, high = to, tried = from
+  var low = from, high = to, tried = from, state = @state
   while low < high {
-    @state[@long] = tried
-    if orders(@state) { low = tried + 1 } else { high = tried }
+    state[@long] = tried
+    if orders(state[..@holding.size]) { low = tried + 1 } else { high = tried }
     tried = (low + high) / 2
   }
 

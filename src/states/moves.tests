@@ -6,6 +6,13 @@ fn Moves.strip_number_of(self, state: [Int]) -> StripNumber {
   @wheels.sum(wheel => wheel.stride * state[wheel.class])
 }
 
+// Returns the state with this count, in the strip that's being looked at.
+pub fn state_at(moves: Moves, count: Int) -> List<Int> {
+  var state = copy moves.state[..moves.holding.size]
+  state[moves.long] = count
+  state
+}
+
 test "a pack leads where it does in a plain model, from every state" (sketch: LargerSketch) {
   set_time_limit(120s)
   game = sketch.game()
@@ -50,7 +57,7 @@ test "the states that order are the lowest of a strip" (
   from: Many,
 ) {
   missing = sketch.missing()
-  var moves = Moves(sketch.game().pack(), missing)
+  moves = Moves(sketch.game().pack(), missing)
   to = max(from, missing[moves.long] + 1)
   in_others = missing.sum() - missing[moves.long]
   expect moves.first_to_buy(from, to, state => state.sum() <= limit)

@@ -1,15 +1,14 @@
 import ../count_model { LargerSketch, Many }
 import ../model
+import ./moves { state_at }
 import ./strips { negligible }
 
 fn Opener.by_state(edit self, states: Cases) -> Map<List<Int>, F64> {
   var chances = Map<List<Int>, F64>()
   states.each_strip((number, from, in_strip) => {
     @moves.look_at(number)
-    var state = copy @moves.state
     for at, chance in in_strip {
-      state[@moves.long] = from + at
-      if chance > 0.0 { chances[state] = chance }
+      if chance > 0.0 { chances[state_at(@moves, from + at)] = chance }
     }
   })
 
