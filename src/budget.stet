@@ -4,12 +4,13 @@
 // Other chances are in floating point.
 import big { Nat }
 import ./advice { Advisor, Prices }
+import ./budget/estimate { Attempt, Estimate, InDoubt }
 import ./completion { Completion, Steps, certain }
 import ./pack { Pack }
+import ./rising { in_order }
 import ./spending
 import ./states/opener { Opener }
 import ./states/spread { Leg, Spread }
-import ./states/strips { negligible }
 
 // The chance with this amount by following the advice, by the best way of buying, and by never
 // ordering.
@@ -34,10 +35,10 @@ pub fn rows(advisor: Advisor, missing: [Int], budgets: [Nat], milestones: [Steps
     budgets,
     milestones,
     edit opener,
-    first_cutoff,
+    first_attempt,
   ) catch InDoubt(_) {
-    find_rows(advisor, missing, budgets, milestones, edit opener, negligible) catch InDoubt(_) {
-      panic("what's negligible leaves no doubt")
+    find_rows(advisor, missing, budgets, milestones, edit opener, :thorough) catch InDoubt(_) {
+      panic("a thorough attempt has no doubt")
     }
   }
 
@@ -46,10 +47,7 @@ pub fn rows(advisor: Advisor, missing: [Int], budgets: [Nat], milestones: [Steps
 
 // Leaving out the states that are less likely than this takes about half the time, and seldom
 // leaves a row in doubt.
-const first_cutoff = 1e-15
-
-// The states that were left out could change a row.
-type InDoubt {}
+const first_attempt = Attempt.quick(1e-15)
 
 fn find_rows(
   advisor: Advisor,
@@ -57,16 +55,16 @@ fn find_rows(
   budgets: [Nat],
   milestones: [Steps],
   edit opener: Opener,
-  cutoff: F64,
+  attempt: Attempt,
 ) -> List<Row> {
   // Every way of buying starts with the packs after which too many are missing to order.
   limit = advisor.prices.limit
-  var shared = Spread(opener, cutoff)
+  var shared = Spread(opener, attempt.cutoff())
   if missing.sum() > limit {
     _ = shared.buy_short_of_orders(edit opener, none, state => state.sum() <= limit)
   }
 
-  advised = Advised(advisor, missing, shared, edit opener)
+  advised = Advised(advisor, missing, shared, edit opener, attempt)
   amounts = in_order(budgets + milestones.map(target => advised.amount_for(target)))
   if amounts.last_where(amount => not can_be_certain(advisor, missing, amount)) is some(largest) {
     buy_while_too_dear(advisor.prices, largest, edit shared, edit opener)
@@ -79,18 +77,12 @@ fn find_rows(
     found.push(Row {
       amount,
       advised: advised.chance(amount),
-      best: best_chance(advisor, missing, amount, edit shared, edit opener),
+      best: best_chance(advisor, missing, amount, edit shared, edit opener, attempt),
       packs_alone: completion.chance(packs),
     })
   }
 
   found
-}
-
-fn in_order(take amounts: List<Nat>) -> List<Nat> {
-  amounts.sort_with((a, b) => a.compare(b) < 0)
-  amounts.dedup()
-  amounts
 }
 
 // Whether the best chance is never below either of the others, and no column falls.
@@ -152,24 +144,17 @@ fn one_unlucky_pack(pack: Pack, missing: [Int]) -> Purchase {
   Purchase { packs: 1, singles: singles else panic("a pack has a mix") }
 }
 
-// Rounds down a chance that isn't a certainty. One that's right on a step, such as a half, may have
-// come out a little under it.
-fn to_steps(chance: F64) -> Steps {
-  steps = ((chance + 1e-13) * F64(certain)).to_int(0, certain) else panic("a chance is from 0 to 1")
-  min(steps, certain - 1)
-}
-
-// Rounds down a chance that may really be up to `doubt` higher, if that makes no difference.
-fn to_sure_steps(chance: F64, doubt: F64) -> Steps {
-  if to_steps(min(chance + doubt, 1.0)) > to_steps(chance) { fail InDoubt {} }
-  to_steps(chance)
-}
-
 // How following the advice turns out. `at_worst` is none if there's no end to what it may cost.
 type Advised { prices: Prices, at_worst: Purchase?, legs: List<Leg>, doubt: F64 }
 
 // `start` may have had packs already, if the advice was to buy them all.
-fn Advised.new(advisor: Advisor, missing: [Int], start: Spread, edit opener: Opener) -> Advised {
+fn Advised.new(
+  advisor: Advisor,
+  missing: [Int],
+  start: Spread,
+  edit opener: Opener,
+  attempt: Attempt,
+) -> Advised {
   prices = advisor.prices
   if advisor.advise(missing) is :order {
     return Advised {
@@ -188,25 +173,25 @@ fn Advised.new(advisor: Advisor, missing: [Int], start: Spread, edit opener: Ope
     prices,
     at_worst: if always_ends { one_unlucky_pack(advisor.pack, missing) } else { none },
     legs,
-    doubt: spread.doubt(),
+    doubt: attempt.doubt(spread),
   }
 }
 
 fn Advised.chance(self, amount: Nat) -> Steps {
-  if @is_certain(amount) { certain } else { to_sure_steps(@chance_in_legs(amount), @doubt) }
+  if @is_certain(amount) { certain } else { @estimate(amount).steps() }
 }
 
 fn Advised.is_certain(self, amount: Nat) -> Bool {
   @at_worst is some(purchase) and purchase.is_within(@prices, amount)
 }
 
-fn Advised.chance_in_legs(self, amount: Nat) -> F64 {
+fn Advised.estimate(self, amount: Nat) -> Estimate {
   var chance = 0.0
   for leg in @legs {
     chance += leg.chance_of_ordering(singles => spending.most_packs(@prices, amount, singles))
   }
 
-  chance
+  Estimate { chance, doubt: @doubt }
 }
 
 // Returns the least amount that gives at least this chance.
@@ -226,11 +211,7 @@ fn Advised.amount_for(self, target: Steps) -> Nat {
 }
 
 fn Advised.reaches(self, amount: Nat, target: Steps) -> Bool {
-  if @is_certain(amount) { return true }
-  chance = @chance_in_legs(amount)
-  if to_steps(chance) >= target { return true }
-  if to_steps(min(chance + @doubt, 1.0)) >= target { fail InDoubt {} }
-  false
+  @is_certain(amount) or @estimate(amount).reaches(target)
 }
 
 // Buys the packs after which this amount wouldn't pay for the rest, and so no smaller one would.
@@ -268,6 +249,7 @@ fn best_chance(
   amount: Nat,
   edit shared: Spread,
   edit opener: Opener,
+  attempt: Attempt,
 ) -> Steps {
   if can_be_certain(advisor, missing, amount) { return certain }
 
@@ -281,5 +263,5 @@ fn best_chance(
     _ = own.buy(edit opener, stretch.until, state => state.sum() <= stretch.singles)
   }
 
-  to_sure_steps(own.ordered, own.doubt())
+  Estimate { chance: own.ordered, doubt: attempt.doubt(own) }.steps()
 }

@@ -24,7 +24,7 @@ fn is_rounded_down(steps: Steps, chance: F64) -> Bool {
 
 fn advised_for(advisor: Advisor, missing: [Int]) -> Advised {
   var opener = Opener(advisor.pack, missing)
-  Advised(advisor, missing, Spread(opener, negligible), edit opener)
+  Advised(advisor, missing, Spread(opener, Attempt.thorough.cutoff()), edit opener, :thorough)
 }
 
 test "the advice's chance is the exact one, and only a certainty is certain" (
@@ -186,9 +186,16 @@ test "however much is left out, a row is either right or in doubt" (
   var opener = Opener(advisor.pack, missing)
   budgets = [cents(amount)]
   targets = [usual_milestones[Int(amount) % 9]]
-  exact = find_rows(advisor, missing, budgets, targets, edit opener, negligible)
+  exact = find_rows(advisor, missing, budgets, targets, edit opener, :thorough)
   for cutoff in [1e-2, 1e-4, 1e-6, 1e-7, 1e-9] {
-    found = find_rows(advisor, missing, budgets, targets, edit opener, cutoff) catch InDoubt(_) {
+    found = find_rows(
+      advisor,
+      missing,
+      budgets,
+      targets,
+      edit opener,
+      :quick(cutoff),
+    ) catch InDoubt(_) {
       continue
     }
 
@@ -205,9 +212,9 @@ test "rows that the first cutoff leaves in doubt are worked out again" {
   })
 
   var opener = Opener(advisor.pack, [100])
-  expect find_rows(advisor, [100], [], [10_000], edit opener, first_cutoff) fails InDoubt {}
+  expect find_rows(advisor, [100], [], [10_000], edit opener, first_attempt) fails InDoubt {}
   found = rows(advisor, [100], [], [10_000])
-  expect found == reconciled(find_rows(advisor, [100], [], [10_000], edit opener, negligible))
+  expect found == reconciled(find_rows(advisor, [100], [], [10_000], edit opener, :thorough))
 }
 
 test "with nothing to order, all three columns are the exact chance by packs" {

@@ -7,6 +7,7 @@ import ./budget
 import ./completion { Completion, Steps }
 import ./forecast { Outlook }
 import ./numbers
+import ./rising { in_order }
 import ./stop_table { Budget, Row, Summary }
 
 // The tables of chances have a row for the first pack, or cent, that reaches each of these
@@ -103,11 +104,9 @@ fn chances(album: Album, extra_packs: [Nat]) -> Text {
   var odds = Completion(album.pack, album.missing)
   var counts = copy extra_packs
   for target in milestone_steps() { counts.push(odds.packs_for(target)) }
-  counts.sort_with((a, b) => a.compare(b) < 0)
-  counts.dedup()
 
   var rows: List<List<Text>> = [["Packs", "Cost", "Chance"]]
-  for packs in counts {
+  for packs in in_order(counts) {
     cost = packs.to_integer().mul_int(album.prices.pack.units)
     rows.push([
       packs.decimal().with_commas(),

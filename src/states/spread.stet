@@ -41,17 +41,8 @@ pub fn Spread.fork(self) -> Spread {
 // Whether there's no chance worth counting that the rest hasn't been ordered.
 pub fn Spread.is_settled(self) -> Bool { @left.is_empty() }
 
-// Returns how much higher a chance of ordering may really be, because of the states that were left
-// out. If they were all negligible, that counts as nothing.
-pub fn Spread.doubt(self) -> F64 {
-  left_out = 1.0 - @ordered - @left.total()
-  if @left.cutoff > negligible and left_out > 0.0 { return left_out }
-
-  // This catches too much being left out as negligible, or lost in rounding.
-  if not (left_out.abs() <= 1e-9) { panic("an album's chances total one") }
-
-  0.0
-}
+// Returns the chance of the states that were left out. Rounding may make it a little negative.
+pub fn Spread.chance_left_out(self) -> F64 { 1.0 - @ordered - @left.total() }
 
 // Buys packs until there are at least `until` in all, or if that's none, until it's settled. The
 // rest is ordered as soon as `orders` is true, which it has to be of a complete album, and of no
