@@ -1,88 +1,8 @@
-import ./budget_model
+import ./advice { Prices }
+import ./budget_model { FewPacks, Paid, cents }
 import ./count_model { LargerSketch }
-import ./fraction { Fraction }
-import ./model { Sketch, SmallLimit, SmallPrice, Terms }
-
-type PaidPrice = Int where 1 <= it <= 8
-type FewPacks = Int where 0 <= it <= 3
-
-// Terms on which packs aren't free.
-data Paid { pack: PaidPrice, single: SmallPrice, limit: SmallLimit }
-
-fn Paid.terms(self) -> Terms { Terms { pack: @pack, single: @single, limit: @limit } }
-
-fn cents(amount: Int) -> Nat { Nat.from_u64(u64(amount)) }
-
-fn exact_steps(chance: Fraction) -> Int? {
-  chance.top.mul_int(certain).div_rounded(chance.bottom, :floor)?.to_int()
-}
-
-// The model's chances are in floating point, so one that's right on a step may be on either side.
-fn is_rounded_down(steps: Steps, chance: F64) -> Bool {
-  -1e-6 <= chance * F64(certain) - F64(steps) < 1.0 + 1e-6
-}
-
-fn advised_for(advisor: Advisor, missing: [Int]) -> Advised {
-  var opener = Opener(advisor.pack, missing)
-  Advised(advisor, missing, Spread(opener, Attempt.thorough.cutoff()), edit opener, :thorough)
-}
-
-test "the advice's chance is the exact one, and only a certainty is certain" (
-  sketch: Sketch,
-  paid: Paid,
-  packs: FewPacks,
-  more: SmallPrice,
-) {
-  set_time_limit(120s)
-  game = sketch.game()
-  terms = paid.terms()
-  costs = game.costs(terms)
-  advised = advised_for(Advisor(game.pack(), terms.prices()), game.count_by_class(game.missing))
-  amount = packs * terms.pack + more
-  exact = budget_model.exact_chance(game, terms, amount, (left, _) => costs[left].says_order())
-  expect advised.chance(cents(amount)) == exact_steps(exact)
-}
-
-test "the advice's chances and least amounts match a plain model" (
-  sketch: LargerSketch,
-  paid: Paid,
-) {
-  set_time_limit(120s)
-  game = sketch.game()
-  missing = sketch.missing()
-  advisor = Advisor(game.pack(), paid.terms().prices())
-  advised = advised_for(advisor, missing)
-  chances = budget_model.chances_by_amount(
-    game,
-    missing,
-    paid.terms(),
-    100,
-    (state, _) => advisor.advise(state) is :order,
-  )
-
-  for amount, chance in chances {
-    expect is_rounded_down(advised.chance(cents(amount)), chance)
-  }
-
-  for target in [200, 10_000, 19_800] {
-    least = advised.amount_for(target)
-    for amount, chance in chances {
-      excess = chance - F64(target) / F64(certain)
-      expect excess.abs() < 1e-9 or (excess > 0.0) == (cents(amount).compare(least) >= 0)
-    }
-  }
-}
-
-test "the unluckiest packs are as bad as any that can be opened" (sketch: Sketch) {
-  game = sketch.game()
-  unluckiest = unluckiest_states(game.pack(), game.count_by_class(game.missing))
-  possible = model.after_pack(game.possible_packs(), game.missing)
-    .map((left, _) => game.count_by_class(left))
-  expect unluckiest.all(state => possible.has(state))
-  for state in possible {
-    expect unluckiest.any(worst => every class, count in state { count <= worst[class] })
-  }
-}
+import ./model { Sketch, SmallPrice, Terms }
+import ./rounding { exact_steps, is_rounded_down }
 
 const usual_milestones: List<Steps> = [
   200, 1000, 2000, 5000, 10_000, 15_000, 18_000, 19_000, 19_800,

@@ -1,8 +1,19 @@
 // Slow and obvious models of finishing within a budget. Amounts are in cents, and packs aren't
 // free.
+import big { Nat }
 import ./count_model
 import ./fraction { Fraction, fraction }
-import ./model { Game, Terms }
+import ./model { Game, SmallLimit, SmallPrice, Terms }
+
+pub type PaidPrice = Int where 1 <= it <= 8
+pub type FewPacks = Int where 0 <= it <= 3
+
+// Terms on which packs aren't free.
+pub data Paid { pack: PaidPrice, single: SmallPrice, limit: SmallLimit }
+
+pub fn Paid.terms(self) -> Terms { Terms { pack: @pack, single: @single, limit: @limit } }
+
+pub fn cents(amount: Int) -> Nat { Nat.from_u64(u64(amount)) }
 
 // What a plan does when some stickers are missing and some money is left. One that gives up has
 // decided to order more than it can pay for.

@@ -1,5 +1,6 @@
 import ./count_model { LargerSketch }
 import ./model { Game, Sketch, plain_pack }
+import ./rounding { exact_steps, is_rounded_down }
 import ./slots { Choice, Slot }
 import ./stock { Stock }
 
@@ -8,8 +9,7 @@ test "the chances match opening every possible pack in turn" (sketch: Sketch) {
   game = sketch.game()
   var completion = Completion(game.pack(), game.count_by_class(game.missing))
   for packs, exact in game.chances_of_completing(6) {
-    steps = exact.top.mul_int(certain).div_rounded(exact.bottom, :floor)?.to_int()
-    expect completion.chance(Nat.from_u64(u64(packs))) == steps
+    expect completion.chance(Nat.from_u64(u64(packs))) == exact_steps(exact)
   }
 }
 
@@ -21,11 +21,6 @@ fn shortfall_after(game: Game, missing: [Int], packs: Int) -> F64 {
       class => F64(missing[class]) * count_model.chance_of_lacking(game, class).pow(F64(packs)),
     )
     .sum()
-}
-
-// The model's chances are in floating point, so one that's right on a step may be on either side.
-fn is_rounded_down(steps: Steps, chance: F64) -> Bool {
-  -1e-6 <= chance * F64(certain) - F64(steps) < 1.0 + 1e-6
 }
 
 test "the chances match a plain model in larger albums" (sketch: LargerSketch) {

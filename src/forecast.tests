@@ -1,7 +1,6 @@
 import ./count_model { LargerSketch }
 import ./model { Game, Sketch, Terms, plain_pack }
-
-fn is_close(found: F64, exact: F64) -> Bool { (found - exact).abs() <= exact * 1e-12 }
+import ./rounding { is_close }
 
 test "the costs match exact fractions for every plan" (sketch: Sketch, terms: Terms) {
   set_time_limit(120s)

@@ -1,6 +1,5 @@
 import ../count_model { LargerSketch, Many }
-
-fn is_close(found: F64, exact: F64) -> Bool { (found - exact).abs() <= exact * 1e-12 }
+import ../rounding { is_close }
 
 fn Moves.strip_number_of(self, state: [Int]) -> StripNumber {
   @wheels.sum(wheel => wheel.stride * state[wheel.class])

@@ -1,6 +1,6 @@
 // What a budget pays for, in whole numbers. A budget is in cents, and may be of any size.
 import big { Nat }
-import ./advice { Prices }
+import ../advice { Prices }
 
 // Whether one may finish with these packs and singles, for this amount or less.
 pub spec fn is_allowed(prices: Prices, budget: Nat, packs: Int, singles: Int) -> Bool {
