@@ -1,8 +1,8 @@
 // Reads the file that describes an album. README.md has its format.
 part proofs/album
 
-import big { Nat }
-import ./advice { Limit, Money, Price, Prices }
+import ./advice { Limit, Price, Prices }
+import ./money
 import ./pack { Pack }
 import ./slots { Choice, Slot, Weight }
 import ./stickers { Run }
@@ -255,25 +255,8 @@ fn line_for(setting: Setting, lines: [Line]) -> Line {
 }
 
 fn parse_price(line: Line) -> Price {
-  read_price(line.value)
+  money.read_price(line.value)
     else fail line.mistake("expected a price such as 1.25, with at most two decimal places")
-}
-
-// By itself, `Money.read` would also take 1e5, and 1.500, whose point may mark thousands.
-fn read_price(word: Str) -> Price? {
-  (whole, after_point) = word.cut('.')
-  places = after_point else ""
-  if places.size > 2 or not (whole + places).bytes.all(byte => byte.is_digit()) { return none }
-  Price.of(try Money.read(word))
-}
-
-// Returns the cents in an amount that's written as a price is, but may be of any size.
-pub fn read_amount(word: Str) -> Nat? {
-  (whole, after_point) = word.cut('.')
-  places = after_point else ""
-  if places.size > 2 or (whole.is_empty() and places.is_empty()) { return none }
-  digits = whole + places.pad_end(2, '0')
-  Nat.parse_decimal(digits, max_digits: digits.size)
 }
 
 fn parse_limit(line: Line) -> Limit {

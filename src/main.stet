@@ -6,6 +6,7 @@ import system
 import tasks
 import ./album { Album }
 import ./forecast
+import ./money
 import ./report { Extras }
 import ./memory { OutOfMemory }
 
@@ -34,7 +35,7 @@ fn main() -> u8 {
 
   var budgets = List<Nat>()
   for word in options.budget {
-    budgets.push(album.read_amount(word) else return refuse_budget())
+    budgets.push(money.read_amount(word) else return refuse_budget())
   }
 
   bytes = io.reader_or_stdin(options.file.path()).read_all() catch e { return stop(2, "{e}") }
