@@ -1,32 +1,17 @@
 // Reads the file that describes an album. README.md has its format.
 part proofs/album
 
-import ./advice { Limit, Price, Prices }
-import ./money
+import ./advice { Limit, Prices }
+import ./album/lines { Heading, Line, Mistake, file_mistake, parse_lines }
+import ./album/setting_lines { line_for, parse_limit, parse_price, parse_yes_or_no }
+import ./album/slot_lines { parse_slots }
 import ./pack { Pack }
-import ./slots { Choice, Slot, Weight }
 import ./stickers { Run }
 import ./stock { Stock, most_classes }
-
-// The work grows with the square of a pack's size, so a larger one would never be finished.
-const most_slots = 1_000_000
 
 // From these on, the report may take long enough to look like a hang.
 const many_classes = 6
 const many_slots = 20
-
-// All but LF. CR LF comes first, so that it's taken for one line end.
-const other_line_ends: List<Text> = [
-  "\r\n",
-  "\r",
-  "\u{b}",
-  "\u{c}",
-  "\u{85}",
-  "\u{2028}",
-  "\u{2029}",
-]
-
-const word_ends = ascii_set_where(byte => byte.is_space() or byte == ',')
 
 // Each list has an item for each class. A sticker is on the way if it's ordered and not yet owned.
 pub data Album {
@@ -38,21 +23,6 @@ pub data Album {
   pack: Pack,
   prices: Prices,  // Its limit is what's left of the publisher's.
 }
-
-// A mistake in the file as a whole has no line number.
-pub data Mistake { line_number: Int?, message: Text }
-
-table Setting  | label: Str {
-  pack_price   | "pack price"
-  single_price | "single price"
-  order_limit  | "order limit"
-  duplicates   | "duplicates in a pack"
-}
-
-// What comes before a line's colon.
-type Heading = setting(Setting) | class(Text) | slots(Text) | owned | ordered
-
-data Line { number: Int, heading: Heading, value: Text }
 
 // Each class's stickers by its name, in the order of the file.
 type Classes = Map<Text, List<Run>>
@@ -192,84 +162,11 @@ spec fn times_in_album(classes: Classes, prefix: Str, number: Int) -> Int {
   classes.entry_list().sum(entry => stickers.times_listed(entry.value, prefix, number))
 }
 
-fn Line.mistake(self, message: Str) -> Mistake { Mistake { line_number: @number, message } }
-
-fn file_mistake(message: Str) -> Mistake { Mistake { line_number: none, message } }
-
 fn explain(flaw: pack.Flaw, names: [Text], stock: Stock) -> Mistake {
   file_mistake(match flaw {
     :never_drawn(class) => "no slot can hold class {names[class]}"
     :too_few(class) => "class {names[class]} has fewer stickers than slots that can hold it, but a pack has no duplicates, so name it in at most {stock.sizes[class]} of the slots"
   })
-}
-
-fn parse_lines(text: Str) -> List<Line> {
-  var plain = Text(text.trim_prefix("\u{feff}"))
-  for end in other_line_ends { plain = plain.replace(end, "\n") }
-
-  var lines = List<Line>()
-  for index, whole in plain.lines() {
-    (content, comment) = whole.cut('#')
-    if content.is_blank() { continue }
-    number = index + 1
-    (before, some(value)) = content.cut(':')
-      else fail Mistake { line_number: number, message: "expected a heading and a colon" }
-    heading = parse_heading(before)
-      else fail Mistake { line_number: number, message: "unknown heading \"{before.trim()}\"" }
-    line = Line { number, heading, value: value.trim() }
-    if heading is :class(_) | :owned | :ordered and comment is some(words) {
-      check_comment(line, words)
-    }
-
-    lines.push(line)
-  }
-
-  lines
-}
-
-// Fails if what follows the line's `#` starts like a sticker, as in "#12" or "#F4".
-fn check_comment(line: Line, comment: Str) {
-  if comment.bytes.first_where(byte => not byte.is_letter()) is some(next) and next.is_digit() {
-    word = comment.split_in(word_ends)[0]
-    fail line.mistake(
-      "\"#{word}\" may be a sticker or a comment, so leave out the # or put a space after it"
-    )
-  }
-}
-
-fn parse_heading(text: Str) -> Heading? {
-  words = text.words().list()
-  match words {
-    ["class", name] if not name.has(',') => :class(name)
-    ["slots", count] => :slots(count)
-    ["owned"] => :owned
-    ["ordered"] => :ordered
-    else => :setting(try Setting.all.first_where(setting => setting.label == words.join(" ")))
-  }
-}
-
-fn line_for(setting: Setting, lines: [Line]) -> Line {
-  found = lines.filter(line => line.heading == :setting(setting))
-  if found.get(1) is some(again) { fail again.mistake("\"{setting.label}\" is given twice") }
-  found.first() else fail file_mistake("there's no \"{setting.label}:\" line")
-}
-
-fn parse_price(line: Line) -> Price {
-  money.read_price(line.value)
-    else fail line.mistake("expected a price such as 1.25, with at most two decimal places")
-}
-
-fn parse_limit(line: Line) -> Limit {
-  if line.value.to_int() is some(number) and Limit.of(number) is some(limit) { return limit }
-  fail line.mistake("expected a number of stickers, which is 0 if none can be ordered")
-}
-
-fn parse_yes_or_no(line: Line) -> Bool {
-  match line.value {
-    "yes" => true
-    "no" => false
-    else => fail line.mistake("expected yes or no")
-  }
 }
 
 // Fails if the line has a word such as "1-1,200", which is both a list and one run that it may
@@ -406,55 +303,4 @@ fn parse_listed(heading: Heading, lines: [Line], classes: Classes) -> List<Run> 
   }
 
   listed
-}
-
-// Give `album_size` if a pack has no duplicates, and so can't be larger than that.
-fn parse_slots(lines: [Line], names: [Text], album_size: Int?) -> List<Slot> {
-  var slots = List<Slot>()
-  for line in lines {
-    :slots(digits) = line.heading else continue
-    how_many =
-      digits.to_int() else fail line.mistake("expected a number of slots, as in \"slots 4:\"")
-    if how_many < 1 { fail line.mistake("the number of slots has to be 1 or more") }
-    if how_many > most_slots - slots.size { fail line.mistake("too many slots to work out") }
-    if album_size is some(most) and slots.size + how_many > most {
-      fail line.mistake("a pack with no duplicates can't have more stickers than the album")
-    }
-
-    slots.grow_by(how_many, parse_slot(line, names))
-  }
-
-  if slots.is_empty() {
-    fail file_mistake("there's no line such as \"slots 5: common\"")
-  }
-
-  slots
-}
-
-fn parse_slot(line: Line, names: [Text]) -> Slot {
-  parts = line.value.split(',').list()
-  var choices = List<Choice>()
-  for part in parts {
-    (name, weight) = match part.words().list() {
-      [only] if parts.size == 1 => (only, Weight(1))
-      [first, digits] => (first, parse_weight(line, digits))
-      else =>
-        fail line.mistake("expected a class, or classes with weights, as in \"common 9, foil 1\"")
-    }
-
-    class =
-      names.find_where(known => known == name) else fail line.mistake("unknown class \"{name}\"")
-    if choices.any(choice => choice.class == class) {
-      fail line.mistake("class {name} is given twice")
-    }
-
-    choices.push(Choice { class, weight })
-  }
-
-  Slot { choices }
-}
-
-fn parse_weight(line: Line, digits: Str) -> Weight {
-  if digits.to_int() is some(number) and Weight.of(number) is some(weight) { return weight }
-  fail line.mistake("\"{digits}\" isn't a weight, which is a whole number from 1 up")
 }
