@@ -1,13 +1,16 @@
 // Reads the file that describes an album. README.md has its format.
-part proofs/album
-
+//
+// In album/, lines splits up the file, a module reads each kind of line, and counts counts the
+// stickers that they list. This module puts those together, in the order that mistakes are found.
 import ./advice { Limit, Prices }
-import ./album/lines { Heading, Line, Mistake, file_mistake, parse_lines }
+import ./album/counts { count, count_class }
+import ./album/lines { Mistake, file_mistake, parse_lines }
 import ./album/setting_lines { line_for, parse_limit, parse_price, parse_yes_or_no }
 import ./album/slot_lines { parse_slots }
+import ./album/sticker_lines { Classes, name_classes, parse_classes, parse_listed }
 import ./pack { Pack }
 import ./stickers { Run }
-import ./stock { Stock, most_classes }
+import ./stock { Stock }
 
 // From these on, the report may take long enough to look like a hang.
 const many_classes = 6
@@ -23,9 +26,6 @@ pub data Album {
   pack: Pack,
   prices: Prices,  // Its limit is what's left of the publisher's.
 }
-
-// Each class's stickers by its name, in the order of the file.
-type Classes = Map<Text, List<Run>>
 
 pub fn parse(text: Str) -> Album {
   // A class's size is the number of its stickers, and the missing ones are those that are neither
@@ -120,35 +120,6 @@ pub fn may_take_long(text: Str) -> Bool {
   names.size >= many_classes or (slots.size >= many_slots and is_mixed)
 }
 
-fn count(runs: [Run]) -> Int {
-  claim result == runs.sum(run => run.last - run.first + 1)
-
-  runs.sum(run => run.count())
-}
-
-// `ordered` includes the stickers that have since come.
-data Counts { owned: Int, on_the_way: Int, missing: Int, ordered: Int }
-
-fn count_class(runs: [Run], owned: [Run], ordered: [Run]) -> Counts {
-  claim result.owned == runs.sum(run => run.count_inside(owned, []))
-  claim result.on_the_way == runs.sum(run => run.count_inside(ordered, owned))
-  claim result.missing == runs.sum(run => run.count_outside(owned + ordered))
-  claim result.ordered == runs.sum(run => run.count_inside(ordered, []))
-
-  // Each count but the missing one is the difference between two counts of what's left.
-  proof stickers.listed_or_not(runs, owned)
-  proof stickers.listed_or_not(runs, ordered)
-  proof stickers.inside_or_outside(runs, ordered, owned)
-  not_owned = stickers.without(runs, owned)
-  missing = count(stickers.without(not_owned, ordered))
-  Counts {
-    owned: count(runs) - count(not_owned),
-    on_the_way: count(not_owned) - missing,
-    missing,
-    ordered: count(runs) - count(stickers.without(runs, ordered)),
-  }
-}
-
 // More than the limit may have been ordered, if the publisher has lowered it since.
 fn limit_left(limit: Limit, ordered: Int) -> Limit {
   if ordered < limit { limit - ordered } else { 0 }
@@ -158,149 +129,9 @@ spec fn count_listed(classes: Classes, listed: [Run]) -> Int {
   classes.entry_list().sum(entry => entry.value.sum(run => run.count_inside(listed, [])))
 }
 
-spec fn times_in_album(classes: Classes, prefix: Str, number: Int) -> Int {
-  classes.entry_list().sum(entry => stickers.times_listed(entry.value, prefix, number))
-}
-
 fn explain(flaw: pack.Flaw, names: [Text], stock: Stock) -> Mistake {
   file_mistake(match flaw {
     :never_drawn(class) => "no slot can hold class {names[class]}"
     :too_few(class) => "class {names[class]} has fewer stickers than slots that can hold it, but a pack has no duplicates, so name it in at most {stock.sizes[class]} of the slots"
   })
-}
-
-// Fails if the line has a word such as "1-1,200", which is both a list and one run that it may
-// mean.
-fn check_commas(line: Line, may_mean: fn(Run) -> Bool) {
-  for word in line.value.words().map(word => word.trim_chars(",")) {
-    if Run.parse_with_commas(word) is some(run) and may_mean(run) {
-      fail line.mistake(
-        "\"{word}\" has a comma that may mark thousands, so leave it out or put a space after it"
-      )
-    }
-  }
-}
-
-fn parse_runs(line: Line) -> List<Run> {
-  var runs = List<Run>()
-  for part in line.value.split(',') {
-    for word in part.words() {
-      run = Run.parse(word)
-        else fail line.mistake("\"{word}\" isn't a sticker such as 7 or F3, or a run such as 1-20")
-      runs.push(run)
-    }
-  }
-
-  runs
-}
-
-// Returns the classes with no stickers in them yet. This is quick however long their lists are.
-fn name_classes(lines: [Line]) -> Classes {
-  var classes = Classes()
-  for line in lines {
-    :class(name) = line.heading else continue
-    classes[name] = []
-    if classes.size > most_classes {
-      fail line.mistake(
-        "an album can have at most {most_classes} classes, so make one for each rarity, and not for each team or page"
-      )
-    }
-  }
-
-  classes
-}
-
-fn parse_classes(lines: [Line]) -> Classes {
-  claim if succeeds { result.size <= most_classes }
-
-  // No sticker is in two classes, or twice in one.
-  claim if succeeds {
-    every prefix: Text {
-      every number: Int { times_in_album(result, prefix, number) <= 1 }
-    }
-  }
-
-  var classes = name_classes(lines), total: Size = 0
-  for line in lines {
-    invariant every prefix: Text {
-      every number: Int { times_in_album(classes, prefix, number) <= 1 }
-    }
-
-    :class(name) = line.heading else continue
-    check_commas(line, _ => true)
-    runs = parse_runs(line)
-    if runs.is_empty() {
-      fail line.mistake("expected the class's stickers, such as 1-20")
-    }
-
-    for run in runs {
-      invariant every prefix: Text {
-        every number: Int { times_in_album(classes, prefix, number) <= 1 }
-      }
-
-      for other_name, others in classes {
-        invariant every seen, its in classes {
-          _rest.has(seen) or its.all(other => run.is_apart_from(other))
-        }
-
-        if others.filter_map(other => other.overlap(run)).first() is some(shared) {
-          fail line.mistake("sticker {shared.first_sticker()} is already in class {other_name}")
-        }
-      }
-
-      total = Size.of(total + run.count()) else fail line.mistake("too many stickers to count")
-      proof is_new_to_album(run, classes)
-      spec before = classes
-      classes[name].push(run)
-      prove every prefix: Text {
-        every number: Int {
-          times_in_album(classes, prefix, number)
-            == times_in_album(before, prefix, number) + if run.has(prefix, number) { 1 } else { 0 }
-        }
-      }
-    }
-  }
-
-  if classes.is_empty() {
-    fail file_mistake("there's no line such as \"class common: 1-600\"")
-  }
-
-  classes
-}
-
-// Returns the stickers on the lines with this heading, which may list one more than once.
-fn parse_listed(heading: Heading, lines: [Line], classes: Classes) -> List<Run> {
-  // Every sticker that's listed is in the album.
-  claim if succeeds {
-    every prefix: Text {
-      every number: Int {
-        stickers.times_listed(result, prefix, number) == 0
-          or times_in_album(classes, prefix, number) > 0
-      }
-    }
-  }
-
-  in_album = classes.values().flat_map(runs => runs)
-  proof listed_in_all_classes(classes)
-  var listed = List<Run>()
-  for line in lines {
-    invariant every prefix: Text {
-      every number: Int {
-        stickers.times_listed(listed, prefix, number) == 0
-          or stickers.times_listed(in_album, prefix, number) > 0
-      }
-    }
-
-    if line.heading != heading { continue }
-    check_commas(line, run => stickers.without([run], in_album).is_empty())
-    for run in parse_runs(line) {
-      if stickers.without([run], in_album).min_by(stray => stray.first) is some(stray) {
-        fail line.mistake("sticker {stray.first_sticker()} isn't in any class")
-      }
-
-      listed.push(run)
-    }
-  }
-
-  listed
 }

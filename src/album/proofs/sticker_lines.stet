@@ -1,5 +1,5 @@
 // Why no sticker is in the album twice, and none that's owned or ordered is outside it.
-part of album
+part of sticker_lines
 
 proof fn is_new_to_album(run: Run, classes: Classes) {
   require every _, runs in classes {
