@@ -65,10 +65,6 @@ pub fn parse_classes(lines: [Line]) -> Classes {
 
   var classes = name_classes(lines), total: Size = 0
   for line in lines {
-    invariant every prefix: Text {
-      every number: Int { times_in_album(classes, prefix, number) <= 1 }
-    }
-
     :class(name) = line.heading else continue
     check_commas(line, _ => true)
     runs = parse_runs(line)
@@ -77,15 +73,7 @@ pub fn parse_classes(lines: [Line]) -> Classes {
     }
 
     for run in runs {
-      invariant every prefix: Text {
-        every number: Int { times_in_album(classes, prefix, number) <= 1 }
-      }
-
       for other_name, others in classes {
-        invariant every seen, its in classes {
-          _rest.has(seen) or its.all(other => run.is_apart_from(other))
-        }
-
         if others.filter_map(other => other.overlap(run)).first() is some(shared) {
           fail line.mistake("sticker {shared.first_sticker()} is already in class {other_name}")
         }

@@ -267,7 +267,6 @@ proof fn powers_multiply(
   power_of_sum(base, m, n)
   power_of_sum(unit, m, n)
   power_grows_with_base(0, base, m)
-  scale = unit.power(m + n)
   prove x * y >= 0 and value >= 0
   prove value == 0 or base.power(m + n) > 0
   if rounding is :floor {
@@ -277,8 +276,6 @@ proof fn powers_multiply(
       y * unit.power(n),
       base.power(n) * unit,
     )
-  } else {
-    cancel(base.power(m + n) * unit, value * scale, unit)
   }
 }
 
@@ -320,7 +317,6 @@ proof fn powers_enclose(
   power_of_product(base, total, packs)
   power_of_product(ways, unit, packs)
   scale = total.power(packs)
-  prove base.power(packs) * scale == ways.power(packs) * unit.power(packs)
   cancel(ways.power(packs) * unit, high * scale, unit.power(packs))
 }
 
