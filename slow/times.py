@@ -3,9 +3,12 @@
 
 Run it on an idle machine, with the built program's path in PROGRAM. It takes about 15 minutes.
 """
-import os
-import subprocess
+import sys
 import time
+from pathlib import Path
+
+sys.path.insert(0, str(Path(__file__).resolve().parent.parent / "test"))
+from program import album, report_on
 
 TWO, THREE, FOUR = [912, 68], [500, 120, 50], [160, 110, 80, 50]
 
@@ -26,13 +29,9 @@ ALBUMS = [
 
 
 def measure(sizes, slots, duplicates, single, limit, options, seconds):
-    text = f"pack price: 1\nsingle price: {single}\norder limit: {limit}\n"
-    text += f"duplicates in a pack: {duplicates}\n"
-    text += "".join(f"class {name}: {name}1-{size}\n" for name, size in zip("abcde", sizes))
-    text += "".join(f"slots {slot}\n" for slot in slots)
+    text = album(sizes, slots, single=single, limit=limit, duplicates=duplicates)
     start = time.monotonic()
-    subprocess.run([os.environ["PROGRAM"], "-", *options], input=text, text=True, check=True,
-                   capture_output=True, timeout=2 * seconds)
+    report_on(text, *options, timeout=2 * seconds)
     return f"{time.monotonic() - start:.1f}"
 
 

@@ -1,21 +1,12 @@
 #!/usr/bin/env python3
 """Checks what the built program says in its first second, of albums that take far longer."""
-import os
-import resource
-import subprocess
+import program
 
-SETTINGS = "pack price: 0.90\nsingle price: 0.36\norder limit: 50\nduplicates in a pack: no\n"
+SETTINGS = program.album(pack="0.90", single="0.36")
 
 
 def run(lines):
-    """Returns the exit code, standard output and standard error.
-
-    The program is killed after a second of processor time, which a busy machine doesn't shorten.
-    """
-    ended = subprocess.run([os.environ["PROGRAM"], "-"], input=SETTINGS + lines, text=True,
-                           capture_output=True, timeout=60,
-                           preexec_fn=lambda: resource.setrlimit(resource.RLIMIT_CPU, (1, 1)))
-    return ended.returncode, ended.stdout, ended.stderr
+    return program.run(SETTINGS + lines, cpu_seconds=1, timeout=60)
 
 
 def classes(count):
@@ -34,7 +25,7 @@ def check_refused(lines, line_number):
 
 
 def check_warned(lines):
-    _, _, said = run(lines)
+    said = run(lines).said
     warning = "album: this may take a long time, as the album has many classes or large packs\n"
     assert said.startswith(warning) and said.count(warning) == 1, (lines[-200:], said)
 

@@ -1,24 +1,13 @@
 #!/usr/bin/env python3
 """Runs the built program with a budget and little memory."""
-import os
-import subprocess
+import program
 
-NOTICE = "album: still working, which can take minutes for a large album\n"
 TITLE = "\nChance of finishing within a budget\n"
 
 
 def run(sizes, memory, *options):
-    """Returns the exit code, standard output and standard error. Each class has a slot.
-
-    That leaves out the notice of a long wait, which depends on the machine's speed.
-    """
-    text = "pack price: 1\nsingle price: 0.25\norder limit: 50\nduplicates in a pack: no\n"
-    for name, size in zip("abcde", sizes):
-        text += f"class {name}: {name}1-{size}\nslots 1: {name}\n"
-    ended = subprocess.run([os.environ["PROGRAM"], "-", *options], input=text, text=True,
-                           timeout=300, capture_output=True,
-                           env={**os.environ, "STET_MEMORY": memory})
-    return ended.returncode, ended.stdout, ended.stderr.replace(NOTICE, "", 1)
+    text = program.album(sizes, program.own_slots(len(sizes)), single="0.25")
+    return program.run(text, *options, timeout=300, STET_MEMORY=memory).without_notice()
 
 
 # A budget starts with no more memory than the expected cost, however long a class is.
@@ -39,5 +28,5 @@ for sizes in [46] * 4, [20] * 5:
 # There's no section if the expected cost is refused, for its memory or for its number of states.
 for sizes in [3000] * 3, [10**15]:
     refused = run(sizes, "64M")
-    assert refused[0] == 1 and refused[2].endswith("to work out the expected cost\n"), refused
+    assert refused.code == 1 and refused.said.endswith("to work out the expected cost\n"), refused
     assert run(sizes, "64M", "--budget", "50") == refused, sizes

@@ -4,12 +4,13 @@
 Each album has two classes. Its packs have no duplicates, some common stickers, and one more that's
 common or foil at odds of 3 to 2.
 """
-import os
-import subprocess
 from collections import defaultdict
 from decimal import Decimal
 from functools import cache
 from math import comb
+
+import program
+from program import budget_rows, rows_under
 
 
 class Album:
@@ -18,22 +19,14 @@ class Album:
         self.total = 5 * comb(common, size) * comb(common, size - 1) * foil
 
     def report(self, *options):
-        """Returns the words of each table's rows, by the first word of its title, or by "Budget"."""
-        text = f"""
-            pack price: 1
-            single price: {Decimal(self.single_cents) / 100}
-            order limit: 50
-            duplicates in a pack: no
-            class common: 1-{self.common}
-            class foil: F1-{self.foil}
-            slots {self.size - 1}: common
-            slots 1: common 3, foil 2
-        """
-        command = [os.environ["PROGRAM"], "-", *options]
-        output = subprocess.run(command, input=text, text=True, capture_output=True, check=True)
-        sections = [part.replace(",", "").splitlines() for part in output.stdout.split("\n\n")]
-        names = ["Budget" if "budget" in lines[0] else lines[0].split()[0] for lines in sections]
-        return {name: [line.split() for line in lines[2:]] for name, lines in zip(names, sections)}
+        """Returns the report, without the commas in its numbers."""
+        text = program.album([self.common, self.foil], [f"{self.size - 1}: a", "1: a 3, b 2"],
+                             single=Decimal(self.single_cents) / 100)
+        return program.report_on(text, *options).replace(",", "")
+
+    def chance_rows(self, counts):
+        report = self.report(*[f"--packs={packs}" for packs in counts])
+        return rows_under("Chance of completing", report)
 
     @cache
     def hypergeometric(self, missing, drawn):
@@ -63,7 +56,7 @@ def percent(ways, total):
 
 def check_chances(album, most_packs):
     """Follows every state's exact chance, one pack at a time."""
-    rows = album.report(*[f"--packs={packs}" for packs in range(most_packs + 1)])["Chance"]
+    rows = album.chance_rows(range(most_packs + 1))
     outcomes = cache(album.outcomes)
     states = {(album.common, album.foil): 1}
     for packs in range(most_packs + 1):
@@ -90,8 +83,7 @@ def check_first_chances(album):
         return album.common * avoids(1, 0)**packs + album.foil * avoids(0, 1)**packs
 
     counts = [packs for packs in range(2000) if 9 < shortfall(packs) < 11]
-    rows = album.report(*[f"--packs={packs}" for packs in counts])["Chance"]
-    printed = {int(row[0]): row[2] for row in rows}
+    printed = {int(row[0]): row[2] for row in album.chance_rows(counts)}
     for packs in counts:
         chance = sum((-1)**(c + f) * comb(album.common, c) * comb(album.foil, f) * avoids(c, f)**packs
                      for c in range(71) for f in range(min(70 - c, album.foil) + 1))
@@ -109,6 +101,7 @@ def table_orders(rows, common, foil):
 def check_costs(album):
     """Costs both choices in every state to 28 digits, and takes the cheaper one."""
     report = album.report()
+    stop_table = rows_under("When to stop", report)
     best, never_order = {(0, 0): 0}, {(0, 0): 0}
     for state in [(c, f) for c in range(album.common + 1) for f in range(album.foil + 1)][1:]:
         after = album.outcomes(*state)
@@ -119,19 +112,20 @@ def check_costs(album):
 
         buy, order = buy_on(best), Decimal(sum(state) * album.single_cents) / 100
         orders = sum(state) <= 50 and order <= buy
-        assert table_orders(report["When"], *state) == orders, state
+        assert table_orders(stop_table, *state) == orders, state
         best[state] = order if orders else buy
         never_order[state] = buy_on(never_order)
 
     start = (album.common, album.foil)
-    costs = [row[-1] for row in report["Expected"]]
+    costs = [row[-1] for row in rows_under("Expected cost", report)]
     assert costs == [f"{best[start]:.2f}", f"{never_order[start]:.2f}"], costs
 
 
 def check_budgets(album, budget):
     """Follows every state one pack at a time, in floating point, with nothing left out."""
     report = album.report("--budget", str(budget))
-    rows = {int(100 * Decimal(row[0])): row[1:] for row in report["Budget"][:-1]}
+    stop_table = rows_under("When to stop", report)
+    rows = {int(100 * Decimal(row[0])): row[1:] for row in budget_rows(report)}
 
     @cache
     def steps(state):
@@ -155,7 +149,7 @@ def check_budgets(album, budget):
     def within(made, cents):
         return sum(chance for cost, chance in made if cost <= cents)
 
-    advised = orders_made(lambda state, _: table_orders(report["When"], *state), max(rows))
+    advised = orders_made(lambda state, _: table_orders(stop_table, *state), max(rows))
     alone = orders_made(lambda state, _: state == (0, 0), max(rows))
     for cents, row in rows.items():
         best = orders_made(lambda state, cost: sum(state) <= 50 and cost <= cents, cents)

@@ -1,54 +1,51 @@
 #!/usr/bin/env python3
 """Checks by the clock that the built program never works for long without saying so."""
-import os
-import subprocess
 import threading
 import time
 from concurrent.futures import ThreadPoolExecutor
 
-SETTINGS = "pack price: 1\nsingle price: 9\norder limit: 500\nduplicates in a pack: yes\n"
-NOTICE = "album: still working, which can take minutes for a large album\n"
+from program import NAMES, NOTICE, album, start
+
+SETTINGS = dict(single="9", limit=500, duplicates="yes")
 
 
-def run(lines, *options, delay=0, cores="2"):
+def run(text, *options, delay=0, cores="2"):
     """Returns the exit code, the titles of the report's sections, and when it gave the notice.
 
     The file ends after `delay` seconds, and the program is killed eight seconds after that.
     """
-    with subprocess.Popen([os.environ["PROGRAM"], "-", *options], text=True, stdin=subprocess.PIPE,
-                          stdout=subprocess.PIPE, stderr=subprocess.PIPE,
-                          env={**os.environ, "STET_CORES": cores}) as program:
-        program.stdin.write(SETTINGS + lines)
+    with start(*options, STET_CORES=cores) as program:
+        program.stdin.write(text)
         time.sleep(delay)
-        start = time.monotonic()
+        began = time.monotonic()
         program.stdin.close()
         killer = threading.Timer(8, program.kill)
         killer.start()
-        times = [time.monotonic() - start for line in program.stderr if line == NOTICE]
+        times = [time.monotonic() - began for line in program.stderr if line == NOTICE]
         killer.cancel()
         titles = [part.split()[0] for part in program.stdout.read().split("\n\n") if part]
         return program.wait(), titles, times
 
 
-def check_slow(lines, *options, **how):
-    code, titles, times = run(lines, *options, **how)
-    assert code < 0 and len(times) == 1 and 5 <= times[0] <= 7, (lines[-200:], code, titles, times)
+def check_slow(text, *options, **how):
+    code, titles, times = run(text, *options, **how)
+    assert code < 0 and len(times) == 1 and 5 <= times[0] <= 7, (text[-200:], code, titles, times)
 
 
-def check_quick(lines, exit_code, **how):
-    start = time.monotonic() + how.get("delay", 0)
-    code, _, times = run(lines, **how)
-    assert (code, times) == (exit_code, []) and time.monotonic() - start < 4, (lines, code, times)
+def check_quick(text, exit_code, **how):
+    began = time.monotonic() + how.get("delay", 0)
+    code, _, times = run(text, **how)
+    assert (code, times) == (exit_code, []) and time.monotonic() - began < 4, (text, code, times)
 
 
 def classes(count, size, slots):
-    names = "abcdefgh"[:count]
-    weights = ", ".join(f"{name} {10 + at}" for at, name in enumerate(names))
-    return "".join(f"class {n}: {n}1-{size}\n" for n in names) + f"slots {slots}: {weights}\n"
+    weights = ", ".join(f"{name} {10 + at}" for at, name in enumerate(NAMES[:count]))
+    return album([size] * count, [f"{slots}: {weights}"], **SETTINGS)
 
 
-one_by_one = "class a: " + " ".join(f"S{number}" for number in range(300_000)) + "\nslots 1: a\n"
-box = "class all: 1-980\nslots 1000: all\n"
+stickers = " ".join(f"S{number}" for number in range(300_000))
+one_by_one = album(slots=["1: a"], **SETTINGS) + f"class a: {stickers}\n"
+box = album([980], ["1000: a"], **SETTINGS)
 with ThreadPoolExecutor(max_workers=4) as pool:
     checks = [
         # Each of these is slow in another part: the stickers, the pack, the odds, the stop table,

@@ -1,28 +1,13 @@
 #!/usr/bin/env python3
 """Times a budget in the built program, on an empty album of 400 in four classes."""
-import os
-import resource
-import subprocess
+from program import album, report_on
 
-TEXT = """
-    pack price: 1.00
-    single price: 0.40
-    order limit: 50
-    duplicates in a pack: no
-    class a: A1-160
-    class b: B1-110
-    class c: C1-80
-    class d: D1-50
-    slots 3: a
-    slots 2: a 30, b 45, c 20, d 5
-"""
+text = album([160, 110, 80, 50], ["3: a", "2: a 30, b 45, c 20, d 5"], single="0.40")
 
-# It's killed after twice the processor time that README.md gives.
-ended = subprocess.run([os.environ["PROGRAM"], "-", "--budget", "100"], input=TEXT, text=True,
-                       capture_output=True,
-                       preexec_fn=lambda: resource.setrlimit(resource.RLIMIT_CPU, (60, 60)))
-assert ended.returncode == 0, (ended.returncode, ended.stderr)
-assert ended.stdout.endswith("""
+# This allows four times README.md's 15 seconds, as a slower machine can itself take twice that. A
+# development build can take longer still, so run this with `stet test --thorough --scripts`.
+report = report_on(text, "--budget", "100", cpu_seconds=60)
+assert report.endswith("""
   Budget  Follow the advice  Best chance  Never order
   100.00             <0.01%       <0.01%       <0.01%
   287.00              1.04%        1.04%       <0.01%
@@ -35,4 +20,4 @@ assert ended.stdout.endswith("""
   386.00             95.22%       95.22%       <0.01%
   407.00             99.03%       99.03%       <0.01%
   For the best chance, order the rest as soon as the limit and your money allow.
-"""), ended.stdout
+"""), report

@@ -1,5 +1,6 @@
 #!/bin/sh
-# Runs the built program, $PROGRAM, on an album with four classes and nothing owned yet.
+# Checks that the built program, $PROGRAM, warns of an expected cost that covers millions of states,
+# and then gives it.
 set -eu
 
 cat > album.txt <<END

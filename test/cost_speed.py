@@ -1,32 +1,17 @@
 #!/usr/bin/env python3
-"""Times the built program on empty albums of 670 in three classes, which any slot can hold."""
-import os
-import resource
-import subprocess
+"""Times the built program's expected cost, and checks it against a formula.
+
+The albums are empty, and have 670 stickers in three classes, which any slot can hold.
+"""
 from math import comb, exp
 
+from program import album, report_on, rows_under
 
-def report(seconds, slots, duplicates):
-    """Returns the words of each table's rows.
 
-    The program is killed after so much processor time, which a busy machine affects far less
-    than it does the clock.
-    """
-    text = f"""
-        pack price: 1.00
-        single price: 0.40
-        order limit: 50
-        duplicates in a pack: {duplicates}
-        class a: A1-500
-        class b: B1-120
-        class c: C1-50
-        slots {slots}: a 80, b 15, c 5
-    """
-    ended = subprocess.run([os.environ["PROGRAM"], "-"], input=text, text=True, capture_output=True,
-                           preexec_fn=lambda: resource.setrlimit(resource.RLIMIT_CPU, (seconds,) * 2))
-    assert ended.returncode == 0, (text, ended.returncode, ended.stderr)
-    return [[line.replace(",", "").split() for line in part.splitlines()[2:]]
-            for part in ended.stdout.split("\n\n")]
+def costs(slots, duplicates):
+    """Returns the words of each plan's row."""
+    text = album([500, 120, 50], [f"{slots}: a 80, b 15, c 5"], single="0.40", duplicates=duplicates)
+    return rows_under("Expected cost", report_on(text, cpu_seconds=10).replace(",", ""))
 
 
 def stickers_until(most_missing):
@@ -50,12 +35,12 @@ def stickers_until(most_missing):
 
 stickers = [stickers_until(50), stickers_until(0)]
 for slots in 1, 2, 5, 7, 10, 15, 19:
-    with_duplicates, without = ([float(row[-3]) for row in report(10, slots, duplicates)[5]]
+    with_duplicates, without = ([float(row[-3]) for row in costs(slots, duplicates)]
                                 for duplicates in ("yes", "no"))
     for needed, packs, fewer in zip(stickers, with_duplicates, without):
         # On average, half of the last pack's other stickers come after the one that's needed.
         assert abs(packs - (needed + (slots - 1) / 2) / slots) < 0.0051, (slots, needed, packs)
         assert 0.98 * packs < fewer <= packs, (slots, packs, fewer)
 
-costs = report(10, 19, "yes")[5]
-assert [row[-3:] for row in costs] == [["94.11", "49.37", "113.85"], ["276.78", "0.00", "276.78"]]
+rows = costs(19, "yes")
+assert [row[-3:] for row in rows] == [["94.11", "49.37", "113.85"], ["276.78", "0.00", "276.78"]]
