@@ -1,10 +1,10 @@
-// These tests run the real main on a simulated machine.
+// Runs the real main on a simulated machine. The tests in command/ share the helpers here.
 import server/scenarios { CommandResult, run_command }
 import ./fraction { Fraction, fraction }
 import ./model { Game, Sketch, Terms }
 
 // A pack is one of the six pairs of four stickers, so its odds can be worked out by hand.
-const pairs = """
+pub const pairs = """
   pack price: 1.00
   single price: 1.50
   order limit: 2
@@ -23,11 +23,31 @@ pub fn run(arguments: Str, album: Str) -> CommandResult {
 }
 
 // Returns the part of the report that starts with this title.
-fn section(title: Str, album: Str, options: Str = "") -> Text {
+fn find_section(title: Str, report: Str) -> Text {
+  found = report.split_text("\n\n").first_where(part => part.starts_with(title))
+  (found else panic("the report has no such section")).trim_end()
+}
+
+// Returns one section of the album's report, which has to come with no message.
+pub fn section(title: Str, album: Str, options: Str = "") -> Text {
   outcome = run("album.txt {options}", album)
   expect outcome.exit_code == 0 and outcome.stderr == ""
-  found = outcome.stdout.split_text("\n\n").first_where(part => part.starts_with(title))
-  (found else panic("the report has no such section")).trim_end()
+  find_section(title, outcome.stdout)
+}
+
+// Returns the words of each row in the table with this title.
+pub fn rows_under(title: Str, report: Str) -> List<List<Text>> {
+  find_section(title, report).lines()[2..].map(row => row.words().map(word => Text(word)))
+}
+
+// Returns what the budgets add to the report, which is otherwise as it is without them.
+pub fn budget_section(album: Str, budgets: Str, options: Str = "") -> Text {
+  before = run("album.txt {options}", album)
+  outcome =
+    run("album.txt {options} {budgets.words().map(word => "--budget {word}").join(" ")}", album)
+  expect outcome.exit_code == 0 and outcome.stderr == ""
+  expect outcome.stdout.starts_with("{before.stdout}\n") and outcome.stdout.ends_with("\n")
+  outcome.stdout[before.stdout.size + 1..outcome.stdout.size - 1]
 }
 
 test "what's owned and missing" with scenarios {
@@ -74,294 +94,6 @@ test "a complete album, from standard input" with scenarios {
   expect run("-", "{pairs}\nowned: 1-4").stdout.ends_with("0\n\nThe album is complete.\n")
 }
 
-test "a mistake names its line" with scenarios {
-  expect run("album.txt", "{pairs}\nowned: 5")
-    == CommandResult { exit_code: 1, stderr: "album: line 7: sticker 5 isn't in any class\n" }
-}
-
-test "a comma that may mark thousands is refused" with scenarios {
-  advice = "has a comma that may mark thousands, so leave it out or put a space after it"
-  expect run("album.txt", pairs.replace("1-4", "1-1,200"))
-    == CommandResult { exit_code: 1, stderr: "album: line 5: \"1-1,200\" {advice}\n" }
-}
-
-test "a price can't be as large as a budget can" with scenarios {
-  vast = "99999999999999999999"
-  expect run("album.txt --budget {vast}", pairs.replace("1.00", vast)) == CommandResult {
-    exit_code: 1,
-    stderr: "album: line 1: expected a price such as 1.25, with at most two decimal places\n",
-  }
-}
-
-test "a class that no slot can hold is refused, even if it's all owned" with scenarios {
-  expect run("album.txt", "{pairs}\nclass gold: G1-3\nowned: G1-3")
-    == CommandResult { exit_code: 1, stderr: "album: no slot can hold class gold\n" }
-}
-
-test "stickers that are written with a # aren't taken for a comment" with scenarios {
-  album = """
-    pack price: 0.90
-    single price: 0.36
-    order limit: 50
-    duplicates in a pack: no
-    class all: 1-670
-    slots 5: all
-    owned: 1-400
-    """
-  (line, word) = each(
-    ("owned: #401-640", "#401-640"),
-    ("owned: 1-7, #12, #15", "#12"),
-    ("class all: F1-3 #F4 #F5", "#F4"),
-  )
-
-  advice = "may be a sticker or a comment, so leave out the # or put a space after it"
-  expect run("album.txt", "{album}\n{line}")
-    == CommandResult { exit_code: 1, stderr: "album: line 8: \"{word}\" {advice}\n" }
-}
-
-test "other comments don't change the report" with scenarios {
-  commented = """
-    #1 album in the house
-    pack price: 0.90 #2027 price
-    single price: 0.36
-    order limit: 50
-    duplicates in a pack: no
-    class all: 1-20 #
-    slots 5: all #5 to a pack
-    owned: 1-7 # 12 is on its way, and #15 too
-    owned: 8 #swapped
-    #owned: 9
-    """
-  bare = commented.lines().map(line => line.cut('#').0).join("\n")
-  expect run("album.txt", commented) == run("album.txt", bare)
-  expect section("Your album", commented).ends_with("all          20      8       12")
-}
-
-test "a carriage return ends a comment" with scenarios {
-  album = """
-    pack price: 1.00
-    single price: 0.40
-    order limit: 50
-    duplicates in a pack: no
-    class common: 1-600
-    class foil: F1-20
-    slots 4: common
-    slots 1: common 9, foil 1
-    owned: 1-400 # first book\rowned: 401-590
-    """
-  expect section("Advice", album) == """
-    Advice: stop buying packs, and order the rest.
-      That costs 12.00, and more packs wouldn't save anything on average.
-    """
-}
-
-table LineEnd         | text: Str {
-  lf                  | "\n"
-  cr                  | "\r"
-  cr_lf               | "\r\n"
-  vertical_tab        | "\u{b}"
-  form_feed           | "\u{c}"
-  next_line           | "\u{85}"
-  line_separator      | "\u{2028}"
-  paragraph_separator | "\u{2029}"
-}
-
-// The last comment's characters have some of the bytes of a line end, but end nothing.
-table Remark | text: Str {
-  nothing    | ""
-  plain      | " # so far"
-  lookalikes | " # Å… \u{2027}\u{202a}\u{1c} owned: 4"
-}
-
-table Extra | text: Str {
-  blank     | ""
-  owned     | "owned: 1"
-  ordered   | "ordered: 2"
-  stray     | "owned: 5"
-  hashed    | "owned: #3"
-}
-
-data Ending { remark: Remark, end: LineEnd }
-
-test "a file gets the same report and messages, whichever line ends it mixes" (
-  endings: [Ending; 10],
-  extras: [Extra; 4],
-) with scenarios {
-  set_time_limit(120s)
-  var mixed = "", plain = ""
-  for at, line in pairs.lines() + extras.map(extra => extra.text) {
-    Ending { remark, end } = endings[at]
-    written = line + remark.text + end.text
-
-    // This would be no line of its own, but the rest of a CR LF.
-    if written == "\n" and mixed.ends_with("\r") { continue }
-    mixed.add(written)
-    plain.add("{line}\n")
-  }
-
-  expect run("album.txt", mixed) == run("album.txt", plain)
-}
-
-test "a message's line number counts every kind of line end, and CR LF once" with scenarios {
-  album = "{pairs.replace("\n", "\r\n")}\r\r\n\n\r\u{b}\u{c}\u{85}\u{2028}\u{2029}owned: 5"
-  expect run("album.txt", album).stderr == "album: line 15: sticker 5 isn't in any class\n"
-}
-
-// Returns an album with this many classes of two stickers, and a slot that can hold any of them.
-fn with_classes(count: Size) -> Text {
-  classes = List.filled_by(count, at => "class c{at}: {2 * at + 1}-{2 * at + 2}")
-  """
-    pack price: 0.90
-    single price: 0.36
-    order limit: 50
-    duplicates in a pack: no
-    {classes.join("\n")}
-    slots 1: {List.filled_by(count, at => "c{at} 1").join(", ")}
-    """
-}
-
-test "a ninth class is refused, even in a complete album" with scenarios {
-  expect run("album.txt", "{with_classes(9)}\nowned: 1-18") == CommandResult {
-    exit_code: 1,
-    stderr: "album: line 13: an album can have at most 8 classes, so make one for each rarity, and not for each team or page\n",
-  }
-}
-
-const warning = "album: this may take a long time, as the album has many classes or large packs\n"
-
-test "eight classes get a warning, and then their report" with scenarios {
-  stdout = """
-    Your album
-      Class   Stickers  Owned  Missing
-      c0             4      3        1
-      c1             2      2        0
-      c2             2      2        0
-      c3             2      2        0
-      c4             2      2        0
-      c5             2      2        0
-      c6             2      2        0
-      c7             2      1        1
-      In all        18     16        2
-
-    What the next pack could add
-      New stickers  In all      c0    c1    c2    c3    c4    c5    c6      c7
-                 0  90.63%  96.88%  100%  100%  100%  100%  100%  100%  93.75%
-                 1   9.38%   3.13%    0%    0%    0%    0%    0%    0%   6.25%
-
-    Chance of completing the album with packs alone
-      Packs    Cost  Chance
-          3    2.70   1.12%
-          7    6.30   6.48%
-          9    8.10  10.14%
-         17   15.30  27.09%
-         29   26.10  50.55%
-         49   44.10  75.47%
-         75   67.50  90.03%
-         96   86.40  95.06%
-        146  131.40  99.02%
-
-    When to stop buying packs
-      Missing in all          Advice
-      up to 2         order the rest
-
-    Advice: stop buying packs, and order the rest.
-      That costs 0.72, and more packs wouldn't save anything on average.
-
-    Expected cost of finishing
-      Plan                     Packs  Singles   Cost
-      Follow the advice         0.00     2.00   0.72
-      Buy one more pack first   1.00     1.91   1.59
-      Never order              37.33     0.00  33.60
-
-    """
-  expect run("album.txt", "{with_classes(8)}\nclass c0: 17-18\nowned: 1-15, 17")
-    == CommandResult { stdout, stderr: warning }
-}
-
-test "a pack of 20 with a mixed slot gets a warning, and then its report" with scenarios {
-  album = """
-    pack price: 0.90
-    single price: 0.36
-    order limit: 50
-    duplicates in a pack: yes
-    class c0: 1-40
-    class c1: F1-5
-    slots 19: c0
-    slots 1: c0 3, c1 1
-    owned: 1-38, F1-4
-    """
-  stdout = """
-    Your album
-      Class   Stickers  Owned  Missing
-      c0            40     38        2
-      c1             5      4        1
-      In all        45     42        3
-
-    What the next pack could add
-      New stickers  In all      c0      c1
-                 0  34.43%  36.32%  95.00%
-                 1  48.15%  48.67%   5.00%
-                 2  16.71%  15.01%      0%
-                 3   0.71%      0%      0%
-
-    Chance of completing the album with packs alone
-      Packs   Cost  Chance
-          2   1.80   3.78%
-          3   2.70   8.49%
-          4   3.60  13.77%
-          7   6.30  28.34%
-         14  12.60  51.14%
-         28  25.20  76.22%
-         45  40.50  90.06%
-         59  53.10  95.15%
-         90  81.00  99.01%
-
-    When to stop buying packs
-      Missing in all          Advice
-      up to 3         order the rest
-
-    Advice: stop buying packs, and order the rest.
-      That costs 1.08, and more packs wouldn't save anything on average.
-
-    Expected cost of finishing
-      Plan                     Packs  Singles   Cost
-      Follow the advice         0.00     3.00   1.08
-      Buy one more pack first   1.00     2.16   1.68
-      Never order              20.33     0.00  18.29
-
-    """
-  expect run("album.txt", album) == CommandResult { stdout, stderr: warning }
-}
-
-test "the warning is for just six classes or more, or a mixed pack of 20 or more" with scenarios {
-  set_time_limit(120s)
-  count = each(1..=8)
-  size = each(9, 19, 20, 21)
-  is_mixed = count > 1 and each(false, true)
-
-  // Each class has a slot of its own, and one of them has a weight, which alone mixes nothing.
-  var slots = List.filled_by(count, class => "slots 1: c{class}")
-  slots.push("slots {size - count}: c0 3{if is_mixed { ", c1 1" } else { "" }}")
-  if each(false, true) { slots.reverse() }
-  album = with_classes(count).cut_text("slots").0 + slots.join("\n") + "\nowned: 2-{2 * count}"
-  outcome = run("-", album.replace(": no", ": yes"))
-  expect outcome.exit_code == 0 and outcome.stdout.contains("Never order")
-  expect outcome.stderr == if count >= 6 or (size >= 20 and is_mixed) { warning } else { "" }
-}
-
-test "a mistake is still pointed out in an album that may take long" with scenarios {
-  (line, message) = each(
-    ("owned: 13", "line 12: sticker 13 isn't in any class"),
-    ("slots 1: gold", `line 12: unknown class "gold"`),
-    ("class c0: 3\nslots 1: gold", "line 12: sticker 3 is already in class c1"),
-    ("class gold: 13\nowned: 14", "no slot can hold class gold"),
-  )
-
-  outcome = run("-", "{with_classes(6)}\n{line}")
-  expect outcome.exit_code == 1 and outcome.stdout == ""
-  expect outcome.stderr.trim_prefix(warning) == "album: {message}\n"
-}
-
 // Stands for a main whose work takes as many seconds as its argument says.
 fn main_that_takes_long() -> u8 {
   seconds = Env.args()[0].to_int() else panic("the test gives a number")
@@ -384,11 +116,6 @@ test "work that takes over five seconds gets one notice, and goes on to its end"
 
     expect Clock.monotonic() - start < Duration.from_seconds(seconds) + 500ms
   })
-}
-
-test "a mistake in the file as a whole names no line" with scenarios {
-  expect run("album.txt", pairs.replace("order", "#"))
-    == CommandResult { exit_code: 1, stderr: "album: there's no \"order limit:\" line\n" }
 }
 
 test "a file that isn't text" with scenarios {
@@ -487,14 +214,6 @@ test "no cost is shown for an order that's over the limit" with scenarios {
   expect not section("Expected cost", pairs).contains("Order the rest now")
 }
 
-test "an album too large to cost still gets its odds and advice" with scenarios {
-  set_time_limit(120s)
-  outcome = run("album.txt", "{pairs}\nclass vast: V1-999999999999999\nslots 1: vast")
-  expect outcome.exit_code == 1
-  expect outcome.stdout.contains("Advice: buy another pack.")
-  expect outcome.stderr == "album: too many stickers are missing to work out the expected cost\n"
-}
-
 test "--packs adds rows in order, and repeats none" with scenarios {
   expect section("Chance", "{pairs}\nowned: 1-3", "--packs 1000 --packs 3 --packs 0 --packs 2")
     == """
@@ -587,16 +306,6 @@ test "the short stop table leaves out the states that the album is already past"
       up to 32        order the rest
       Run this again as the album fills, or add --full-table for every case.
     """
-}
-
-// Returns what the budgets add to the report, which is otherwise as it is without them.
-fn budget_section(album: Str, budgets: Str, options: Str = "") -> Text {
-  before = run("album.txt {options}", album)
-  outcome =
-    run("album.txt {options} {budgets.words().map(word => "--budget {word}").join(" ")}", album)
-  expect outcome.exit_code == 0 and outcome.stderr == ""
-  expect outcome.stdout.starts_with("{before.stdout}\n") and outcome.stdout.ends_with("\n")
-  outcome.stdout[before.stdout.size + 1..outcome.stdout.size - 1]
 }
 
 test "budgets are put in order with the milestones, and none is repeated" with scenarios {
@@ -1069,13 +778,6 @@ fn file_for(game: Game, terms: Terms, sources: [Source]) -> Text {
   }
 
   text
-}
-
-// Returns the words of each row in the table with this title.
-fn rows_under(title: Str, report: Str) -> List<List<Text>> {
-  found = report.split_text("\n\n").first_where(part => part.starts_with(title))
-    else panic("the report has no such section")
-  found.trim_end().lines()[2..].map(row => row.words().map(word => Text(word)))
 }
 
 fn as_fraction(chance: Fraction) -> Text { "{chance.top}/{chance.bottom}".trim_suffix("/1") }
