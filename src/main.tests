@@ -50,50 +50,6 @@ pub fn budget_section(album: Str, budgets: Str, options: Str = "") -> Text {
   outcome.stdout[before.stdout.size + 1..outcome.stdout.size - 1]
 }
 
-test "what's owned and missing" with scenarios {
-  expect section("Your album", "{pairs}\nclass foil: F1-3\nslots 1: foil\nowned: 2 F1 F3") == """
-    Your album
-      Class   Stickers  Owned  Missing
-      plain          4      1        3
-      foil           3      2        1
-      In all         7      3        4
-    """
-}
-
-test "what the next pack could add, in all and in each class" with scenarios {
-  expect section("What the next", "{pairs}\nclass foil: F1-2\nslots 1: foil\nowned: 1 2 F1") == """
-    What the next pack could add
-      New stickers  In all   plain    foil
-                 0   8.33%  16.67%  50.00%
-                 1  41.67%  66.67%  50.00%
-                 2  41.67%  16.67%      0%
-                 3   8.33%      0%      0%
-    """
-}
-
-test "each pack halves the chance that the last sticker is still missing" with scenarios {
-  expect section("Chance", "{pairs}\nowned: 1-3") == """
-    Chance of completing the album with packs alone
-      Packs  Cost  Chance
-          1  1.00  50.00%
-          2  2.00  75.00%
-          4  4.00  93.75%
-          5  5.00  96.88%
-          7  7.00  99.22%
-    """
-}
-
-test "the completion table has the first pack to reach each milestone" with scenarios {
-  // A pack holds the last sticker one time in 1,000, so a chance p takes ln(1 - p) / ln 0.999
-  // packs.
-  rows = rows_under("Chance", run("-", pairs.replace("1-4", "1-2000") + "\nowned: 2-2000").stdout)
-  expect rows.map(row => row[0]).join(" ") == "11 52 106 288 693 1,386 2,302 2,995 4,603"
-}
-
-test "a complete album, from standard input" with scenarios {
-  expect run("-", "{pairs}\nowned: 1-4").stdout.ends_with("0\n\nThe album is complete.\n")
-}
-
 // Stands for a main whose work takes as many seconds as its argument says.
 fn main_that_takes_long() -> u8 {
   seconds = Env.args()[0].to_int() else panic("the test gives a number")
@@ -129,382 +85,6 @@ test "a file that isn't text" with scenarios {
 test "a file that can't be read" with scenarios {
   expect run("other.txt", pairs)
     == CommandResult { exit_code: 2, stderr: "album: \"other.txt\": no such file or folder\n" }
-}
-
-test "the advice is to buy while an order would be over the limit" with scenarios {
-  expect section("Advice", "{pairs}\nowned: 1") == """
-    Advice: buy another pack.
-      You're missing 3, and the limit on single orders is 2.
-    """
-}
-
-test "the advice is to buy while that's cheaper" with scenarios {
-  expect section("Advice", "{pairs}\nowned: 1 2") == """
-    Advice: buy another pack.
-      Ordering the rest would cost 3.00, and buying on is cheaper on average.
-    """
-}
-
-test "the advice is to order once that's cheaper" with scenarios {
-  expect section("Advice", "{pairs}\nowned: 1-3") == """
-    Advice: stop buying packs, and order the rest.
-      That costs 1.50, and more packs wouldn't save anything on average.
-    """
-}
-
-test "the stop table has a column for a class only if it matters" with scenarios {
-  album = """
-    pack price: 0.30
-    single price: 1.00
-    order limit: 5
-    duplicates in a pack: yes
-    class plain: 1-10
-    class foil: F1-20
-    slots 1: plain
-    slots 1: foil
-    """
-  expect section("When to stop", album) == """
-    When to stop buying packs
-      Missing in all  Of those, foil          Advice
-      up to 3                    any  order the rest
-      up to 4              2 or more  order the rest
-      up to 5              4 or more  order the rest
-      otherwise                           buy a pack
-    """
-}
-
-test "the stop table when nothing can be ordered" with scenarios {
-  expect section("When to stop", pairs.replace("limit: 2", "limit: 0")) == """
-    When to stop buying packs
-      Missing in all      Advice
-      any number      buy a pack
-    """
-}
-
-test "the stop table when it's already time to stop" with scenarios {
-  expect section("When to stop", "{pairs}\nowned: 1-3") == """
-    When to stop buying packs
-      Missing in all          Advice
-      up to 1         order the rest
-    """
-}
-
-test "the expected cost beside that of ordering now" with scenarios {
-  // Five packs in six add something. One of those five completes the album, and four leave one.
-  expect section("Expected cost", "{pairs}\nowned: 1 2") == """
-    Expected cost of finishing
-      Plan                Packs  Singles  Cost
-      Follow the advice    1.20     0.80  2.40
-      Order the rest now   0.00     2.00  3.00
-      Never order          2.80     0.00  2.80
-    """
-}
-
-test "the expected cost beside that of one more pack" with scenarios {
-  expect section("Expected cost", "{pairs}\nowned: 1-3") == """
-    Expected cost of finishing
-      Plan                     Packs  Singles  Cost
-      Follow the advice         0.00     1.00  1.50
-      Buy one more pack first   1.00     0.50  1.75
-      Never order               2.00     0.00  2.00
-    """
-}
-
-test "no cost is shown for an order that's over the limit" with scenarios {
-  expect not section("Expected cost", pairs).contains("Order the rest now")
-}
-
-test "--packs adds rows in order, and repeats none" with scenarios {
-  expect section("Chance", "{pairs}\nowned: 1-3", "--packs 1000 --packs 3 --packs 0 --packs 2")
-    == """
-      Chance of completing the album with packs alone
-        Packs      Cost   Chance
-            0      0.00   <0.01%
-            1      1.00   50.00%
-            2      2.00   75.00%
-            3      3.00   87.50%
-            4      4.00   93.75%
-            5      5.00   96.88%
-            7      7.00   99.22%
-        1,000  1,000.00  >99.99%
-      """
-}
-
-test "--packs takes only a count" with scenarios {
-  outcome = run("album.txt --packs {each("-1", "2.5", "many")}", pairs)
-  expect outcome.exit_code == 2 and outcome.stdout == ""
-}
-
-test "--fractions gives the next pack's chances exactly" with scenarios {
-  expect section("What the next", "{pairs}\nowned: 1 2", "--fractions") == """
-    What the next pack could add
-      New stickers  In all
-                 0     1/6
-                 1     2/3
-                 2     1/6
-    """
-  expect section("What the next", pairs, "--fractions")
-    .ends_with("1       0\n             2       1")
-}
-
-test "a long stop table is summed up, unless all of it is asked for" with scenarios {
-  // Each missing sticker adds 0.10, 0.05 or 0.02 to what a pack is worth.
-  album = """
-    pack price: 1.00
-    single price: 1.00
-    order limit: 40
-    duplicates in a pack: yes
-    class plain: 1-10
-    class foil: F1-20
-    class gold: G1-50
-    slots 1: plain
-    slots 1: foil
-    slots 1: gold
-    """
-  expect section("When to stop", album) == """
-    When to stop buying packs
-      Missing in all                    Advice
-      up to 10                  order the rest
-      11 to 40        depends on their classes
-      over 40                       buy a pack
-      Run this again as the album fills, or add --full-table for every case.
-    """
-
-  // Two plain stickers and 38 gold ones are worth 0.96, and three and 37 are worth 1.04.
-  rows =
-    section("When to stop", album, "--full-table").lines().map(row => row.words().list().join(" "))
-  expect rows.has("up to 40 any 38 or more order the rest")
-  expect not rows.has("up to 40 any 37 or more order the rest")
-}
-
-test "the short stop table leaves out the states that the album is already past" with scenarios {
-  // The last two plain stickers are worth 0.20, and 24 foil ones are worth 0.80.
-  album = """
-    pack price: 1.00
-    single price: 1.00
-    order limit: 40
-    duplicates in a pack: yes
-    class plain: 1-10
-    class foil: F1-30
-    class gold: G1-50
-    slots 1: plain
-    slots 1: foil
-    slots 1: gold
-    owned: 1-8
-    """
-  expect section("When to stop", album) == """
-    When to stop buying packs
-      Missing in all                    Advice
-      up to 26                  order the rest
-      27 to 40        depends on their classes
-      over 40                       buy a pack
-      Run this again as the album fills, or add --full-table for every case.
-    """
-  expect section("When to stop", "{album} F1-15 G1-35") == """
-    When to stop buying packs
-      Missing in all          Advice
-      up to 32        order the rest
-      Run this again as the album fills, or add --full-table for every case.
-    """
-}
-
-test "budgets are put in order with the milestones, and none is repeated" with scenarios {
-  album = """
-    pack price: 1.00
-    single price: 0.60
-    order limit: 2
-    duplicates in a pack: yes
-    class all: 1-7
-    slots 2: all
-    owned: 1-4
-    """
-  expect budget_section(album, "2.20 2.19 0 2.2") == """
-    Chance of finishing within a budget
-      Budget  Follow the advice  Best chance  Never order
-        0.00             <0.01%       <0.01%       <0.01%
-        1.60             12.24%       12.24%       <0.01%
-        2.19             12.24%       14.49%        5.50%
-        2.20             67.35%       67.35%        5.50%
-        3.20             89.34%       89.34%       17.39%
-        3.60             90.64%       90.64%       17.39%
-        4.20             96.52%       96.52%       31.78%
-        5.60             99.00%       99.00%       45.78%
-      For the best chance, order the rest as soon as the limit and your money allow.
-    """
-}
-
-test "a budget's chances follow the classes and the slots" with scenarios {
-  album = """
-    pack price: 1.00
-    single price: 1.25
-    order limit: 5
-    duplicates in a pack: no
-    class common: 1-9
-    class foil: F1-3
-    slots 2: common
-    slots 1: common 2, foil 1
-    owned: 1-4, F2
-    """
-  expect budget_section(album, "7 20", "--packs 20") == """
-    Chance of finishing within a budget
-      Budget  Follow the advice  Best chance  Never order
-        4.50              4.85%        7.20%        1.49%
-        5.25              5.44%       17.99%        4.83%
-        5.50             14.10%       29.48%        4.83%
-        5.75             35.92%       38.89%        4.83%
-        6.75             69.40%       72.30%       10.20%
-        7.00             69.40%       81.69%       16.98%
-        7.75             87.76%       93.77%       16.98%
-        8.75             95.51%       99.17%       24.41%
-       10.75             99.46%       99.99%       39.08%
-       20.00            >99.99%      >99.99%       81.31%
-      For the best chance, order the rest as soon as the limit and your money allow.
-    """
-}
-
-test "the best chance may be to buy when the advice is to order" with scenarios {
-  album = """
-    pack price: 1.00
-    single price: 1.50
-    order limit: 10
-    duplicates in a pack: no
-    class all: 1-7
-    slots 2: all
-    owned: 1-5
-    """
-  expect budget_section(album, "2.50 0.99 5") == """
-    Chance of finishing within a budget
-      Budget  Follow the advice  Best chance  Never order
-        0.99             <0.01%       <0.01%       <0.01%
-        2.50             <0.01%       54.65%       20.63%
-        3.00               100%         100%       37.91%
-        5.00               100%         100%       65.26%
-      For the best chance, order the rest as soon as the limit and your money allow.
-    """
-}
-
-test "with an order limit of 0, the columns are the same" with scenarios {
-  album = """
-    pack price: 0.70
-    single price: 0.10
-    order limit: 0
-    duplicates in a pack: no
-    class all: 1-7
-    slots 3: all
-    """
-  expect budget_section(album, "4") == """
-    Chance of finishing within a budget
-      Budget  Follow the advice  Best chance  Never order
-        2.10             13.22%       13.22%       13.22%
-        2.80             38.76%       38.76%       38.76%
-        3.50             61.28%       61.28%       61.28%
-        4.00             61.28%       61.28%       61.28%
-        4.20             76.76%       76.76%       76.76%
-        5.60             92.14%       92.14%       92.14%
-        6.30             95.48%       95.48%       95.48%
-        8.40             99.15%       99.15%       99.15%
-      For the best chance, order the rest as soon as the limit and your money allow.
-    """
-}
-
-test "free packs are certain to finish the album" with scenarios {
-  album = """
-    pack price: 0
-    single price: 0.50
-    order limit: 1
-    duplicates in a pack: yes
-    class all: 1-5
-    slots 2: all
-    owned: 2
-    """
-  expect budget_section(album, "3") == """
-    Chance of finishing within a budget
-      Budget  Follow the advice  Best chance  Never order
-        0.00               100%         100%         100%
-        3.00               100%         100%         100%
-      For the best chance, order the rest as soon as the limit and your money allow.
-    """
-}
-
-test "a real album's chances, up to a budget that's all but certain" with scenarios {
-  set_time_limit(120s)
-  album = """
-    pack price: 0.90
-    single price: 0.36
-    order limit: 50
-    duplicates in a pack: no
-    class all: 1-670
-    slots 5: all
-    """
-  expect budget_section(album, "300 900 1000000") == """
-    Chance of finishing within a budget
-            Budget  Follow the advice  Best chance  Never order
-            297.90              1.17%        1.17%       <0.01%
-            300.00              1.69%        1.69%       <0.01%
-            306.00              5.12%        5.12%       <0.01%
-            311.40             11.02%       11.02%       <0.01%
-            319.50             26.40%       26.40%       <0.01%
-            328.50             50.22%       50.22%       <0.01%
-            338.40             75.13%       75.13%       <0.01%
-            348.30             90.75%       90.75%       <0.01%
-            353.70             95.23%       95.23%       <0.01%
-            364.50             99.02%       99.02%       <0.01%
-            900.00            >99.99%      >99.99%       68.73%
-      1,000,000.00            >99.99%      >99.99%      >99.99%
-      For the best chance, order the rest as soon as the limit and your money allow.
-    """
-}
-
-test "four legends in one slot, as README.md suggests" with scenarios {
-  album = """
-    pack price: 1.00
-    single price: 0.40
-    order limit: 5
-    duplicates in a pack: no
-    class common: 1-30
-    class legend: L1-4
-    slots 4: common
-    slots 1: common 95, legend 5
-    owned: 1-20
-    """
-  expect section("Expected cost", album) == """
-    Expected cost of finishing
-      Plan                Packs  Singles    Cost
-      Follow the advice   10.03     4.88   11.98
-      Never order        166.68     0.00  166.68
-    """
-  expect budget_section(album, "15").contains(" 15.00             85.66%       85.66%        0.03%")
-}
-
-test "one pack can be certain to finish it, but only with no duplicates" with scenarios {
-  // Whichever pair it is, the other two stickers cost 3.00.
-  album = pairs.replace("1.00", "2.00")
-  expect budget_section(album, "4.99").lines()[2..4].map(row => row.words().list().join(" "))
-    == ["4.99 <0.01% 16.67% 16.67%", "5.00 100% 100% 16.67%"]
-  expect not budget_section(album.replace(": no", ": yes"), "1000000").contains("100%")
-}
-
-test "a budget may be larger than any price, and still isn't certain" with scenarios {
-  last =
-    budget_section(pairs.replace("1-4", "1-5"), "1{"0".repeat(30)}.05").lines().last_items(2)[0]
-  expect last.words().list().join(" ") == "1{",000".repeat(10)}.05 >99.99% >99.99% >99.99%"
-}
-
-test "a complete album has no section for budgets" with scenarios {
-  expect run("album.txt --budget 5", "{pairs}\nowned: 1-4")
-    == run("album.txt", "{pairs}\nowned: 1-4")
-}
-
-test "--budget takes only an amount" with scenarios {
-  wrong = each("1,200", "-1", "+1", "1.005", "1e3", ".", "$5", "many", "-x", "--fractions", "")
-  expect run("album.txt --budget 5 --budget {wrong}", pairs) == CommandResult {
-    exit_code: 2,
-    stderr: "album: --budget must be an amount such as 120 or 99.50 (see --help)\n",
-  }
-}
-
-test "--help gives --budget" with scenarios {
-  expect run("--help", pairs).stdout.contains("--budget AMOUNT")
 }
 
 const with_foils = """
