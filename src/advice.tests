@@ -1,7 +1,8 @@
 import ./model { Sketch, Terms }
+import ./sample_packs { plain_pack }
 
 fn one_class(stickers: Size, per_pack: Size, prices: Prices) -> Advisor {
-  Advisor(model.plain_pack(stickers, per_pack, no_duplicates: true), prices)
+  Advisor(plain_pack(stickers, per_pack, no_duplicates: true), prices)
 }
 
 test "the advice is the cheaper choice, when every plan is costed" (sketch: Sketch, terms: Terms) {

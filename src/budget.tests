@@ -3,6 +3,7 @@ import ./budget_model { FewPacks, Paid, cents }
 import ./count_model { LargerSketch }
 import ./model { Sketch, SmallPrice, Terms }
 import ./rounding { exact_steps, is_rounded_down }
+import ./sample_packs { plain_pack }
 
 const usual_milestones: List<Steps> = [
   200, 1000, 2000, 5000, 10_000, 15_000, 18_000, 19_000, 19_800,
@@ -125,7 +126,7 @@ test "however much is left out, a row is either right or in doubt" (
 
 test "rows that the first cutoff leaves in doubt are worked out again" {
   // One more pack adds less to the chance than the first cutoff leaves out.
-  advisor = Advisor(model.plain_pack(10_000_000_000_000, 1, no_duplicates: false), Prices {
+  advisor = Advisor(plain_pack(10_000_000_000_000, 1, no_duplicates: false), Prices {
     pack: 0.01,
     single: 0.01,
     limit: 0,
@@ -140,7 +141,7 @@ test "rows that the first cutoff leaves in doubt are worked out again" {
 test "with nothing to order, all three columns are the exact chance by packs" {
   // The last two stickers are each in one pack out of `stickers`.
   stickers = each(2, 3, 670, 1_000_000)
-  pack = model.plain_pack(stickers, 1, no_duplicates: false)
+  pack = plain_pack(stickers, 1, no_duplicates: false)
   advisor = Advisor(pack, Prices { pack: 0.01, single: 0.01, limit: 0 })
   found = rows(advisor, [2], [], usual_milestones)
   var completion = Completion(pack, [2])

@@ -1,6 +1,7 @@
 import ./count_model { LargerSketch }
-import ./model { Game, Sketch, plain_pack }
+import ./model { Game, Sketch }
 import ./rounding { exact_steps, is_rounded_down }
+import ./sample_packs { plain_pack }
 import ./slots { Choice, Slot }
 import ./stock { Stock }
 

@@ -1,6 +1,7 @@
 import ./count_model { LargerSketch }
-import ./model { Game, Sketch, Terms, plain_pack }
+import ./model { Game, Sketch, Terms }
 import ./rounding { is_close }
+import ./sample_packs { plain_pack }
 
 test "the costs match exact fractions for every plan" (sketch: Sketch, terms: Terms) {
   set_time_limit(120s)

@@ -1,5 +1,6 @@
 // A slow and obvious model of small albums. It follows every single sticker, where the program only
-// counts them by class, and it uses the program's code only in `Game.pack`.
+// counts them by class, and works out its answers without the program's code. Only `Game.pack` and
+// `Terms.prices` use that, to hand the same album to the program.
 import ./advice { Prices }
 import ./fraction { Fraction, fraction }
 import ./pack { Pack }
@@ -127,14 +128,6 @@ pub fn Game.chances_of_completing(self, most_packs: Int) -> List<Fraction> {
   }
 
   chances
-}
-
-// Returns packs of stickers that are all of one class.
-pub fn plain_pack(stickers: Size, per_pack: Size, no_duplicates: Bool) -> Pack {
-  slot = Slot { choices: [Choice { class: 0, weight: 1 }] }
-  Pack(Stock { sizes: [stickers], no_duplicates }, List.filled(per_pack, slot)) catch _ {
-    panic("the pack is no larger than the album")
-  }
 }
 
 pub type SmallPrice = Int where 0 <= it <= 8

@@ -1,8 +1,6 @@
 import ./fraction { fraction, ratio }
 import ./model { Sketch }
-import ./slots { Choice }
-
-fn only(class: Int) -> Slot { Slot { choices: [Choice { class, weight: 1 }] } }
+import ./sample_packs { only }
 
 test "what a pack adds matches a list of every possible pack" (sketch: Sketch) {
   game = sketch.game()

@@ -1,32 +1,34 @@
 // These tests read the stop table's words as a parent would, in every state that it covers.
 import ./count_model
-import ./pack { Pack }
-import ./slots { Choice, Slot }
-import ./stock { Stock }
+import ./sample_packs { one_of_each }
 
 type Count = Int where 0 <= it <= 5
 type Cents = Int where 0 <= it <= 40
 type Limit = Int where 0 <= it <= 20
+
+// Returns an album with a slot for each class, and nothing ordered.
+fn album_of(sizes: [Size], missing: [Int], prices: Prices) -> Album {
+  Album {
+    names: List.filled_by(sizes.size, class => Text("abcde"[class..class + 1])),
+    owned: List.filled_by(sizes.size, class => sizes[class] - missing[class]),
+    on_the_way: List.filled(sizes.size, 0),
+    missing,
+    has_ordered: false,
+    pack: one_of_each(sizes),
+    prices,
+  }
+}
 
 // An album of four classes, with a slot for each.
 data Drawn { missing: [Count; 4], owned: [Count; 4], pack: Cents, single: Cents, limit: Limit }
 
 fn Drawn.album(self) -> Album {
   sizes = List.filled_by(4, class => Size(max(@missing[class] + @owned[class], 1)))
-  places = List.filled_by(4, class => Slot { choices: [Choice { class, weight: 1 }] })
-  Album {
-    names: ["a", "b", "c", "d"],
-    owned: List.filled_by(4, class => sizes[class] - @missing[class]),
-    on_the_way: List.filled(4, 0),
-    missing: List.filled_by(4, class => Int(@missing[class])),
-    has_ordered: false,
-    pack: Pack(Stock { sizes, no_duplicates: false }, places) catch _ { panic("it's valid") },
-    prices: Prices {
-      pack: advice.Money.units(@pack),
-      single: advice.Money.units(@single),
-      limit: @limit,
-    },
-  }
+  album_of(sizes, @missing.map(count => Int(count)), Prices {
+    pack: advice.Money.units(@pack),
+    single: advice.Money.units(@single),
+    limit: @limit,
+  })
 }
 
 // Returns each state that the album can reach, short of being complete.
@@ -149,20 +151,11 @@ data Large { hundreds: [Hundreds; 5], pack: Percent, limit: Percent, left: [Perc
 
 fn Large.album(self) -> Album {
   sizes = List.filled_by(5, class => Size(100 * (@hundreds[class] + 1)))
-  places = List.filled_by(5, class => Slot { choices: [Choice { class, weight: 1 }] })
-  Album {
-    names: ["a", "b", "c", "d", "e"],
-    owned: List.filled(5, 0),
-    on_the_way: List.filled(5, 0),
-    missing: sizes.map(size => Int(size)),
-    has_ordered: false,
-    pack: Pack(Stock { sizes, no_duplicates: false }, places) catch _ { panic("it's valid") },
-    prices: Prices {
-      pack: advice.Money.units(5 * @pack),
-      single: 1.00,
-      limit: advice.Limit(sizes.sum() * @limit / 100),
-    },
-  }
+  album_of(sizes, sizes.map(size => Int(size)), Prices {
+    pack: advice.Money.units(5 * @pack),
+    single: 1.00,
+    limit: advice.Limit(sizes.sum() * @limit / 100),
+  })
 }
 
 // Splits a printed table into cells. Only those after a row's first can be blank.

@@ -1,18 +1,10 @@
 import ./advice { Prices }
-import ./model { Sketch, Terms, plain_pack }
-import ./pack { Pack }
-import ./slots { Choice, Slot }
-import ./stock { Stock }
+import ./model { Sketch, Terms }
+import ./sample_packs { one_of_each, plain_pack }
 
 type Count = Int where 1 <= it <= 8
 type Cents = Int where 0 <= it <= 40
 type Limit = Int where 0 <= it <= 24
-
-// Each slot holds just the class at its own position.
-fn one_of_each(sizes: [Size]) -> Pack {
-  slots = List.filled_by(sizes.size, class => Slot { choices: [Choice { class, weight: 1 }] })
-  Pack(Stock { sizes, no_duplicates: false }, slots)
-}
 
 fn all_rows(advisor: Advisor, missing: [Int]) -> List<Row> {
   rows(advisor, missing) else panic("there's no budget")

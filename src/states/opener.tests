@@ -1,5 +1,5 @@
 import ../count_model { LargerSketch, Many }
-import ../model
+import ../sample_packs { plain_pack }
 import ./moves { state_at }
 import ./strips { negligible }
 
@@ -49,7 +49,7 @@ test "each pack leads where it does in a plain model" (sketch: LargerSketch, lim
 
 test "at the highest rate, the one state that has it is always left" {
   // One pack in 1,000 has the sticker.
-  var opener = Opener(model.plain_pack(1000, 1, no_duplicates: false), [1])
+  var opener = Opener(plain_pack(1000, 1, no_duplicates: false), [1])
   rate = opener.highest_rate(opener.start(negligible))
   expect rate == 0.001
   opened = opener.open(opener.start(negligible), rate, state => state.sum() == 0)

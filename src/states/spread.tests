@@ -1,5 +1,5 @@
 import ../count_model { LargerSketch }
-import ../model { plain_pack }
+import ../sample_packs { plain_pack }
 
 fn is_complete(state: [Int]) -> Bool { state.sum() == 0 }
 
