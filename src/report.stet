@@ -8,7 +8,7 @@ import ./completion { Completion, Steps }
 import ./forecast { Outlook }
 import ./numbers
 import ./rising { in_order }
-import ./stop_table { Budget, Row, Summary }
+import ./stop_table { Effort, Row, ShortForm }
 
 // The tables of chances have a row for the first pack, or cent, that reaches each of these
 // percentages.
@@ -16,7 +16,7 @@ const milestones = [1, 5, 10, 25, 50, 75, 90, 95, 99]
 
 // With three classes or more, the stop table can have thousands of rows, and take hours to find.
 // It's summed up if it has more than can be read, or takes more than a moment.
-const quick_read = Budget { rows: 50, states: 100_000 }
+const quick_read = Effort { rows: 50, states: 100_000 }
 
 // `extra_packs` are more rows for the completion table.
 pub data Extras { extra_packs: List<Nat>, shows_fractions: Bool, shows_full_table: Bool }
@@ -25,12 +25,12 @@ pub data Extras { extra_packs: List<Nat>, shows_fractions: Bool, shows_full_tabl
 pub fn odds_and_advice(album: Album, extras: Extras) -> Text {
   if album.missing.sum() == 0 {
     state = if is_waiting(album) { "will be complete when your order comes" } else { "is complete" }
-    return "{summary(album)}\nThe album {state}.\n"
+    return "{your_album(album)}\nThe album {state}.\n"
   }
 
   advisor = Advisor(album.pack, album.prices)
   [
-    summary(album),
+    your_album(album),
     next_pack(album, extras.shows_fractions),
     chances(album, extras.extra_packs),
     when_to_stop(album, advisor, extras.shows_full_table),
@@ -48,7 +48,7 @@ fn section(title: Str, rows: [List<Text>], first_column: Align = :right) -> Text
 
 fn is_waiting(album: Album) -> Bool { album.on_the_way.sum() > 0 }
 
-fn summary(album: Album) -> Text {
+fn your_album(album: Album) -> Text {
   var columns = Map<Text, List<Int>>()
   columns["Stickers"] = album.pack.stock.sizes.map(size => Int(size))
   columns["Owned"] = album.owned
@@ -120,7 +120,7 @@ fn chances(album: Album, extra_packs: [Nat]) -> Text {
 
 fn when_to_stop(album: Album, advisor: Advisor, shows_full_table: Bool) -> Text {
   title = "When to stop buying packs"
-  effort: Budget? = if shows_full_table { none } else { quick_read }
+  effort: Effort? = if shows_full_table { none } else { quick_read }
   if stop_table.rows(advisor, album.missing, effort) is some(stops) {
     return section(title, full_stop_table(album, stops), :left)
   }
@@ -130,7 +130,7 @@ fn when_to_stop(album: Album, advisor: Advisor, shows_full_table: Bool) -> Text 
     + "  Run this again as the album fills, or add --full-table for every case.\n"
 }
 
-fn short_stop_table(short: Summary, missing: Int) -> List<List<Text>> {
+fn short_stop_table(short: ShortForm, missing: Int) -> List<List<Text>> {
   sure = short.sure.with_commas()
   possible = short.possible.with_commas()
   var rows: List<List<Text>> = [["Missing in all", "Advice"]]

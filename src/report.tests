@@ -70,7 +70,7 @@ fn in_words(advisor: Advisor, state: [Int]) -> Text {
 test "the full stop table gives the advice" (drawn: Drawn) {
   album = drawn.album()
   advisor = Advisor(album.pack, album.prices)
-  stops = stop_table.rows(advisor, album.missing) else panic("there's no budget")
+  stops = stop_table.rows(advisor, album.missing) else panic("the effort isn't limited")
   rows = full_stop_table(album, stops)
   for state in states_of(album) {
     expect look_up(rows, album, state) == in_words(advisor, state)

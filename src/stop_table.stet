@@ -42,12 +42,12 @@ pub spec fn are_in_order(stops: [Row], missing: [Int]) -> Bool {
 
 // The most rows that a search may find, and the most states that it may try as rows. Both can grow
 // with the product of the rarer classes' numbers missing.
-pub data Budget { rows: Size, states: Size }
+pub data Effort { rows: Size, states: Size }
 
-// Returns none if the search goes over its budget.
-pub fn rows(advisor: Advisor, missing: [Int], budget: Budget? = none) -> List<Row>? {
+// Returns none if the search needs more than this effort.
+pub fn rows(advisor: Advisor, missing: [Int], effort: Effort? = none) -> List<Row>? {
   require advisor.pack.could_miss(missing)
-  claim if budget is none { result is not none }
+  claim if effort is none { result is not none }
   claim if result is some(stops) {
     are_in_order(stops, missing) and every row in stops { row.most_missing <= advisor.prices.limit }
   }
@@ -75,7 +75,7 @@ pub fn rows(advisor: Advisor, missing: [Int], budget: Budget? = none) -> List<Ro
     }
 
     tried += 1
-    if budget is some(allowed) and (found.size > allowed.rows or tried > allowed.states) {
+    if effort is some(allowed) and (found.size > allowed.rows or tried > allowed.states) {
       return none
     }
 
@@ -106,9 +106,9 @@ pub fn rows(advisor: Advisor, missing: [Int], budget: Budget? = none) -> List<Ro
 }
 
 // The table's short form. Order with up to `sure` missing in all, and buy with over `possible`.
-pub data Summary { sure: Int, possible: Int }
+pub data ShortForm { sure: Int, possible: Int }
 
-pub fn sum_up(advisor: Advisor, missing: [Int]) -> Summary {
+pub fn sum_up(advisor: Advisor, missing: [Int]) -> ShortForm {
   require advisor.pack.could_miss(missing)
   claim 0 <= result.sure <= result.possible <= min(advisor.prices.limit, missing.sum())
   claim every state: List<Int> {
@@ -126,7 +126,7 @@ pub fn sum_up(advisor: Advisor, missing: [Int]) -> Summary {
     can_buy_with_more(advisor, missing, result.sure + 1, total)
   }
 
-  Summary {
+  ShortForm {
     sure: most_to_order(advisor, missing, :commonest_first),
     possible: most_to_order(advisor, missing, :rarest_first),
   }

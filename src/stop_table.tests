@@ -7,7 +7,7 @@ type Cents = Int where 0 <= it <= 40
 type Limit = Int where 0 <= it <= 24
 
 fn all_rows(advisor: Advisor, missing: [Int]) -> List<Row> {
-  rows(advisor, missing) else panic("there's no budget")
+  rows(advisor, missing) else panic("the effort isn't limited")
 }
 
 test "the table orders just when that's cheaper, when every plan is costed" (
@@ -69,10 +69,10 @@ test "rarer stickers are ordered sooner" {
   ]
 }
 
-test "the search gives up just when it's over its budget" {
+test "the search gives up just when it needs more effort than it's allowed" {
   // It tries none to five of the rarer class, and finds three rows.
   advisor = Advisor(one_of_each([10, 20]), Prices { pack: 0.30, single: 1.00, limit: 5 })
-  expect rows(advisor, [10, 20], Budget { rows: 3, states: 6 }) == all_rows(advisor, [10, 20])
-  expect rows(advisor, [10, 20], Budget { rows: 2, states: 6 }) is none
-  expect rows(advisor, [10, 20], Budget { rows: 3, states: 5 }) is none
+  expect rows(advisor, [10, 20], Effort { rows: 3, states: 6 }) == all_rows(advisor, [10, 20])
+  expect rows(advisor, [10, 20], Effort { rows: 2, states: 6 }) is none
+  expect rows(advisor, [10, 20], Effort { rows: 3, states: 5 }) is none
 }

@@ -44,7 +44,7 @@ fn file_for(game: Game, terms: Terms, sources: [Source]) -> Text {
 fn as_fraction(chance: Fraction) -> Text { "{chance.top}/{chance.bottom}".trim_suffix("/1") }
 
 // Returns the words that the first table's rows should have.
-fn rows_of_summary(game: Game, sources: [Source]) -> List<List<Text>> {
+fn rows_of_your_album(game: Game, sources: [Source]) -> List<List<Text>> {
   owned = stickers_from(:found, game, sources) + stickers_from(:has_come, game, sources)
   on_the_way = stickers_from(:on_the_way, game, sources)
   var columns: List<List<Int>> = [owned + on_the_way + game.missing, owned, game.missing]
@@ -91,7 +91,7 @@ test "the report gives the model's numbers, from the file to the screen" (
   game = sketch.game()
   file = file_for(game, terms, sources)
   report = run("album.txt --fractions --packs 1 --packs 2 --packs 3", file).stdout
-  expect rows_under("Your album", report) == rows_of_summary(game, sources)
+  expect rows_under("Your album", report) == rows_of_your_album(game, sources)
   is_waiting = not stickers_from(:on_the_way, game, sources).is_empty()
   expect report.contains("On the way") == is_waiting
   expect report.ends_with("The album is complete.\n")
