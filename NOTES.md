@@ -33,32 +33,27 @@
   time.
 - A sticker that's listed twice in the classes is refused, and so is an owned or ordered one that's
   in no class.
-- A word such as `1-1,200` or `101,140`, which is a list but also one run or sticker under a million,
-  is refused. Among the owned or ordered stickers, it's only refused if the album has that run or
-  sticker.
+- A word such as `1-1,200` or `101,140`, which is a list but also one run or sticker under a
+  million, is refused. Among the owned or ordered stickers, it's only refused if the album has that
+  run or sticker.
 - A `#` that may be a sticker is quoted up to the next space, tab, comma or end of line.
 - A pack of more than a million stickers is refused, as its odds could never be worked out.
-- A mistake in a heading or a `#` is pointed out first, and then a ninth class, before any other. One
-  in an `owned` list comes before one in an `ordered` list.
+- A mistake in a heading or a `#` is pointed out first, and then a ninth class, before any other.
+  One in an `owned` list comes before one in an `ordered` list.
 
 ### The report
-- The advice is to order once, when that finishes the album.
-- A single sticker has the same price in every class. There's no postage, and no swapping.
-- Packs and costs are counted from now on, leaving out what's already been spent.
 - If anything has been ordered, and more is missing than can still be, the advice's reason gives
   "what's left of the limit on single orders".
-- The completion table has a row for the first pack that reaches 1, 5, 10, 25, 50, 75, 90, 95 and 99
-  percent.
 - 0% and 100% are never the result of rounding, which gives <0.01% and >99.99%. An impossible
   completion, with too few packs to hold what's missing, may read <0.01%.
 - An expected cost that's exactly on a half cent may be rounded either way, but for those in the
   owner's examples.
-- The stop table covers only the states that this album can still reach. Without `--full-table`, it's
-  summed up if finding its rows means trying over 100,000 states, however few rows it has.
+- The stop table covers only the states that this album can still reach. Without `--full-table`,
+  it's summed up if finding its rows means trying over 100,000 states, however few rows it has.
 - For a complete album, the report only says what's in it, and that it's complete, even with a
   budget.
-- A budget may have any number of digits. Anything but an amount, or nothing, after `--budget` is
-  refused before the album is read. With free packs, the budget's rows start at 0.00.
+- A budget may have any number of digits. A `--budget` with a wrong amount, or with none, is refused
+  before the album is read. With free packs, the budget's rows start at 0.00.
 
 ### Large albums
 - The warning of many classes or large packs comes before the stickers and settings are read. So a

@@ -1,13 +1,82 @@
 # Finishing the Sticker Album
 
-A command that gives the odds of completing a sticker album from random packs, and says when
-ordering the missing stickers singly becomes cheaper.
+This command is for a parent who wants to know what finishing a sticker album will really cost. You
+tell it which stickers you have, how the packs are filled and what things cost. It gives your odds
+of completing the album from random packs, and says when it becomes cheaper to stop buying packs and
+order the missing stickers singly from the publisher.
+
+## An example
+
+Describe your album in a text file. This one is `examples/album.txt`:
+
+    # A half-filled album of 220 stickers.
+    pack price: 1.00
+    single price: 1.25
+    order limit: 50
+    duplicates in a pack: no
+
+    class common: 1-200
+    class foil: F1-20
+
+    # Four stickers are common, and the fifth is a foil in one pack out of ten.
+    slots 4: common
+    slots 1: common 9, foil 1
+
+    owned: 1-60, 64, 70-99, 120-140, 177
+    owned: F2 F7 F11
+
+From the project's folder, build the program once, and then give it the file:
 
     stet build
     tmp/main examples/album.txt
 
-It prints what's missing, what the next pack could add, the chance of completing the album by number
-of packs, a table of when to stop buying, and then:
+It prints this report:
+
+    Your album
+      Class   Stickers  Owned  Missing
+      common       200    113       87
+      foil          20      3       17
+      In all       220    116      104
+
+    What the next pack could add
+      New stickers  In all  common    foil
+                 0   5.13%   5.98%  91.50%
+                 1  21.20%  23.03%   8.50%
+                 2  34.31%  34.75%      0%
+                 3  27.20%  25.66%      0%
+                 4  10.55%   9.27%      0%
+                 5   1.60%   1.31%      0%
+
+    Chance of completing the album with packs alone
+      Packs      Cost  Chance
+        293    293.00   1.00%
+        368    368.00   5.08%
+        415    415.00  10.02%
+        510    510.00  25.02%
+        644    644.00  50.09%
+        817    817.00  75.11%
+      1,016  1,016.00  90.05%
+      1,159  1,159.00  95.02%
+      1,484  1,484.00  99.00%
+
+    When to stop buying packs
+      Missing in all  Of those, foil          Advice
+      up to 32                   any  order the rest
+      up to 33             1 or more  order the rest
+      up to 34             2 or more  order the rest
+      up to 35             3 or more  order the rest
+      up to 36             5 or more  order the rest
+      up to 37             6 or more  order the rest
+      up to 38             7 or more  order the rest
+      up to 39             8 or more  order the rest
+      up to 40            10 or more  order the rest
+      up to 41            11 or more  order the rest
+      up to 42            12 or more  order the rest
+      up to 43            13 or more  order the rest
+      up to 44            15 or more  order the rest
+      up to 45            16 or more  order the rest
+      up to 46            17 or more  order the rest
+      otherwise                           buy a pack
 
     Advice: buy another pack.
       You're missing 104, and the limit on single orders is 50.
@@ -17,12 +86,37 @@ of packs, a table of when to stop buying, and then:
       Follow the advice   43.74    42.81   97.25
       Never order        688.04     0.00  688.04
 
+## Reading the report
+
+The advice for today is near the end. Here it's to buy another pack. If you go on following it,
+finishing the album will cost 97.25 on average, against 688.04 if you never order. Packs and costs
+are counted from now on, and leave out what you've already spent. A sticker that's ordered singly
+costs the same in every class, and there's no postage or swapping.
+
+The table for the next pack gives the chance of each number of new stickers, in all and in each
+class. The table after it gives the first pack at which your chance of completing the album, with
+nothing ordered, reaches 1, 5, 10, 25, 50, 75, 90, 95 and 99 percent.
+
+**The stop table, "When to stop buying packs", gives the advice for later,** so that you needn't run
+the command after every pack. Count the stickers that you're missing in all, and those of each class
+that has a column. If a row that says "order the rest" fits those counts, stop buying and order all
+of the rest at once. If none does, buy another pack.
+
+Say that you're missing 36. If five of them are foils, the row "up to 36, 5 or more" fits, so you
+order. If only four are, no such row fits, so you buy a pack. Packs seldom hold a rare sticker, so
+the more of those you're missing, the sooner it pays to order.
+
+A table that would be too long is summed up by the number missing in all. Where it says "depends on
+their classes", update your file and run the command again, or add `--full-table`.
+
+## Options
+
 | Option | What it does |
 |-|-|
-| `--packs N` | Also gives the chance of completing with N more packs. It can be repeated. |
-| `--budget AMOUNT` | Also gives the chances of finishing for that amount or less. It can be repeated. |
-| `--fractions` | Gives the next pack's chances as exact fractions. |
-| `--full-table` | Lists every case of when to stop. Otherwise they're summed up if there are over 50, or they're slow to find. |
+| `--packs N` | It also gives the chance of completing with N more packs. It can be repeated. |
+| `--budget AMOUNT` | It also gives the chances of finishing for that amount or less. It can be repeated. |
+| `--fractions` | It gives the next pack's chances as exact fractions. |
+| `--full-table` | It lists every case of when to stop. Otherwise they're summed up if there are over 50, or they're slow to find. |
 
 Give `-` as the file to read standard input. The exit code is 1 for a mistake in the album's file or
 an album that's too large to cost or to budget for, 2 for a wrong option or a file that can't be
@@ -51,11 +145,12 @@ There's a row for each budget, and for the least amount at which following the a
 10, 25, 50, 75, 90, 95 and 99 percent. Each column is the chance of completing the album for that
 amount or less, packs and singles together.
 
-- **Follow the advice:** you buy packs until the advice is to order, and then order the rest,
-  without regard to your budget.
-- **Best chance:** the highest that any way of buying gives. You buy packs until what's missing is
+- **Follow the advice** means that you buy packs until the advice is to order, and then order the
+  rest, without regard to your budget.
+- **Best chance** is the highest that any way of buying gives. You buy packs until what's missing is
   within the order limit and the money that's left covers it.
-- **Never order:** you buy only the whole packs that the amount pays for, as with `--packs`.
+- **Never order** means that you buy only the whole packs that the amount pays for, as with
+  `--packs`.
 
 The best chance can beat the advice because the advice aims at the lowest cost on average, and
 doesn't know your budget. It may buy on when you could already pay for the rest, and bad luck then
@@ -67,23 +162,8 @@ end, so then every column reads 100%.
 
 ## The album's file
 
-    pack price: 1.00
-    single price: 1.25
-    order limit: 50
-    duplicates in a pack: no
-
-    class common: 1-200
-    class foil: F1-20
-
-    # Four stickers are common, and the fifth is a foil in one pack out of ten.
-    slots 4: common
-    slots 1: common 9, foil 1
-
-    owned: 1-60, 64, 70-99, 120-140, 177
-    owned: F2 F7 F11
-
-Lines come in any order, and `#` starts a comment. The first four are each needed once. A line, and
-any comment on it, ends at LF, CR, CR LF, VT, FF, U+0085, U+2028 or U+2029, and a file may mix them.
+Lines come in any order. The prices, the order limit and whether a pack can have duplicates are each
+needed once. A `#` starts a comment, which runs to the end of its line.
 
 - **Prices** are digits with up to two decimal places, and no currency sign or mark for thousands.
 - **`order limit`** is the most stickers that the publisher will sell you singly, in all. It's 0 if
@@ -114,6 +194,8 @@ any comment on it, ends at LF, CR, CR LF, VT, FF, U+0085, U+2028 or U+2029, and 
   that may be a sticker or a comment. Letters are A to Z, so `# 12`, `#swapped` and `#café2` are
   comments. A line that starts with `#` is a comment, even if a sticker follows.
 
+A line may end with LF, CR, CR LF, VT, FF, U+0085, U+2028 or U+2029, and a file may mix them.
+
 ## Stickers that are on their way
 
 List the stickers that you've ordered from the publisher as you would on an `owned` line. There may
@@ -140,6 +222,84 @@ limit yourself. With a limit of 50 and the five above, the advice, the stop tabl
 budget's chances allow for 45 more. If you've ordered as many as the limit, or more, they allow for
 none.
 
+## What's proved, and what's tested
+
+The advice, the stop table and the next pack's odds are proved right, and so are the chances of
+completing with packs alone, but for one shortcut. The expected costs and a budget's chances are
+only tested.
+
+The proofs hold for every album. They take as given that each slot chooses its class by its weights,
+that a class's stickers are equally likely, and that packs are independent.
+
+Each proof is about one calculation. **Reading your file, passing the right numbers to each
+calculation and printing its answer are only tested.** No proof says that the program finishes, or
+that it accepts a valid file.
+
+**Proved**
+
+- **No odds are worked out for more than eight classes.** That a ninth is refused at once, and on
+  the right line, is only tested.
+- **Each sticker is counted as just one of owned, on the way and missing,** and as the right one,
+  however often you list it. No sticker is in the album twice, and each owned or ordered one is in
+  it.
+- **What's left of the limit** is the publisher's limit less all that you've ordered, owned or not,
+  and is never below 0. From here on, "the limit" means what's left of it.
+- **The next pack's odds are right.** Each mix of classes, and each number of new stickers, has its
+  true chance. The chances total exactly one, and none is negative.
+- **A promise of no duplicates is kept,** as each sticker is drawn from those that the pack doesn't
+  hold yet. The next pack's chances, the advice and the chances of completing are proved for packs
+  that are filled in that way. The expected costs and a budget's chances are only tested.
+- **The advice** is never to order more than the limit. Within the limit, it's to order the rest
+  exactly when that costs no more, on average, than buying a pack and then choosing as well as
+  possible, however many packs ahead you plan.
+- **The stop table** agrees with the advice, whichever stickers you go on to find, and no row goes
+  past the limit. That's so of its short form too, which says "depends on their classes" only where
+  the advice does.
+- **No chance of completing with packs alone is too high,** before it's rounded to be printed, and
+  the packs that are named for a milestone do reach it. If the shortcut below is right, each is also
+  within 0.005% of the true chance, and no fewer packs reach the milestone.
+- **What a budget pays for is exact.** The most packs that you can buy before an order, and the most
+  singles that you can order after each pack, are just what the amount and the limit allow. That the
+  chances count those ways of finishing, and no others, is only tested.
+
+**Checked on every run**
+
+- The divisions that put a pack's odds over one denominator leave no remainder. The proofs of the
+  odds rely on this check.
+- In each state that the expected cost covers, a pack's odds in floating point total one, to within
+  a billionth. It leaves out states that are less likely than 1 in 10^20, and the rest still lead to
+  a complete album with a chance that's within a billionth of one.
+- A budget's first try leaves out states that are less likely than 1 in 10^15. A row is only shown
+  if it would be the same with all of their chance added. A second try leaves out those under 1 in
+  10^20, and the chances of all that may have happened then total one, to within a billionth.
+- A budget's best chance is never below either of the others, and no column falls as the amount
+  grows. A chance that rounding left 0.005% too low for that is raised, and any more stops the run.
+
+**Only tested**
+
+- **The chances of completing take a shortcut.** If ten stickers or more are expected to be missing
+  after the packs, the chance is taken to be under 0.005%, and is shown as <0.01%. With fewer
+  expected, the proofs don't need it. Its reason is that finding one sticker never makes another
+  likelier, which is tested on drawn albums. The chances are also tested on both sides of ten, in
+  albums of 52 and 980 stickers.
+- **You never pay again for an ordered sticker.** It's proved not to be counted as missing. That the
+  costs and budgets cover just the missing stickers is only tested.
+- **The expected costs** start from a pack's proved odds, but are worked out in floating point,
+  which no proof covers. The memory that they take is only tested too.
+- **A budget's chances** are only tested, as are which of them are certain, the amounts for the
+  milestones, and the time and memory that they take. "Never order" uses the proved chance of
+  completing, but that it's for the right number of packs is only tested. So is reading the amount.
+- **Reading the file** is only tested. That covers its line ends, stickers, comments, prices, slots
+  and settings, and what's said of a mistake, such as a `#` before a sticker.
+- **The warnings of a long wait** are only tested. That covers which albums get one at once, and
+  that any slow run says that it's still working after five to seven seconds.
+- **The report** is only tested to give each table the right numbers, to round and word them
+  correctly, and to print the right form of the stop table.
+
+The tests compare the program with a model that follows every single sticker of small albums in
+exact fractions, with one that fills a pack slot by slot for up to four classes and five slots, and
+with textbook formulas on albums of up to 980 stickers.
+
 ## How exact, and how fast
 
 The advice is decided in whole numbers. Each chance is the exact one, rounded to a hundredth of a
@@ -153,9 +313,12 @@ through, where a state is a number missing for each class. So their time grows w
 those numbers, and with the mixes of classes that a pack can hold. Neither a budget's size nor very
 rare stickers make them much slower.
 
-These times are for the whole run on an empty album, with duplicates or without, and hold for the
-slots that are given. Packs are 1.00, singles 0.40 and the limit 50, and the budget is 300. Dear
-singles are 10.00, with a limit of 1000. `slow/times.py` measured them on a 2.1 GHz Xeon.
+**The times below depend on the machine.** `slow/times.py` measured them on a 2.1 GHz Xeon. On
+another machine, the budgets that are given as 15 and 30 seconds took 27 and 49.
+
+They're for the whole run on an empty album, with duplicates or without, and hold for the slots that
+are given. Packs are 1.00, singles 0.40 and the limit 50, and the budget is 300. Dear singles are
+10.00, with a limit of 1000.
 
 | Classes a, b and so on | Slots | No budget | A budget | With dear singles too |
 |-|-|-|-|-|
@@ -194,75 +357,20 @@ this once, on standard error, and goes on:
 
     album: still working, which can take minutes for a large album
 
-## What's proved, and what's tested
+## Working on the program
 
-The proofs hold for every album. They take as given that each slot chooses its class by its weights,
-that a class's stickers are equally likely, and that packs are independent.
+NOTES.md has the rules that must always hold. This checks the proofs, and runs all of the tests:
 
-Each proof is about one calculation. **Reading your file, passing the right numbers to each
-calculation and printing its answer are only tested.** No proof says that the program finishes, or
-that it accepts a valid file.
+    stet prove --thorough
+    stet test --thorough --scripts
 
-**Proved**
+Without `--thorough`, the scripts run a slower build, and those that time a budget may run out of
+time.
 
-- **The number of classes.** No odds are worked out for more than eight classes. That a ninth is
-  refused at once, and on the right line, is only tested.
-- **What's owned, on the way and missing.** Each of the album's stickers is counted as just one of
-  these, and as the right one, however often you list it. No sticker is in the album twice, and each
-  owned or ordered one is in it.
-- **What's left of the limit** is the publisher's limit less all that you've ordered, owned or not,
-  and is never below 0. From here on, "the limit" means what's left of it.
-- **The next pack.** Each mix of classes, and each number of new stickers, has its true chance. The
-  chances total exactly one, and none is negative.
-- **No duplicates.** If that's promised, each sticker is drawn from those that the pack doesn't hold
-  yet. The next pack's chances, the advice and the chances of completing are proved for packs that
-  are filled in that way. The expected costs and a budget's chances are only tested.
-- **The advice** is never to order more than the limit. Within the limit, it's to order the rest
-  exactly when that costs no more, on average, than buying a pack and then choosing as well as
-  possible, however many packs ahead you plan.
-- **The stop table** agrees with the advice, whichever stickers you go on to find, and no row goes
-  past the limit. That's so of its short form too, which says "depends on their classes" only where
-  the advice does.
-- **The chances of completing with packs alone.** Before it's rounded to be printed, none is above
-  the true chance, and the packs that are named for a milestone do reach it. If the shortcut below
-  is right, each is also within 0.005% of the true chance, and no fewer packs reach the milestone.
-- **What a budget pays for.** The most packs that you can buy before an order, and the most singles
-  that you can order after each pack, are just what the amount and the limit allow. That the chances
-  count those ways of finishing, and no others, is only tested.
+In `src/`, `album.stet` reads the file and `report.stet` writes the report. The exact odds and the
+advice come from `pack.stet`, `completion.stet`, `advice.stet` and `stop_table.stet`. The expected
+cost comes from `forecast.stet`, and a budget's chances from `budget.stet`. Those two use the
+floating-point modules in `states/`, which `states/strips.stet` introduces.
 
-**Checked on every run**
-
-- The divisions that put a pack's odds over one denominator leave no remainder. The proofs of the
-  odds rely on this check.
-- In each state that the expected cost covers, a pack's odds in floating point total one, to within
-  a billionth. It leaves out states that are less likely than 1 in 10^20, and the rest still lead to
-  a complete album with a chance that's within a billionth of one.
-- A budget's first try leaves out states that are less likely than 1 in 10^15. A row is only shown
-  if it would be the same with all of their chance added. A second try leaves out those under 1 in
-  10^20, and the chances of all that may have happened then total one, to within a billionth.
-- A budget's best chance is never below either of the others, and no column falls as the amount
-  grows. A chance that rounding left 0.005% too low for that is raised, and any more stops the run.
-
-**Only tested**
-
-- **The shortcut:** if ten stickers or more are expected to be missing after the packs, the chance
-  of completing is under 0.005%, and is shown as <0.01%. With fewer expected, the proofs don't need
-  it. Its reason is that finding one sticker never makes another likelier, which is tested on drawn
-  albums. The chances are also tested on both sides of ten, in albums of 52 and 980 stickers.
-- **You never pay again for an ordered sticker.** It's proved not to be counted as missing. That the
-  costs and budgets cover just the missing stickers is only tested.
-- **The expected costs,** and the memory that they take. They start from a pack's proved odds, but
-  are worked out in floating point, which no proof covers.
-- **A budget's chances,** which of them are certain, the amounts for the milestones, and the time
-  and memory that they take. "Never order" uses the proved chance of completing, but that it's for
-  the right number of packs is only tested. So is reading the amount.
-- **Reading the file:** its line ends, stickers, comments, prices, slots and settings, and what's
-  said of a mistake, such as a `#` before a sticker.
-- **The warnings of a long wait:** which albums get one at once, and that any slow run says that
-  it's still working after five to seven seconds.
-- **The report:** that each table is given the right numbers, and rounds and words them correctly,
-  and which form of the stop table is printed.
-
-The tests compare the program with a model that follows every single sticker of small albums in
-exact fractions, with one that fills a pack slot by slot for up to four classes and five slots, and
-with textbook formulas on albums of up to 980 stickers.
+A module's tests are beside it, and the tests of the whole command are in `src/command/`. The
+scripts in `test/` check the built program's time, memory and answers on large albums.

@@ -10,7 +10,8 @@ from program import album, report_on, rows_under
 
 def costs(slots, duplicates):
     """Returns the words of each plan's row."""
-    text = album([500, 120, 50], [f"{slots}: a 80, b 15, c 5"], single="0.40", duplicates=duplicates)
+    text = album([500, 120, 50], [f"{slots}: a 80, b 15, c 5"], single="0.40",
+                 duplicates=duplicates)
     return rows_under("Expected cost", report_on(text, cpu_seconds=10).replace(",", ""))
 
 
