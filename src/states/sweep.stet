@@ -2,7 +2,6 @@
 //
 // A pack never leads to a strip with a higher number. So the strips are taken from the highest
 // down, and each has had all that it's going to get by then.
-import math
 import ../memory
 import ../pack { Pack }
 import ./moves { Moves, block, longest_step, padded_size }
@@ -167,12 +166,7 @@ inline fn Sweep.make_moves(
   cutoff: F64,
 ) {
   blocks = count_blocks(from, strip.to)
-  var totals = zeros
-  for index in 0..blocks {
-    add_times(edit totals, block_at(strip.chances, from + index * block), 1.0)
-  }
-
-  total = math.sum(totals) * scale
+  total = sum_blocks(strip.chances[from..], blocks) * scale
   draws = moves.draws.size
   for move in moves.all[1..] {
     chances = moves.chances()[move.first..move.first + move.draws.size]
@@ -194,6 +188,17 @@ type Block = [F64; block]
 const zeros: Block = [0.0; block]
 
 inline fn block_at(chances: [F64], at: Int) -> [F64] { chances[at..at + block] }
+
+// This is on the path of every strip, where a call to `math.sum` would be slower.
+inline fn sum_blocks(chances: [F64], blocks: Int) -> F64 {
+  var sums = zeros, fours = [0.0; 4]
+  for index in 0..blocks { add_times(edit sums, block_at(chances, index * block), 1.0) }
+  for at in 0..block by 4 {
+    for lane in 0..4 { fours[lane] += sums[at + lane] }
+  }
+
+  (fours[0] + fours[2]) + (fours[1] + fours[3])
+}
 
 inline fn add_block(edit chances: [F64], at: Int, items: Block) {
   edit sums = chances[at..at + block]
